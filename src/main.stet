@@ -1,0 +1,78 @@
+// STAFF_TOKEN=… leading --listen HOST:PORT --data FOLDER
+//
+// A UDP server that takes secret maximum bids before an auction. README.md has the protocol.
+import cli
+import error
+import net
+import serving
+import settings
+import system
+import tasks
+import server/saved_state
+import ./protocol
+import ./state { database }
+import ./talk
+import ./tokens { TokenHash }
+
+data Options is cli.Cli {
+  listen: net.Address,  // where the terminals send their datagrams
+  data: cli.File,       // the folder that holds the sale
+}
+
+data Datagram { sender: net.Peer, bytes: List<u8> }
+
+fn next_datagram(socket: net.Socket) -> tasks.Next<Datagram> {
+  var bytes = List<u8>()
+  match Udp.receive(socket, edit bytes, protocol.max_datagram_size) {
+    :ok(_, sender) => :ok(Datagram { sender, bytes })
+    :refused | :timed_out => :not_yet
+    :closed | :canceled | :malformed => :done
+  }
+}
+
+// Gives each datagram a task of its own, so that commands which come together share a disk sync.
+// Returns true if it was canceled, and false if the socket failed.
+fn answer_datagrams(socket: net.Socket, staff_token: TokenHash) -> Bool {
+  tasks.workers<Datagram>(
+    limits: tasks.request_limits,
+    () => next_datagram(socket),
+    datagram => {
+      reply = talk.answer(datagram.bytes, staff_token) else return
+
+      // If this fails, the terminal asks again, as it does when the network loses a reply.
+      _ = Udp.reply(socket, datagram.sender, reply)
+    },
+  )
+
+  tasks.is_canceled()
+}
+
+fn serve(address: net.Address, staff_token: TokenHash) {
+  _serving = serving.begin()
+  socket = net.listen_udp(address.host, address.port)
+  port = LocalPort.of_socket(socket) else panic("an open UDP socket has a port")
+  Console.line("listening on {address.line_with_port(port)}")
+
+  was_told_to_stop = tasks.cancel_when(
+    () => answer_datagrams(socket, staff_token),
+    () => { _ = Signal.wait_for_term() },
+  )
+  if not was_told_to_stop { fail error.other("the socket failed") }
+}
+
+fn read_staff_token() -> TokenHash {
+  invalid = settings.invalid("STAFF_TOKEN", "has to be 32 random hex digits, in lower case")
+  secret = settings.secret("STAFF_TOKEN") else fail invalid
+  tokens.hash(secret.expose()) else fail invalid
+}
+
+// The exit code is 2 for a bad setting, 3 if the data is in use, 4 if it's damaged, and 1 for any
+// other failure.
+fn main() {
+  system.private_file_modes()  // so that this machine's other users can't read the maximums
+  options = cli.read<Options>("leading")
+  staff_token = read_staff_token()
+  with saved_state.Store = database.open_in(options.data.path()) {
+    database.upkeep().run(() => serve(options.listen, staff_token))
+  }
+}

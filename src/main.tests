@@ -1,0 +1,66 @@
+// These tests run the real main on a simulated network, disk and clock.
+import server/scenarios { checkpoint, send_sigterm, stored_rows, udp_connect_to, write_bytes }
+
+with scenarios
+
+const staff_token = "5".repeat(32)
+
+fn with_server(scenario: fn()) {
+  scenarios.run(
+    main,
+    settings: ["STAFF_TOKEN={staff_token}", "--listen", "127.0.0.1:8090", "--data", "sale"],
+    scenario,
+  )
+}
+
+// Returns the reply, which is empty if there wasn't one.
+fn exchange(terminal: Str, datagram: [u8]) -> Text {
+  udp_connect_to(terminal, 8090)
+  write_bytes(terminal, datagram, 5s).bytes().utf8_lossy()
+}
+
+// Returns the rest of the reply, after the line that repeats the request.
+fn send(terminal: Str, token: Str, line: Str) -> Text {
+  exchange(terminal, "{token} {line}").trim_prefix("{line}\n").trim_end()
+}
+
+fn staff(request: Str) -> Text { send("desk", staff_token, "staff {request}") }
+
+test "only staff can list a lot" {
+  with_server(() => {
+    expect send("stranger", "0".repeat(32), "staff LOT 1 100 250") == "denied"
+    expect stored_rows("book.lots").is_empty()
+    expect staff("LOT 1 100 250") == "ok"
+    expect stored_rows("book.lots").size == 1
+  })
+}
+
+test "a reply repeats its request, without the token" {
+  with_server(() => {
+    expect exchange("desk", "{staff_token} staff HELLO\r\n") == "staff HELLO\nbad\n"
+  })
+}
+
+test "a datagram that isn't a request gets no reply" {
+  with_server(() => {
+    expect exchange("stranger", "hello there") == ""
+    expect exchange("stranger", [0, 1, 255]) == ""
+    expect exchange("stranger", "{staff_token} staff HELLO\nbad\n") == ""
+    expect exchange("stranger", "{staff_token} {"x".repeat(480)}") == ""
+  })
+}
+
+test "the server stops promptly when it's told to" {
+  with_server(() => {
+    since = checkpoint()
+    send_sigterm()
+    expect since.exit_codes() == [0] and checkpoint().at - since.at < 1000
+  })
+}
+
+test "the server doesn't start with a staff token that could be guessed" {
+  scenarios.run(main, autostart: false, settings: ["STAFF_TOKEN=secret"], () => {
+    result = scenarios.run_command("--listen 127.0.0.1:8090 --data sale")
+    expect result.exit_code == 2 and result.stderr.contains("STAFF_TOKEN")
+  })
+}
