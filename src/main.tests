@@ -28,10 +28,24 @@ fn staff(request: Str) -> Text { send("desk", staff_token, "staff {request}") }
 
 test "only staff can list a lot" {
   with_server(() => {
-    expect send("stranger", "0".repeat(32), "staff LOT 1 100 250") == "denied"
+    expect send("stranger", "0".repeat(32), "staff 1 LOT 1 100 250") == "denied"
     expect stored_rows("book.lots").is_empty()
-    expect staff("LOT 1 100 250") == "ok"
+    expect staff("1 LOT 1 100 250") == "ok last=1"
     expect stored_rows("book.lots").size == 1
+  })
+}
+
+test "a copy of a command gets the same verdict, and one that was overtaken changes nothing" {
+  with_server(() => {
+    expect staff("5 LOT 1 100 250") == "ok last=5"
+    listed = stored_rows("book.lots")
+    expect staff("5 LOT 1 100 250") == "ok last=5"
+    expect staff("4 LOT 1 100 999") == "stale last=5"
+    expect staff("5 LOT 1 100 999") == "stale last=5"
+    expect stored_rows("book.lots") == listed
+
+    expect staff("6 LOT 1 100 999") == "ok last=6"
+    expect stored_rows("book.lots") != listed
   })
 }
 

@@ -12,13 +12,15 @@ pub fn answer(datagram: [u8], staff_token: TokenHash) -> Text? {
 
 // A sender's address can be forged, so a stranger's reply is always shorter than their request.
 fn respond(envelope: Envelope, staff_token: TokenHash) -> Text {
-  command = protocol.parse(envelope.line) else return "bad"
+  request = protocol.parse(envelope.line) else return "bad"
   if not tokens.matches(envelope.token, staff_token) { return "denied" }
 
-  database.change(rules.no_caller(), (state, _) => state.run(command)) catch e {
+  database.change(rules.no_caller(), (state, _) => {
+    verdict = state.handle(request.stamp, request.command)
+    protocol.verdict_line(verdict, state.last_number())
+  }) catch e {
+    // It may have been saved. Either way, it's safe to send the same datagram again.
     Log.line("can't save a command: {e}")
-    return "retry"
+    "retry"
   }
-
-  "ok"
 }
