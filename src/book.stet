@@ -13,3 +13,12 @@ pub fn Book.new() -> Book { Book {} }
 pub fn Book.list_lot(edit self, number: LotNumber, opening: Amount, reserve: Amount) {
   @lots.put(number, Lot(opening, reserve))
 }
+
+// All that a bidder is told about a lot.
+pub data Standing { next: Amount }
+
+// Returns none if there's no such lot.
+pub fn Book.standing(self, number: LotNumber) -> Standing? {
+  lot = try @lots.get(number)
+  Standing { next: lot.opening }
+}

@@ -4,6 +4,9 @@ import ./ladder { Amount }
 
 pub type LotNumber = Int where 1 <= it <= 9_999
 
+// A bidder is known by the number of their paddle.
+pub type Paddle = Int where 1 <= it <= 9_999
+
 pub type Lot {
   pub readonly opening: Amount,  // The lowest first bid.
   pub readonly reserve: Amount,  // The seller's hidden minimum.

@@ -26,6 +26,28 @@ fn send(terminal: Str, token: Str, line: Str) -> Text {
 
 fn staff(request: Str) -> Text { send("desk", staff_token, "staff {request}") }
 
+fn token_of(paddle: Int) -> Text { paddle.hex(32) }
+
+fn bidder(paddle: Int, request: Str) -> Text {
+  send("terminal-{paddle}", token_of(paddle), "{paddle} {request}")
+}
+
+const ann = 11
+const bob = 12
+const cy = 13
+
+// Lots 1 and 2 have no minimum but their opening bid of 100, and lot 3's is 250. Staff's next
+// number is 7.
+fn with_sale(scenario: fn()) {
+  with_server(() => {
+    var commands: List<Text> = ["LOT 1 100 100", "LOT 2 100 100", "LOT 3 100 250"]
+    for paddle in [ann, bob, cy] { commands.push("BIDDER {paddle} {token_of(paddle)}") }
+    for i, command in commands { expect staff("{i + 1} {command}") == "ok last={i + 1}" }
+
+    scenario()
+  })
+}
+
 test "only staff can list a lot" {
   with_server(() => {
     expect send("stranger", "0".repeat(32), "staff 1 LOT 1 100 250") == "denied"
@@ -46,6 +68,27 @@ test "a copy of a command gets the same verdict, and one that was overtaken chan
 
     expect staff("6 LOT 1 100 999") == "ok last=6"
     expect stored_rows("book.lots") != listed
+  })
+}
+
+test "a bidder can ask about a lot" {
+  with_sale(() => {
+    expect bidder(ann, "1 ASK 3") == "ok last=0\nlot=3 next=100"
+    expect bidder(ann, "1 ASK 4") == "no_lot last=0"
+  })
+}
+
+test "a token works only for its owner, and only until staff replace it" {
+  with_sale(() => {
+    expect send("thief", token_of(bob), "{ann} 1 ASK 1") == "denied"
+    expect send("thief", staff_token, "{ann} 1 ASK 1") == "denied"
+    expect send("thief", token_of(ann), "staff 7 LOT 1 1 1") == "denied"
+    expect bidder(99, "1 ASK 1") == "denied"
+
+    expect staff("7 BIDDER {ann} {token_of(99)}") == "ok last=7"
+    expect staff("4 BIDDER {ann} {token_of(ann)}") == "stale last=7"
+    expect bidder(ann, "1 ASK 1") == "denied"
+    expect send("ann", token_of(99), "{ann} 1 ASK 1").starts_with("ok")
   })
 }
 

@@ -1,8 +1,8 @@
-// Reads requests and writes replies. README.md describes them.
+// Reads requests. README.md describes them.
 import sha256
 import ./ladder { Amount }
-import ./lot { LotNumber }
-import ./requests { Command, Request, RequestNumber, Stamp, Verdict }
+import ./lot { LotNumber, Paddle }
+import ./requests { Action, Request, RequestNumber, Stamp }
 import ./tokens { TokenHash }
 
 pub const max_datagram_size = 512
@@ -22,24 +22,35 @@ pub fn parse(line: Str) -> Request? {
   words = line.words().list()
   [sender, digits, ..] = words[..] else return none
   number = try RequestNumber.of(try digits.parse_digits(10))
-  stamp = Stamp { number, fingerprint: sha256.sha256(line) }
-  if sender != "staff" { return none }
-  Request { stamp, command: try parse_staff_command(words[2..]) }
+  action = if sender == "staff" {
+    try parse_staff_action(words[2..])
+  } else {
+    try parse_bidder_action(try parse_paddle(sender), words[2..])
+  }
+
+  Request { stamp: Stamp { number, fingerprint: sha256.sha256(line) }, action }
 }
 
-fn parse_staff_command(words: [Str]) -> Command? {
+fn parse_staff_action(words: [Str]) -> Action? {
   match words {
     ["LOT", lot, opening, reserve] => {
-      :list_lot(try parse_lot(lot), try parse_amount(opening), try parse_amount(reserve))
+      :command(:list_lot(try parse_lot(lot), try parse_amount(opening), try parse_amount(reserve)))
     }
+    ["BIDDER", paddle, token] =>
+      :command(:register(try parse_paddle(paddle), try tokens.hash(token)))
     else => none
   }
 }
 
+fn parse_bidder_action(paddle: Paddle, words: [Str]) -> Action? {
+  match words {
+    ["ASK", lot] => :query(:ask(paddle, try parse_lot(lot)))
+    else => none
+  }
+}
+
+fn parse_paddle(word: Str) -> Paddle? { Paddle.of(try word.parse_digits(10)) }
+
 fn parse_lot(word: Str) -> LotNumber? { LotNumber.of(try word.parse_digits(10)) }
 
 fn parse_amount(word: Str) -> Amount? { Amount.of(try word.parse_digits(10)) }
-
-pub fn verdict_line(verdict: Verdict, last_number: Int) -> Text {
-  "{verdict.name} last={last_number}"
-}

@@ -1,17 +1,51 @@
 // What callers can ask for, and how it can turn out.
 import ./ladder { Amount }
-import ./lot { LotNumber }
+import ./lot { LotNumber, Paddle }
+import ./refusal { Refusal }
+import ./tokens { TokenHash }
+
+pub type Caller = staff | bidder(Paddle)
+
+// A number that no other caller has. It's saved, so it mustn't change.
+pub fn Caller.key(self) -> Int {
+  match self {
+    :staff => 0
+    :bidder(paddle) => paddle
+  }
+}
 
 // Each caller numbers their own commands, and a later one has a higher number.
 pub type RequestNumber = Int where 1 <= it
 
-pub type Command = list_lot(lot: LotNumber, opening: Amount, reserve: Amount)
+// A command changes the sale, and a query only reads it.
+pub type Command =
+  | list_lot(lot: LotNumber, opening: Amount, reserve: Amount)
+  | register(paddle: Paddle, token: TokenHash)
+
+pub type Query = ask(paddle: Paddle, lot: LotNumber)
+
+pub type Action = command(Command) | query(Query)
+
+// Whose token has to come with the command.
+pub fn Command.caller(self) -> Caller {
+  match self {
+    :list_lot(_, _, _) | :register(_, _) => :staff
+  }
+}
+
+pub fn Action.caller(self) -> Caller {
+  match self {
+    :command(command) => command.caller()
+    :query(:ask(paddle, _)) => :bidder(paddle)
+  }
+}
 
 // The fingerprint tells a copy of a request from a different one with the same number.
 pub data Stamp { number: RequestNumber, fingerprint: [u8; 32] }
 
-pub data Request { stamp: Stamp, command: Command }
+pub data Request { stamp: Stamp, action: Action }
 
 pub type Verdict =
   | ok
+  | refused(Refusal)
   | stale  // The caller has already used that number, or a higher one.

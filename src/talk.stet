@@ -1,8 +1,10 @@
 // Answers one datagram. A command gets its reply only once it's safely on disk.
 import server/rules
 import ./protocol { Envelope }
+import ./replies
+import ./requests { Command, Stamp }
 import ./state { database }
-import ./tokens { TokenHash }
+import ./tokens { Credentials, TokenHash }
 
 // Returns none if the datagram should get no reply.
 pub fn answer(datagram: [u8], staff_token: TokenHash) -> Text? {
@@ -13,11 +15,21 @@ pub fn answer(datagram: [u8], staff_token: TokenHash) -> Text? {
 // A sender's address can be forged, so a stranger's reply is always shorter than their request.
 fn respond(envelope: Envelope, staff_token: TokenHash) -> Text {
   request = protocol.parse(envelope.line) else return "bad"
-  if not tokens.matches(envelope.token, staff_token) { return "denied" }
+  credentials = Credentials { given: envelope.token, staff: staff_token }
+  saved = database.state()
+  if not saved.recognizes(request.action.caller(), credentials) { return "denied" }
 
+  match request.action {
+    :query(query) => replies.to_query(saved, query)
+    :command(command) => save(credentials, request.stamp, command)
+  }
+}
+
+fn save(credentials: Credentials, stamp: Stamp, command: Command) -> Text {
   database.change(rules.no_caller(), (state, _) => {
-    verdict = state.handle(request.stamp, request.command)
-    protocol.verdict_line(verdict, state.last_number())
+    // Staff may have replaced the token while this command waited its turn.
+    verdict = state.handle(credentials, stamp, command) else return "denied"
+    replies.to_command(state, command, verdict)
   }) catch e {
     // It may have been saved. Either way, it's safe to send the same datagram again.
     Log.line("can't save a command: {e}")
