@@ -1,5 +1,9 @@
 // These tests run the real main on a simulated network, disk and clock.
-import server/scenarios { checkpoint, send_sigterm, stored_rows, udp_connect_to, write_bytes }
+import tasks
+import server/scenarios {
+  checkpoint, power_loss, send_sigterm, set_disk_fault, start, stored_rows, udp_connect_to,
+  write_bytes,
+}
 
 with scenarios
 
@@ -73,8 +77,105 @@ test "a copy of a command gets the same verdict, and one that was overtaken chan
 
 test "a bidder can ask about a lot" {
   with_sale(() => {
-    expect bidder(ann, "1 ASK 3") == "ok last=0\nlot=3 next=100"
+    expect bidder(ann, "1 ASK 3")
+      == "ok last=0\nlot=3 you=no_bid price=none next=100 reserve=unmet max=none"
     expect bidder(ann, "1 ASK 4") == "no_lot last=0"
+  })
+}
+
+test "each reply says who leads, the price and the next acceptable bid" {
+  with_sale(() => {
+    expect bidder(ann, "1 BID 3 99")
+      == "too_low last=1\nlot=3 you=no_bid price=none next=100 reserve=unmet max=none"
+    expect bidder(ann, "2 BID 3 200")
+      == "ok last=2\nlot=3 you=leading price=100 next=220 reserve=unmet max=200"
+    expect bidder(bob, "1 BID 3 109")
+      == "too_low last=1\nlot=3 you=no_bid price=100 next=110 reserve=unmet max=none"
+    expect bidder(bob, "2 BID 3 110")
+      == "ok last=2\nlot=3 you=outbid price=120 next=130 reserve=unmet max=110"
+    expect bidder(bob, "3 BID 3 500")
+      == "ok last=3\nlot=3 you=leading price=250 next=550 reserve=met max=500"
+    expect bidder(ann, "3 ASK 3")
+      == "ok last=2\nlot=3 you=outbid price=250 next=270 reserve=met max=200"
+    expect bidder(ann, "3 BID 4 500") == "no_lot last=3"
+  })
+}
+
+test "there's no next bid above the largest amount" {
+  with_sale(() => {
+    expect bidder(ann, "1 BID 1 1000000000001") == "bad"
+    expect bidder(ann, "1 BID 1 1000000000000")
+      == "ok last=1\nlot=1 you=leading price=100 next=none reserve=met max=1000000000000"
+  })
+}
+
+test "a copy of a bid says how things stand now" {
+  with_sale(() => {
+    first = bidder(ann, "1 BID 1 300")
+    expect bidder(ann, "1 BID 1 300") == first
+    _ = bidder(bob, "1 BID 1 400")
+    expect bidder(ann, "1 BID 1 300")
+      == "ok last=1\nlot=1 you=outbid price=320 next=340 reserve=met max=300"
+  })
+}
+
+test "a delayed bid that would have met the seller's minimum doesn't raise its owner's price" {
+  with_sale(() => {
+    _ = bidder(ann, "2 BID 3 200")
+    expect bidder(ann, "1 BID 3 900")
+      == "stale last=2\nlot=3 you=leading price=100 next=220 reserve=unmet max=200"
+  })
+}
+
+test "a copy of a refused bid stays refused" {
+  with_sale(() => {
+    expect bidder(ann, "1 BID 4 300") == "no_lot last=1"
+    expect staff("7 LOT 4 100 100") == "ok last=7"
+    expect bidder(ann, "1 BID 4 300")
+      == "no_lot last=1\nlot=4 you=no_bid price=none next=100 reserve=unmet max=none"
+  })
+}
+
+test "a lot's terms are fixed by its first bid" {
+  with_sale(() => {
+    _ = bidder(ann, "1 BID 1 300")
+    expect staff("7 LOT 1 100 300") == "has_bids last=7"
+  })
+}
+
+test "of equal maximums that come at once, each with a copy, one leads and is told so" {
+  with_sale(() => {
+    replies = simulate(only: [], () => tasks.map_index(4, i => {
+      paddle = ann + i % 2
+      send("terminal-{i}", token_of(paddle), "{paddle} 1 BID 1 300")
+    }))
+
+    expect replies.all(reply => reply.starts_with("ok last=1"))
+    (leader, loser) = if replies[0].contains("you=leading") { (ann, bob) } else { (bob, ann) }
+    expect bidder(leader, "2 ASK 1").contains("you=leading price=300")
+    expect bidder(loser, "2 ASK 1").contains("you=outbid price=300")
+  })
+}
+
+test "bids and their numbers survive a power failure" {
+  with_sale(() => {
+    confirmed = bidder(ann, "2 BID 3 200")
+    power_loss()
+    start([])
+    expect bidder(ann, "1 BID 3 900").starts_with("stale")
+    expect bidder(ann, "2 BID 3 200") == confirmed
+    expect bidder(bob, "1 BID 3 200").contains("you=outbid price=200")
+  })
+}
+
+test "a bid that can't be saved isn't confirmed or shown, and can be sent again" {
+  with_sale(() => {
+    set_disk_fault(:full)
+    expect bidder(ann, "1 BID 1 300") == "retry"
+    expect bidder(bob, "1 ASK 1").contains("price=none")
+
+    set_disk_fault(:ok)
+    expect bidder(ann, "1 BID 1 300").starts_with("ok last=1\nlot=1 you=leading price=100")
   })
 }
 

@@ -44,6 +44,7 @@ fn parse_staff_action(words: [Str]) -> Action? {
 
 fn parse_bidder_action(paddle: Paddle, words: [Str]) -> Action? {
   match words {
+    ["BID", lot, maximum] => :command(:bid(paddle, try parse_lot(lot), try parse_amount(maximum)))
     ["ASK", lot] => :query(:ask(paddle, try parse_lot(lot)))
     else => none
   }

@@ -1,11 +1,15 @@
 // Words the replies. README.md describes them.
 import ./book { Standing }
+import ./ladder { Amount }
 import ./lot { LotNumber, Paddle }
 import ./requests { Caller, Command, Query, Verdict }
 import ./state { State }
 
 pub fn to_command(state: State, command: Command, verdict: Verdict) -> Text {
-  verdict_line(state, command.caller(), verdict)
+  match command {
+    :list_lot(_, _, _) | :register(_, _) => verdict_line(state, :staff, verdict)
+    :bid(paddle, lot, _) => to_bidder(state, paddle, verdict, [lot])
+  }
 }
 
 pub fn to_query(state: State, query: Query) -> Text {
@@ -21,7 +25,7 @@ pub fn to_query(state: State, query: Query) -> Text {
 fn to_bidder(state: State, paddle: Paddle, verdict: Verdict, lots: [LotNumber]) -> Text {
   var reply = verdict_line(state, :bidder(paddle), verdict)
   for lot in lots {
-    standing = state.book.standing(lot) else continue
+    standing = state.book.standing(paddle, lot) else continue
     reply.add("\nlot={lot} {standing_words(standing)}")
   }
 
@@ -38,4 +42,16 @@ fn verdict_line(state: State, caller: Caller, verdict: Verdict) -> Text {
   "{word} last={state.last_number(caller)}"
 }
 
-fn standing_words(standing: Standing) -> Text { "next={standing.next}" }
+fn standing_words(standing: Standing) -> Text {
+  "you={standing.position.name} price={amount_word(standing.price)} "
+    + "next={amount_word(standing.next)} reserve={reserve_word(standing.is_reserve_met)} "
+    + "max={amount_word(standing.own_maximum)}"
+}
+
+fn amount_word(amount: Amount?) -> Text {
+  if amount is some(known) { "{known}" } else { "none" }
+}
+
+fn reserve_word(is_met: Bool) -> Str {
+  if is_met { "met" } else { "unmet" }
+}

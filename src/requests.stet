@@ -21,6 +21,7 @@ pub type RequestNumber = Int where 1 <= it
 pub type Command =
   | list_lot(lot: LotNumber, opening: Amount, reserve: Amount)
   | register(paddle: Paddle, token: TokenHash)
+  | bid(paddle: Paddle, lot: LotNumber, maximum: Amount)
 
 pub type Query = ask(paddle: Paddle, lot: LotNumber)
 
@@ -30,6 +31,7 @@ pub type Action = command(Command) | query(Query)
 pub fn Command.caller(self) -> Caller {
   match self {
     :list_lot(_, _, _) | :register(_, _) => :staff
+    :bid(paddle, _, _) => :bidder(paddle)
   }
 }
 

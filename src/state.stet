@@ -54,16 +54,17 @@ pub fn State.handle(
     return if stamp == latest.stamp { latest.verdict } else { :stale }
   }
 
-  verdict = @run(command)
+  // A refusal gets a receipt too, so that a late copy can't succeed once things have changed.
+  var verdict = Verdict.ok
+  @run(command) catch reason { verdict = :refused(reason) }
   @receipts.put(caller.key(), Receipt { stamp, verdict })
   verdict
 }
 
-fn State.run(edit self, command: Command) -> Verdict {
+fn State.run(edit self, command: Command) {
   match command {
     :list_lot(number, opening, reserve) => @book.list_lot(number, opening, reserve)
     :register(paddle, token) => @bidders.put(paddle, Bidder { token })
+    :bid(paddle, number, maximum) => @book.bid(paddle, number, maximum)
   }
-
-  :ok
 }
