@@ -5,12 +5,26 @@ import ./ladder { Amount, step_above }
 import ./lot { Lot, LotNumber, Offer, Paddle }
 import ./refusal { Refusal }
 
-// A bidder's latest maximum on a lot. It's kept after it has been outbid.
-pub data Bid { maximum: Amount, order: Int }
+pub const max_group_size = 10
+
+// One bid can set every waiting bid going, so these limits bound the work of a single command.
+const max_links_per_bidder = 200
+const max_links = 100_000
+
+// A bidder's latest maximum on a lot. It's kept after it has been outbid. While it's waiting, it
+// has no effect on the lot.
+pub data Bid { maximum: Amount, order: Int, is_waiting: Bool }
+
+// Lots of which a bidder wants at most one, with their first choice first.
+pub type Group = List<LotNumber> where it.size <= max_group_size
+
+// Each lot of a group has one of these.
+pub data Link { group: Group }
 
 pub type Book {
   pub readonly lots: store.Table<LotNumber, Lot> = store.Table(),
   pub readonly bids: store.Table<(Paddle, LotNumber), Bid> = store.Table(),
+  pub readonly links: store.Table<(Paddle, LotNumber), Link> = store.Table(),
   pub readonly bids_accepted: Int = 0,
 }
 
@@ -22,13 +36,13 @@ pub fn Book.new() -> Book { Book {} }
 
 // Adds a lot, or corrects its terms.
 pub fn Book.list_lot(edit self, number: LotNumber, opening: Amount, reserve: Amount) {
-  if @lots.get(number) is some(lot) and lot.lead is not none { fail Refusal.has_bids }
+  if @lots.get(number) is some(lot) and lot.has_bids { fail Refusal.has_bids }
   @lots.put(number, Lot(opening, reserve))
 }
 
 // ## What a bidder sees
 
-pub type Position = no_bid | leading | outbid
+pub type Position = no_bid | leading | waiting | outbid
 
 // All that a bidder is told about a lot.
 pub data Standing {
@@ -46,7 +60,7 @@ pub fn Book.standing(self, paddle: Paddle, number: LotNumber) -> Standing? {
   position: Position = match own {
     none => :no_bid
     some(_) if lot.is_led_by(paddle) => :leading
-    some(_) => :outbid
+    some(bid) => if bid.is_waiting { :waiting } else { :outbid }
   }
 
   Standing {
@@ -64,14 +78,74 @@ fn next_acceptable(lot: Lot, own: Bid?) -> Int {
   if own is some(bid) { max(asking, step_above(bid.maximum)) } else { asking }
 }
 
+// ## Links
+
+// A lot that isn't linked is a group by itself.
+pub fn Book.group(self, paddle: Paddle, number: LotNumber) -> Group {
+  if @links.get((paddle, number)) is some(link) { link.group } else { [number] }
+}
+
+pub fn Book.leads(self, paddle: Paddle, number: LotNumber) -> Bool {
+  @lots.get(number) is some(lot) and lot.is_led_by(paddle)
+}
+
+// From now on, the bidder leads on at most one of these lots. A group can be reordered, extended
+// or joined to another, but never split.
+pub fn Book.link(edit self, paddle: Paddle, group: Group) {
+  if not group.all(number => @lots.has(number)) { fail Refusal.no_lot }
+  if not group.all(number => @group(paddle, number).all(other => group.has(other))) {
+    fail Refusal.splits_group
+  }
+
+  if group.count(number => @leads(paddle, number)) > 1 { fail Refusal.leads_several }
+
+  added = group.count(number => not @links.has((paddle, number)))
+  if @links.count_under(paddle) + added > max_links_per_bidder
+      or @links.size() + added > max_links {
+    fail Refusal.too_many
+  }
+
+  for number in group { @links.put((paddle, number), Link { group }) }
+}
+
 // ## Bidding
 
 pub fn Book.bid(edit self, paddle: Paddle, number: LotNumber, maximum: Amount) {
   var lot = @lots.get(number) else fail Refusal.no_lot
   if maximum < next_acceptable(lot, @bids.get((paddle, number))) { fail Refusal.too_low }
 
-  @bids_accepted += 1
-  @bids.put((paddle, number), Bid { maximum, order: @bids_accepted })
-  _ = lot.compete(Offer { paddle, maximum, order: @bids_accepted })
+  lot.note_bid()
   @lots.put(number, lot)
+  @bids_accepted += 1
+  @bids.put((paddle, number), Bid { maximum, order: @bids_accepted, is_waiting: true })
+
+  // A leader's raise has no reason to wait, and displaces nobody.
+  if @leads(paddle, number) { _ = @enter(paddle, number) } else { @settle(paddle, number) }
+}
+
+// Bids for this bidder's group, then for the group of whoever loses, and so on. Each round has at
+// most one loser, so no other group needs looking at.
+fn Book.settle(edit self, first_paddle: Paddle, first_number: LotNumber) {
+  var paddle = first_paddle, number = first_number
+  loop {
+    number = @next_choice(paddle, number) else return
+    paddle = @enter(paddle, number) else return
+  }
+}
+
+// The lot to bid on next in this lot's group. There's none while the bidder leads on one of them.
+fn Book.next_choice(self, paddle: Paddle, number: LotNumber) -> LotNumber? {
+  group = @group(paddle, number)
+  if group.any(other => @leads(paddle, other)) { return none }
+  group.first_where(other => @bids.get((paddle, other)) is some(bid) and bid.is_waiting)
+}
+
+// Puts a waiting bid into the bidding. Returns whoever lost, if anyone did.
+fn Book.enter(edit self, paddle: Paddle, number: LotNumber) -> Paddle? {
+  bid = @bids.get((paddle, number)) else panic("only a bid that's in the book is entered")
+  var lot = @lots.get(number) else panic("every bid is on a listed lot")
+  loser = lot.compete(Offer { paddle, maximum: bid.maximum, order: bid.order })
+  @lots.put(number, lot)
+  @bids.put((paddle, number), Bid { ..bid, is_waiting: false })
+  loser
 }

@@ -136,6 +136,35 @@ test "a copy of a refused bid stays refused" {
   })
 }
 
+test "a reply about a linked lot covers its whole group" {
+  with_sale(() => {
+    expect bidder(ann, "1 LINK 2 1").starts_with("ok last=1\nlot=2 you=no_bid")
+    _ = bidder(ann, "2 BID 2 300")
+    expect bidder(ann, "3 BID 1 200") == """
+      ok last=3
+      lot=2 you=leading price=100 next=320 reserve=met max=300
+      lot=1 you=waiting price=none next=220 reserve=unmet max=200
+      """
+
+    _ = bidder(bob, "1 BID 2 400")
+    expect bidder(ann, "4 ASK 2") == """
+      ok last=3
+      lot=2 you=outbid price=320 next=340 reserve=met max=300
+      lot=1 you=leading price=100 next=220 reserve=met max=200
+      """
+  })
+}
+
+test "a link names from two to ten different lots" {
+  with_sale(() => {
+    for lots in ["1", "1 1", "1 x", "1 2 3 4 5 6 7 8 9 10 11"] {
+      expect bidder(ann, "1 LINK {lots}") == "bad"
+    }
+
+    expect bidder(ann, "1 LINK 1 2 3 4 5 6 7 8 9 10").starts_with("no_lot last=1")
+  })
+}
+
 test "a lot's terms are fixed by its first bid" {
   with_sale(() => {
     _ = bidder(ann, "1 BID 1 300")

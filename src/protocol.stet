@@ -1,5 +1,6 @@
 // Reads requests. README.md describes them.
 import sha256
+import ./book { Group }
 import ./ladder { Amount }
 import ./lot { LotNumber, Paddle }
 import ./requests { Action, Request, RequestNumber, Stamp }
@@ -45,9 +46,21 @@ fn parse_staff_action(words: [Str]) -> Action? {
 fn parse_bidder_action(paddle: Paddle, words: [Str]) -> Action? {
   match words {
     ["BID", lot, maximum] => :command(:bid(paddle, try parse_lot(lot), try parse_amount(maximum)))
+    ["LINK", _, _, ..] => :command(:link(paddle, try parse_group(words[1..])))
     ["ASK", lot] => :query(:ask(paddle, try parse_lot(lot)))
     else => none
   }
+}
+
+fn parse_group(words: [Str]) -> Group? {
+  var lots = List<LotNumber>()
+  for word in words {
+    lot = try parse_lot(word)
+    if lots.has(lot) { return none }
+    lots.push(lot)
+  }
+
+  Group.of(lots)
 }
 
 fn parse_paddle(word: Str) -> Paddle? { Paddle.of(try word.parse_digits(10)) }

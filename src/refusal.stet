@@ -1,5 +1,8 @@
 // Why a request was refused. The caller is sent the case's name.
 pub type Refusal =
-  | no_lot    // There's no lot with that number.
-  | too_low   // The maximum is less than the next acceptable bid.
-  | has_bids  // The lot's terms can't change, because someone has bid on it.
+  | no_lot         // There's no lot with that number.
+  | too_low        // The maximum is less than the next acceptable bid.
+  | has_bids       // The lot's terms can't change, because someone has bid on it.
+  | splits_group   // The link leaves out a lot that's already linked to one of its lots.
+  | leads_several  // The bidder already leads on more than one of the link's lots.
+  | too_many       // The bidder, or the sale, would have too many linked lots.

@@ -8,7 +8,8 @@ import ./state { State }
 pub fn to_command(state: State, command: Command, verdict: Verdict) -> Text {
   match command {
     :list_lot(_, _, _) | :register(_, _) => verdict_line(state, :staff, verdict)
-    :bid(paddle, lot, _) => to_bidder(state, paddle, verdict, [lot])
+    :bid(paddle, lot, _) => to_bidder(state, paddle, verdict, state.book.group(paddle, lot))
+    :link(paddle, group) => to_bidder(state, paddle, verdict, group)
   }
 }
 
@@ -16,7 +17,7 @@ pub fn to_query(state: State, query: Query) -> Text {
   match query {
     :ask(paddle, lot) => {
       verdict: Verdict = if state.book.lots.has(lot) { :ok } else { :refused(:no_lot) }
-      to_bidder(state, paddle, verdict, [lot])
+      to_bidder(state, paddle, verdict, state.book.group(paddle, lot))
     }
   }
 }

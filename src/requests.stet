@@ -1,4 +1,5 @@
 // What callers can ask for, and how it can turn out.
+import ./book { Group }
 import ./ladder { Amount }
 import ./lot { LotNumber, Paddle }
 import ./refusal { Refusal }
@@ -22,6 +23,7 @@ pub type Command =
   | list_lot(lot: LotNumber, opening: Amount, reserve: Amount)
   | register(paddle: Paddle, token: TokenHash)
   | bid(paddle: Paddle, lot: LotNumber, maximum: Amount)
+  | link(paddle: Paddle, group: Group)
 
 pub type Query = ask(paddle: Paddle, lot: LotNumber)
 
@@ -31,7 +33,7 @@ pub type Action = command(Command) | query(Query)
 pub fn Command.caller(self) -> Caller {
   match self {
     :list_lot(_, _, _) | :register(_, _) => :staff
-    :bid(paddle, _, _) => :bidder(paddle)
+    :bid(paddle, _, _) | :link(paddle, _) => :bidder(paddle)
   }
 }
 

@@ -66,5 +66,6 @@ fn State.run(edit self, command: Command) {
     :list_lot(number, opening, reserve) => @book.list_lot(number, opening, reserve)
     :register(paddle, token) => @bidders.put(paddle, Bidder { token })
     :bid(paddle, number, maximum) => @book.bid(paddle, number, maximum)
+    :link(paddle, group) => @book.link(paddle, group)
   }
 }

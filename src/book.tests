@@ -1,0 +1,121 @@
+const ann: Paddle = 1
+const bob: Paddle = 2
+const cy: Paddle = 3
+
+// Every lot opens at 100, and has no higher minimum.
+fn book_of(lot_count: LotNumber) -> Book {
+  var book = Book.new()
+  for number in 1..=lot_count { book.list_lot(number, 100, 100) }
+
+  book
+}
+
+fn Book.positions(self, paddle: Paddle) -> List<Position> {
+  @lots.all().keys().filter_map(number => @standing(paddle, number)?.position)
+}
+
+fn Book.price(self, number: LotNumber) -> Amount? { @standing(ann, number)?.price }
+
+// Ann wants one of lots 1, 2 and 3, in that order, for at most 300.
+fn book_with_group() -> Book {
+  var book = book_of(4)
+  book.link(ann, [1, 2, 3])
+  for number in [1, 3, 2] { book.bid(ann, number, 300) }
+
+  book
+}
+
+test "a waiting bid has no effect on its lot, except to fix its terms" {
+  var book = book_with_group()
+  expect book.positions(ann) == [:leading, :waiting, :waiting, :no_bid]
+  expect book.standing(bob, 2) == book.standing(bob, 4)
+  expect book.list_lot(2, 400, 400) fails :has_bids
+}
+
+test "a bidder who is outbid moves to their next choice, until one leads or none is left" {
+  var book = book_with_group()
+  book.bid(bob, 2, 400)
+  book.bid(bob, 1, 400)
+  expect book.positions(ann) == [:outbid, :outbid, :leading, :no_bid]
+  expect book.price(2) == 320
+
+  book.bid(bob, 3, 400)
+  expect book.positions(ann) == [:outbid, :outbid, :outbid, :no_bid]
+  book.bid(ann, 2, 500)
+  expect book.positions(ann) == [:outbid, :leading, :outbid, :no_bid]
+}
+
+test "a new bid on a first choice waits, since a lead is never given up" {
+  var book = book_with_group()
+  book.bid(bob, 1, 400)
+  book.bid(ann, 1, 900)
+  expect book.positions(ann) == [:waiting, :leading, :waiting, :no_bid]
+
+  book.bid(cy, 2, 400)
+  expect book.positions(ann) == [:leading, :outbid, :waiting, :no_bid]
+}
+
+test "a leader's raise doesn't wait, or move the price" {
+  var book = book_with_group()
+  book.bid(ann, 1, 900)
+  expect book.price(1) == 100
+  book.bid(bob, 1, 400)
+  expect book.positions(ann) == [:leading, :waiting, :waiting, :no_bid]
+}
+
+test "a waiting maximum beats an equal one that was accepted after it" {
+  var book = book_with_group()
+  book.bid(bob, 2, 300)
+  book.bid(cy, 1, 400)
+  expect book.leads(ann, 2) and book.price(2) == 300
+}
+
+test "one bid can move several groups, and come back to outbid its owner" {
+  var book = book_of(2)
+  for paddle in [ann, bob] { book.link(paddle, [1, 2]) }
+
+  book.bid(ann, 1, 200)
+  book.bid(ann, 2, 900)
+  book.bid(bob, 2, 200)
+  book.bid(bob, 1, 900)
+  book.bid(cy, 1, 300)
+  expect book.positions(ann) == [:outbid, :leading]
+  expect book.positions(bob) == [:leading, :outbid]
+  expect book.positions(cy) == [:outbid, :no_bid]
+}
+
+test "a lead below the seller's minimum keeps the group's other bids waiting" {
+  var book = book_of(2)
+  book.list_lot(1, 100, 900)
+  book.link(ann, [1, 2])
+  for number in [1, 2] { book.bid(ann, number, 300) }
+
+  expect book.positions(ann) == [:leading, :waiting]
+}
+
+test "lots can't be linked once the bidder leads on two of them" {
+  var book = book_of(3)
+  for number in [1, 2] { book.bid(ann, number, 300) }
+
+  expect book.link(ann, [1, 2]) fails :leads_several
+  book.link(ann, [3, 1])
+  expect book.link(ann, [1, 2, 3]) fails :leads_several
+}
+
+test "a group can be extended and reordered, but not split" {
+  var book = book_with_group()
+  expect book.link(ann, [3, 4]) fails :splits_group
+  expect book.link(ann, [1, 2]) fails :splits_group
+  book.link(ann, [4, 3, 2, 1])
+  book.bid(bob, 1, 400)
+  expect book.positions(ann) == [:outbid, :waiting, :leading, :no_bid]
+}
+
+test "a bidder can link only so many lots" {
+  var book = book_of(202)
+  for first in 1..200 by 2 { book.link(ann, [first, first + 1]) }
+
+  expect book.link(ann, [1, 2, 201]) fails :too_many
+  book.link(ann, [1, 2, 3, 4])
+  book.link(bob, [201, 202])
+}
