@@ -26,16 +26,29 @@ pub type Book {
   pub readonly bids: store.Table<(Paddle, LotNumber), Bid> = store.Table(),
   pub readonly links: store.Table<(Paddle, LotNumber), Link> = store.Table(),
   pub readonly bids_accepted: Int = 0,
+  pub readonly is_closed: Bool = false,
 }
 
 pub Book is store.Tables
 
 pub fn Book.new() -> Book { Book {} }
 
+// ## Closing
+
+// Ends the bidding for good. A link can join any lots, so they all close together.
+pub fn Book.close(edit self) { @is_closed = true }
+
+// Returns a lot with its leader's maximum, which even staff can't see while the bidding is open.
+pub fn Book.sheet(self, number: LotNumber) -> Lot {
+  if not @is_closed { fail Refusal.still_open }
+  @lots.get(number) else fail Refusal.no_lot
+}
+
 // ## Lots
 
 // Adds a lot, or corrects its terms.
 pub fn Book.list_lot(edit self, number: LotNumber, opening: Amount, reserve: Amount) {
+  if @is_closed { fail Refusal.closed }
   if @lots.get(number) is some(lot) and lot.has_bids { fail Refusal.has_bids }
   @lots.put(number, Lot(opening, reserve))
 }
@@ -48,7 +61,7 @@ pub type Position = no_bid | leading | waiting | outbid
 pub data Standing {
   position: Position,
   price: Amount?,  // There's none until someone leads.
-  next: Amount?,   // The least that this bidder may bid, or none if no amount is high enough.
+  next: Amount?,   // The least that this bidder may bid, or none if no bid would be accepted.
   is_reserve_met: Bool,
   own_maximum: Amount?,
 }
@@ -66,7 +79,7 @@ pub fn Book.standing(self, paddle: Paddle, number: LotNumber) -> Standing? {
   Standing {
     position,
     price: lot.lead?.price,
-    next: Amount.of(next_acceptable(lot, own)),
+    next: if @is_closed { none } else { Amount.of(next_acceptable(lot, own)) },
     is_reserve_met: lot.is_reserve_met(),
     own_maximum: own?.maximum,
   }
@@ -92,6 +105,7 @@ pub fn Book.leads(self, paddle: Paddle, number: LotNumber) -> Bool {
 // From now on, the bidder leads on at most one of these lots. A group can be reordered, extended
 // or joined to another, but never split.
 pub fn Book.link(edit self, paddle: Paddle, group: Group) {
+  if @is_closed { fail Refusal.closed }
   if not group.all(number => @lots.has(number)) { fail Refusal.no_lot }
   if not group.all(number => @group(paddle, number).all(other => group.has(other))) {
     fail Refusal.splits_group
@@ -111,6 +125,7 @@ pub fn Book.link(edit self, paddle: Paddle, group: Group) {
 // ## Bidding
 
 pub fn Book.bid(edit self, paddle: Paddle, number: LotNumber, maximum: Amount) {
+  if @is_closed { fail Refusal.closed }
   var lot = @lots.get(number) else fail Refusal.no_lot
   if maximum < next_acceptable(lot, @bids.get((paddle, number))) { fail Refusal.too_low }
 

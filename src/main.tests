@@ -172,6 +172,28 @@ test "a lot's terms are fixed by its first bid" {
   })
 }
 
+test "closing ends the bidding, and shows staff the leaders' maximums" {
+  with_sale(() => {
+    _ = bidder(ann, "1 BID 1 300")
+    _ = bidder(ann, "2 BID 3 200")
+    expect staff("7 SHEET 1") == "still_open last=6"
+    expect staff("7 CLOSE") == "ok last=7"
+
+    expect bidder(bob, "1 BID 1 900")
+      == "closed last=1\nlot=1 you=no_bid price=100 next=none reserve=met max=none"
+    expect bidder(bob, "2 LINK 1 2").starts_with("closed")
+    expect bidder(ann, "2 BID 3 200").starts_with("ok")
+    expect staff("8 LOT 4 100 100") == "closed last=8"
+
+    expect staff("9 SHEET 1") == "ok last=8\nlot=1 leader=11 price=100 reserve=met max=300"
+    expect staff("9 SHEET 2") == "ok last=8\nlot=2 leader=none price=none reserve=unmet max=none"
+    expect staff("9 SHEET 3") == "ok last=8\nlot=3 leader=11 price=100 reserve=unmet max=200"
+    expect staff("9 SHEET 4") == "no_lot last=8"
+    expect bidder(bob, "3 SHEET 1") == "bad"
+    expect send("thief", token_of(bob), "staff 9 SHEET 1") == "denied"
+  })
+}
+
 test "of equal maximums that come at once, each with a copy, one leads and is told so" {
   with_sale(() => {
     replies = simulate(only: [], () => tasks.map_index(4, i => {

@@ -39,6 +39,8 @@ fn parse_staff_action(words: [Str]) -> Action? {
     }
     ["BIDDER", paddle, token] =>
       :command(:register(try parse_paddle(paddle), try tokens.hash(token)))
+    ["CLOSE"] => :command(:close)
+    ["SHEET", lot] => :query(:sheet(try parse_lot(lot)))
     else => none
   }
 }

@@ -6,3 +6,5 @@ pub type Refusal =
   | splits_group   // The link leaves out a lot that's already linked to one of its lots.
   | leads_several  // The bidder already leads on more than one of the link's lots.
   | too_many       // The bidder, or the sale, would have too many linked lots.
+  | closed         // The bidding has ended.
+  | still_open     // The bidding hasn't ended, so the maximums are still secret.

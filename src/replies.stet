@@ -1,13 +1,13 @@
 // Words the replies. README.md describes them.
 import ./book { Standing }
 import ./ladder { Amount }
-import ./lot { LotNumber, Paddle }
+import ./lot { Lot, LotNumber, Paddle }
 import ./requests { Caller, Command, Query, Verdict }
 import ./state { State }
 
 pub fn to_command(state: State, command: Command, verdict: Verdict) -> Text {
   match command {
-    :list_lot(_, _, _) | :register(_, _) => verdict_line(state, :staff, verdict)
+    :list_lot(_, _, _) | :register(_, _) | :close => verdict_line(state, :staff, verdict)
     :bid(paddle, lot, _) => to_bidder(state, paddle, verdict, state.book.group(paddle, lot))
     :link(paddle, group) => to_bidder(state, paddle, verdict, group)
   }
@@ -18,6 +18,13 @@ pub fn to_query(state: State, query: Query) -> Text {
     :ask(paddle, lot) => {
       verdict: Verdict = if state.book.lots.has(lot) { :ok } else { :refused(:no_lot) }
       to_bidder(state, paddle, verdict, state.book.group(paddle, lot))
+    }
+    :sheet(number) => {
+      lot = state.book.sheet(number) catch reason {
+        return verdict_line(state, :staff, :refused(reason))
+      }
+
+      "{verdict_line(state, :staff, :ok)}\nlot={number} {sheet_words(lot)}"
     }
   }
 }
@@ -47,6 +54,12 @@ fn standing_words(standing: Standing) -> Text {
   "you={standing.position.name} price={amount_word(standing.price)} "
     + "next={amount_word(standing.next)} reserve={reserve_word(standing.is_reserve_met)} "
     + "max={amount_word(standing.own_maximum)}"
+}
+
+fn sheet_words(lot: Lot) -> Text {
+  lead = lot.lead else return "leader=none price=none reserve=unmet max=none"
+  "leader={lead.offer.paddle} price={lead.price} reserve={reserve_word(lot.is_reserve_met())} "
+    + "max={lead.offer.maximum}"
 }
 
 fn amount_word(amount: Amount?) -> Text {

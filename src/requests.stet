@@ -22,17 +22,18 @@ pub type RequestNumber = Int where 1 <= it
 pub type Command =
   | list_lot(lot: LotNumber, opening: Amount, reserve: Amount)
   | register(paddle: Paddle, token: TokenHash)
+  | close
   | bid(paddle: Paddle, lot: LotNumber, maximum: Amount)
   | link(paddle: Paddle, group: Group)
 
-pub type Query = ask(paddle: Paddle, lot: LotNumber)
+pub type Query = ask(paddle: Paddle, lot: LotNumber) | sheet(lot: LotNumber)
 
 pub type Action = command(Command) | query(Query)
 
 // Whose token has to come with the command.
 pub fn Command.caller(self) -> Caller {
   match self {
-    :list_lot(_, _, _) | :register(_, _) => :staff
+    :list_lot(_, _, _) | :register(_, _) | :close => :staff
     :bid(paddle, _, _) | :link(paddle, _) => :bidder(paddle)
   }
 }
@@ -41,6 +42,7 @@ pub fn Action.caller(self) -> Caller {
   match self {
     :command(command) => command.caller()
     :query(:ask(paddle, _)) => :bidder(paddle)
+    :query(:sheet(_)) => :staff
   }
 }
 

@@ -65,6 +65,7 @@ fn State.run(edit self, command: Command) {
   match command {
     :list_lot(number, opening, reserve) => @book.list_lot(number, opening, reserve)
     :register(paddle, token) => @bidders.put(paddle, Bidder { token })
+    :close => @book.close()
     :bid(paddle, number, maximum) => @book.bid(paddle, number, maximum)
     :link(paddle, group) => @book.link(paddle, group)
   }
