@@ -244,6 +244,19 @@ test "a token works only for its owner, and only until staff replace it" {
   })
 }
 
+// Sends a request from 150 terminals at once, and returns how many were told to retry.
+fn flood(token: Str, line: Str) -> Int {
+  tasks.map_index(150, i => send("flood-{i}", token, line)).count(reply => reply == "retry")
+}
+
+test "a bidder who floods the server is slowed, and nobody can get another slowed" {
+  with_sale(() => {
+    expect flood(token_of(bob), "{ann} 1 ASK 1") == 0
+    expect flood(token_of(ann), "{ann} 1 ASK 1") == 50
+    expect bidder(bob, "1 BID 1 300").starts_with("ok")
+  })
+}
+
 test "a reply repeats its request, without the token" {
   with_server(() => {
     expect exchange("desk", "{staff_token} staff HELLO\r\n") == "staff HELLO\nbad\n"
