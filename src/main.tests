@@ -219,6 +219,50 @@ test "bids and their numbers survive a power failure" {
   })
 }
 
+// This runs many times, each with a different fault inside `simulate`: a crash, a power loss, a
+// full disk or a failed sync, at each write and sync in turn.
+test "whatever fails, a bid and the moves that it causes are kept together, and once" {
+  with_sale(() => {
+    for request in ["1 LINK 1 2", "2 BID 1 300", "3 BID 2 300"] { _ = bidder(ann, request) }
+
+    reply = simulate(() => bidder(bob, "1 BID 1 400"))
+
+    before = """
+      ok last=3
+      lot=1 you=leading price=100 next=320 reserve=met max=300
+      lot=2 you=waiting price=none next=320 reserve=unmet max=300
+      """
+    after = """
+      ok last=3
+      lot=1 you=outbid price=320 next=340 reserve=met max=300
+      lot=2 you=leading price=100 next=320 reserve=met max=300
+      """
+    seen = bidder(ann, "4 ASK 1")
+    expect seen == after or (seen == before and not reply.starts_with("ok"))
+
+    expect bidder(bob, "1 BID 1 400")
+      == "ok last=1\nlot=1 you=leading price=320 next=420 reserve=met max=400"
+    power_loss()
+    start([])
+    expect bidder(ann, "5 ASK 1") == after
+  })
+}
+
+test "a bidder whose linked bids race with a rival's leads on exactly one lot" {
+  with_sale(() => {
+    for request in ["1 LINK 1 2 3", "2 BID 1 300", "3 BID 2 300"] { _ = bidder(ann, request) }
+
+    racers = [(ann, "4 BID 3 300"), (bob, "1 BID 1 400"), (cy, "1 BID 2 400")]
+    _ = simulate(only: [], () => tasks.map(racers, ((paddle, request)) => bidder(paddle, request)))
+    expect bidder(ann, "5 ASK 1") == """
+      ok last=4
+      lot=1 you=outbid price=320 next=340 reserve=met max=300
+      lot=2 you=outbid price=320 next=340 reserve=met max=300
+      lot=3 you=leading price=250 next=320 reserve=met max=300
+      """
+  })
+}
+
 test "a bid that can't be saved isn't confirmed or shown, and can be sent again" {
   with_sale(() => {
     set_disk_fault(:full)

@@ -1,0 +1,60 @@
+import ./protocol
+import ./replies
+
+const staff_token: TokenHash = [0; 32]
+
+fn token_of(caller: Caller) -> TokenHash { [u8(caller.key()); 32] }
+
+// Handles a command that comes with its caller's token, and returns the reply.
+fn State.deliver(edit self, line: Str) -> Text {
+  request = protocol.parse(line) else panic("the line is a request")
+  :command(command) = request.action else panic("the line is a command")
+  credentials = Credentials { given: token_of(command.caller()), staff: staff_token }
+  verdict = @handle(credentials, request.stamp, command) else panic("the token is right")
+  replies.to_command(self, command, verdict)
+}
+
+// Bidders 1 and 2, and lots 1 and 2, which both have a minimum of 250.
+fn small_sale() -> State {
+  var state = State {}
+  for n in 1..=2 {
+    state.bidders.put(n, Bidder { token: token_of(:bidder(n)) })
+    _ = state.deliver("staff {n} LOT {n} 100 250")
+  }
+
+  state
+}
+
+fn State.all_standings(self) -> List<book.Standing?> {
+  [(1, 1), (1, 2), (2, 1), (2, 2)].map(((paddle, lot)) => @book.standing(paddle, lot))
+}
+
+const sample_commands: List<Text> = ["BID 1 200", "BID 1 300", "BID 2 200", "BID 2 900", "LINK 1 2"]
+
+type SamplePaddle = Int where 1 <= it <= 2
+type SampleNumber = Int where 1 <= it <= 9
+type SampleCommand = Int where 0 <= it < 5
+data Packet { paddle: SamplePaddle, number: SampleNumber, command: SampleCommand }
+
+fn Packet.line(self) -> Text { "{@paddle} {@number} {sample_commands[@command]}" }
+
+test "copies of every earlier packet, after each new one, change no reply and no standing" (
+  packets: List<Packet>,
+) {
+  var clean = small_sale(), noisy = small_sale()
+  for i, packet in packets {
+    expect noisy.deliver(packet.line()) == clean.deliver(packet.line())
+    for earlier in reverse packets[..i + 1] { _ = noisy.deliver(earlier.line()) }
+
+    expect noisy.all_standings() == clean.all_standings()
+  }
+}
+
+test "a command whose token was replaced while it waited changes nothing" {
+  var state = small_sale()
+  _ = state.deliver("staff 3 BIDDER 1 {"a".repeat(32)}")
+  credentials = Credentials { given: token_of(:bidder(1)), staff: staff_token }
+  expect state.handle(credentials, Stamp { number: 1, fingerprint: [0; 32] }, :bid(1, 1, 300))
+    is none
+  expect state.all_standings() == small_sale().all_standings()
+}
