@@ -1,5 +1,7 @@
 // The auctioneer's book, which has the lots of one sale and the bids on them. A method that refuses
 // leaves the book as it was.
+part book_rules
+
 import server/store
 import ./ladder { Amount, step_above }
 import ./lot { Lot, LotNumber, Offer, Paddle }
@@ -48,6 +50,9 @@ pub fn Book.sheet(self, number: LotNumber) -> Lot {
 
 // Adds a lot, or corrects its terms.
 pub fn Book.list_lot(edit self, number: LotNumber, opening: Amount, reserve: Amount) {
+  claim if (old self).is_valid() { @is_valid() }
+  claim if fails { identical(self, old self) }
+
   if @is_closed { fail Refusal.closed }
   if @lots.get(number) is some(lot) and lot.has_bids { fail Refusal.has_bids }
   @lots.put(number, Lot(opening, reserve))
@@ -105,6 +110,9 @@ pub fn Book.leads(self, paddle: Paddle, number: LotNumber) -> Bool {
 // From now on, the bidder leads on at most one of these lots. A group can be reordered, extended
 // or joined to another, but never split.
 pub fn Book.link(edit self, paddle: Paddle, group: Group) {
+  claim if (old self).is_valid() { @is_valid() }
+  claim if fails { identical(self, old self) }
+
   if @is_closed { fail Refusal.closed }
   if not group.all(number => @lots.has(number)) { fail Refusal.no_lot }
   if not group.all(number => @group(paddle, number).all(other => group.has(other))) {
@@ -119,12 +127,44 @@ pub fn Book.link(edit self, paddle: Paddle, group: Group) {
     fail Refusal.too_many
   }
 
-  for number in group { @links.put((paddle, number), Link { group }) }
+  // Of any two lots in the group, then, the bidder leads on at most one.
+  prove every a in group, b in group {
+    if @is_leader(paddle, a) and @is_leader(paddle, b) { a == b }
+  }
+
+  put_group(edit @links, paddle, group)
+}
+
+fn put_group(edit links: store.Table<(Paddle, LotNumber), Link>, paddle: Paddle, group: Group) {
+  claim every owner: Paddle, number: LotNumber {
+    links.row((owner, number))
+      == if owner == paddle and group.has(number) {
+        some(Link { group })
+      } else {
+        (old links).row((owner, number))
+      }
+  }
+
+  for done, number in group {
+    invariant every owner: Paddle, other: LotNumber {
+      links.row((owner, other))
+        == if owner == paddle and group[..done].has(other) {
+          some(Link { group })
+        } else {
+          (old links).row((owner, other))
+        }
+    }
+
+    links.put((paddle, number), Link { group })
+  }
 }
 
 // ## Bidding
 
 pub fn Book.bid(edit self, paddle: Paddle, number: LotNumber, maximum: Amount) {
+  claim if (old self).is_valid() { @is_valid() }
+  claim if fails { identical(self, old self) }
+
   if @is_closed { fail Refusal.closed }
   var lot = @lots.get(number) else fail Refusal.no_lot
   if maximum < next_acceptable(lot, @bids.get((paddle, number))) { fail Refusal.too_low }
@@ -132,19 +172,30 @@ pub fn Book.bid(edit self, paddle: Paddle, number: LotNumber, maximum: Amount) {
   lot.note_bid()
   @lots.put(number, lot)
   @bids_accepted += 1
-  @bids.put((paddle, number), Bid { maximum, order: @bids_accepted, is_waiting: true })
+  offer = Offer { paddle, maximum, order: @bids_accepted }
 
-  // A leader's raise has no reason to wait, and displaces nobody.
-  if @leads(paddle, number) { _ = @enter(paddle, number) } else { @settle(paddle, number) }
+  if @leads(paddle, number) {
+    _ = @enter(number, offer)  // A leader's raise has no reason to wait, and displaces nobody.
+  } else {
+    @bids.put((paddle, number), Bid { maximum, order: offer.order, is_waiting: true })
+    @settle(paddle, number)
+  }
 }
 
 // Bids for this bidder's group, then for the group of whoever loses, and so on. Each round has at
 // most one loser, so no other group needs looking at.
 fn Book.settle(edit self, first_paddle: Paddle, first_number: LotNumber) {
+  claim if (old self).is_valid_but_for(first_paddle, first_number) { @is_valid() }
+
   var paddle = first_paddle, number = first_number
   loop {
+    invariant if (old self).is_valid_but_for(first_paddle, first_number) {
+      @is_valid_but_for(paddle, number)
+    }
+
     number = @next_choice(paddle, number) else return
-    paddle = @enter(paddle, number) else return
+    bid = @bids.get((paddle, number)) else panic("the next choice has a bid")
+    paddle = @enter(number, Offer { paddle, maximum: bid.maximum, order: bid.order }) else return
   }
 }
 
@@ -155,12 +206,16 @@ fn Book.next_choice(self, paddle: Paddle, number: LotNumber) -> LotNumber? {
   group.first_where(other => @bids.get((paddle, other)) is some(bid) and bid.is_waiting)
 }
 
-// Puts a waiting bid into the bidding. Returns whoever lost, if anyone did.
-fn Book.enter(edit self, paddle: Paddle, number: LotNumber) -> Paddle? {
-  bid = @bids.get((paddle, number)) else panic("only a bid that's in the book is entered")
+// Puts an offer into the bidding. Returns whoever lost, if anyone did.
+fn Book.enter(edit self, number: LotNumber, offer: Offer) -> Paddle? {
   var lot = @lots.get(number) else panic("every bid is on a listed lot")
-  loser = lot.compete(Offer { paddle, maximum: bid.maximum, order: bid.order })
+  loser = lot.compete(offer)
   @lots.put(number, lot)
-  @bids.put((paddle, number), Bid { ..bid, is_waiting: false })
+  @bids.put((offer.paddle, number), Bid {
+    maximum: offer.maximum,
+    order: offer.order,
+    is_waiting: false,
+  })
+
   loser
 }

@@ -22,8 +22,13 @@ pub State is store.Tables
 pub const database = saved_state.Database<State>.new()
 
 pub State is saved_state.Stored {
-  fn rules(_before: State, _after: State, edit _tx: saved_state.Tx) {}
+  fn rules(before: State, after: State, edit _tx: saved_state.Tx) {
+    // Whatever code makes a change, the book that it saves keeps the rules in book_rules.stet.
+    proved require if before.book.is_valid() { after.book.is_valid() }
+  }
 }
+
+pub proof fn new_state_is_valid() { claim State {}.book.is_valid() }
 
 pub fn State.recognizes(self, caller: Caller, credentials: Credentials) -> Bool {
   expected = match caller {

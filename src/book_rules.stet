@@ -1,0 +1,99 @@
+// What's true of the book between commands. These read its rows, and call none of its code.
+part of book
+
+pub spec fn Book.is_valid(self) -> Bool {
+  @is_consistent() and @nobody_leads_twice_in_a_group() and @bids_wait_only_behind_a_lead()
+}
+
+// ## The rules
+
+// **Nobody is committed beyond their maximum.**
+pub spec fn Book.prices_are_within_maximums(self) -> Bool {
+  every number: LotNumber {
+    if @lots.row(number) is some(lot) and lot.lead is some(lead) {
+      @bids.row((lead.offer.paddle, number)) is some(bid)
+        and not bid.is_waiting
+        and lead.price <= bid.maximum
+        and lead.offer.maximum == bid.maximum
+        and lead.offer.order == bid.order
+    }
+  }
+}
+
+// **Nobody is committed to more than one lot in a linked group.**
+pub spec fn Book.nobody_leads_twice_in_a_group(self) -> Bool {
+  every paddle: Paddle, a: LotNumber, b: LotNumber {
+    if a != b and @are_linked(paddle, a, b) {
+      not (@is_leader(paddle, a) and @is_leader(paddle, b))
+    }
+  }
+}
+
+// **The highest maximum leads, and of equal ones, the first that was accepted.** A bid that's
+// waiting isn't in the running yet.
+pub spec fn Book.best_bids_lead(self) -> Bool {
+  every paddle: Paddle, number: LotNumber {
+    if @bids.row((paddle, number)) is some(bid) and not bid.is_waiting {
+      @lots.row(number) is some(lot)
+        and lot.lead is some(lead)
+        and lead.offer.maximum >= bid.maximum
+        and (lead.offer.maximum > bid.maximum or lead.offer.order <= bid.order)
+    }
+  }
+}
+
+// A bid waits only while its owner leads on a lot that's linked to it.
+pub spec fn Book.bids_wait_only_behind_a_lead(self) -> Bool {
+  every paddle: Paddle, number: LotNumber { not @is_stuck(paddle, number) }
+}
+
+// ## What the rules rest on
+
+spec fn Book.is_consistent(self) -> Bool {
+  @prices_are_within_maximums() and @best_bids_lead() and @bids_fit_their_lots() and @groups_agree()
+}
+
+spec fn Book.bids_fit_their_lots(self) -> Bool {
+  every paddle: Paddle, number: LotNumber {
+    if @bids.row((paddle, number)) is some(bid) {
+      bid.order <= @bids_accepted
+        and @lots.row(number) is some(lot)
+        and lot.has_bids
+        and bid.maximum >= lot.opening
+    }
+  }
+}
+
+// A lot is in its own group, and every lot of that group has the same one.
+spec fn Book.groups_agree(self) -> Bool {
+  every paddle: Paddle, a: LotNumber, b: LotNumber {
+    if @links.row((paddle, a)) is some(link) {
+      link.group.has(a) and (not link.group.has(b) or @links.row((paddle, b)) == some(link))
+    }
+  }
+}
+
+// ## Terms
+
+pub spec fn Book.is_leader(self, paddle: Paddle, number: LotNumber) -> Bool {
+  @lots.row(number) is some(lot) and lot.lead is some(lead) and lead.offer.paddle == paddle
+}
+
+pub spec fn Book.are_linked(self, paddle: Paddle, a: LotNumber, b: LotNumber) -> Bool {
+  @links.row((paddle, a)) is some(link) and link.group.has(b)
+}
+
+spec fn Book.is_stuck(self, paddle: Paddle, number: LotNumber) -> Bool {
+  @bids.row((paddle, number)) is some(bid) and bid.is_waiting and not any other: LotNumber {
+    @are_linked(paddle, number, other) and @is_leader(paddle, other)
+  }
+}
+
+// The book is like this partway through a bid, when one group may have no lead yet.
+spec fn Book.is_valid_but_for(self, paddle: Paddle, number: LotNumber) -> Bool {
+  @is_consistent() and @nobody_leads_twice_in_a_group() and every owner: Paddle, other: LotNumber {
+    if @is_stuck(owner, other) {
+      owner == paddle and (other == number or @are_linked(paddle, number, other))
+    }
+  }
+}
