@@ -73,6 +73,12 @@ pub data Standing {
 
 // Returns none if there's no such lot.
 pub fn Book.standing(self, paddle: Paddle, number: LotNumber) -> Standing? {
+  claim (result is not none) == (@lots.row(number) is not none)
+  claim if result is some(standing) and @is_valid() {
+    (standing.position is :leading) == @is_leader(paddle, number)
+      and standing.price == @lots.row(number)?.lead?.price
+  }
+
   lot = try @lots.get(number)
   own = @bids.get((paddle, number))
   position: Position = match own {
@@ -112,6 +118,16 @@ pub fn Book.leads(self, paddle: Paddle, number: LotNumber) -> Bool {
 pub fn Book.link(edit self, paddle: Paddle, group: Group) {
   claim if (old self).is_valid() { @is_valid() }
   claim if fails { identical(self, old self) }
+  claim identical(self, Book { ..old self, links: @links })
+
+  // The lots are all linked to each other, and no earlier link is undone.
+  claim if succeeds {
+    every a in group, b in group { @are_linked(paddle, a, b) }
+  }
+
+  claim every owner: Paddle, a: LotNumber, b: LotNumber {
+    if (old self).are_linked(owner, a, b) { @are_linked(owner, a, b) }
+  }
 
   if @is_closed { fail Refusal.closed }
   if not group.all(number => @lots.has(number)) { fail Refusal.no_lot }
@@ -164,6 +180,32 @@ fn put_group(edit links: store.Table<(Paddle, LotNumber), Link>, paddle: Paddle,
 pub fn Book.bid(edit self, paddle: Paddle, number: LotNumber, maximum: Amount) {
   claim if (old self).is_valid() { @is_valid() }
   claim if fails { identical(self, old self) }
+  claim identical(@links, old @links)
+
+  // The next acceptable bid that a bidder is told is exactly the least that's accepted.
+  claim succeeds == ((old self).standing(paddle, number)?.next is some(next) and maximum >= next)
+
+  // The maximum is recorded as it was given, and after every earlier one. No other changes.
+  claim if succeeds {
+    @offer_of(paddle, number) == Offer { paddle, maximum, order: @bids_accepted }
+      and @bids_accepted > old @bids_accepted
+  }
+
+  claim every owner: Paddle, other: LotNumber {
+    (owner == paddle and other == number)
+      or @offer_of(owner, other) == (old self).offer_of(owner, other)
+  }
+
+  // **Nobody bids against themselves.** A leader's raise leaves them leading at the same price,
+  // unless it's their first to cover the seller's minimum, and it touches no other lot.
+  claim if (old @lots).row(number) is some(was)
+      and was.lead is some(lead)
+      and lead.offer.paddle == paddle {
+    covers_reserve = succeeds and lead.offer.maximum < was.reserve <= maximum
+    @is_leader(paddle, number)
+      and @lots.row(number)?.lead?.price == (if covers_reserve { was.reserve } else { lead.price })
+      and @lots.differs_only_at(old @lots, number)
+  }
 
   if @is_closed { fail Refusal.closed }
   var lot = @lots.get(number) else fail Refusal.no_lot
@@ -186,11 +228,18 @@ pub fn Book.bid(edit self, paddle: Paddle, number: LotNumber, maximum: Amount) {
 // most one loser, so no other group needs looking at.
 fn Book.settle(edit self, first_paddle: Paddle, first_number: LotNumber) {
   claim if (old self).is_valid_but_for(first_paddle, first_number) { @is_valid() }
+  claim every owner: Paddle, other: LotNumber {
+    @offer_of(owner, other) == (old self).offer_of(owner, other)
+  }
 
   var paddle = first_paddle, number = first_number
   loop {
     invariant if (old self).is_valid_but_for(first_paddle, first_number) {
       @is_valid_but_for(paddle, number)
+    }
+
+    invariant every owner: Paddle, other: LotNumber {
+      @offer_of(owner, other) == (old self).offer_of(owner, other)
     }
 
     number = @next_choice(paddle, number) else return

@@ -83,6 +83,11 @@ pub spec fn Book.are_linked(self, paddle: Paddle, a: LotNumber, b: LotNumber) ->
   @links.row((paddle, a)) is some(link) and link.group.has(b)
 }
 
+// The bidder's maximum and its place in the order of acceptance, whether or not it's waiting.
+pub spec fn Book.offer_of(self, paddle: Paddle, number: LotNumber) -> Offer? {
+  @bids.row((paddle, number)).map(bid => Offer { paddle, maximum: bid.maximum, order: bid.order })
+}
+
 spec fn Book.is_stuck(self, paddle: Paddle, number: LotNumber) -> Bool {
   @bids.row((paddle, number)) is some(bid) and bid.is_waiting and not any other: LotNumber {
     @are_linked(paddle, number, other) and @is_leader(paddle, other)
@@ -96,4 +101,22 @@ spec fn Book.is_valid_but_for(self, paddle: Paddle, number: LotNumber) -> Bool {
       owner == paddle and (other == number or @are_linked(paddle, number, other))
     }
   }
+}
+
+// ## Secrecy
+
+// What a bidder sees doesn't depend on anyone else's maximum, or on the seller's minimum, except
+// through the price and whether it meets that minimum.
+pub proof fn standing_keeps_secrets(a: Book, b: Book, paddle: Paddle, number: LotNumber) {
+  require a.is_closed == b.is_closed
+  require a.bids.row((paddle, number)) == b.bids.row((paddle, number))
+  require a.is_leader(paddle, number) == b.is_leader(paddle, number)
+  require a.lots.row(number) is some(x)
+    and b.lots.row(number) is some(y)
+    and x.opening == y.opening
+    and x.lead?.price == y.lead?.price
+    and (x.lead is some(lead) and lead.price >= x.reserve)
+      == (y.lead is some(other) and other.price >= y.reserve)
+
+  claim a.standing(paddle, number) == b.standing(paddle, number)
 }

@@ -2,7 +2,7 @@
 import server/saved_state
 import server/store
 import ./book { Book }
-import ./lot { Paddle }
+import ./lot { LotNumber, Paddle }
 import ./requests { Caller, Command, Stamp, Verdict }
 import ./tokens { Credentials, TokenHash }
 
@@ -31,6 +31,11 @@ pub State is saved_state.Stored {
 pub proof fn new_state_is_valid() { claim State {}.book.is_valid() }
 
 pub fn State.recognizes(self, caller: Caller, credentials: Credentials) -> Bool {
+  claim result == match caller {
+    :staff => credentials.given == credentials.staff
+    :bidder(paddle) => @bidders.row(paddle) is some(bidder) and credentials.given == bidder.token
+  }
+
   expected = match caller {
     :staff => credentials.staff
     :bidder(paddle) => @bidders.get(paddle)?.token else return false
@@ -53,6 +58,43 @@ pub fn State.handle(
   stamp: Stamp,
   command: Command,
 ) -> Verdict? {
+  spec sender = command.caller()
+  spec is_new = stamp.number > (old self).last_number(sender)
+
+  // Only the caller's own token gets a verdict, or changes anything.
+  claim (result is not none) == (old self).recognizes(sender, credentials)
+  claim if result is none { identical(self, old self) }
+
+  // **A duplicate or a delayed packet changes nothing.** Once a command has a verdict, its number
+  // and all lower ones are used up, and they stay that way.
+  claim if not is_new { identical(self, old self) }
+  claim if result is not none { @last_number(sender) >= stamp.number }
+  claim every anyone: Caller { @last_number(anyone) >= (old self).last_number(anyone) }
+
+  // A new bid is confirmed exactly when it's acceptable, and then it's in the book.
+  claim if command is :bid(paddle, lot, maximum) and result is not none and is_new {
+    is_acceptable = (old @book).standing(paddle, lot)?.next is some(next) and maximum >= next
+    (result == Verdict.ok) == is_acceptable
+      and (not is_acceptable or @book.offer_of(paddle, lot)?.maximum == maximum)
+  }
+
+  // A new link that's confirmed is in the book.
+  claim if command is :link(paddle, group) and result == Verdict.ok and is_new {
+    every a in group, b in group { @book.are_linked(paddle, a, b) }
+  }
+
+  // Nothing but a bidder's own bid sets or changes their maximum, and nothing undoes their link.
+  claim every paddle: Paddle, lot: LotNumber {
+    @book.offer_of(paddle, lot) == (old @book).offer_of(paddle, lot)
+      or (@book.offer_of(paddle, lot) is some(offer)
+        and command == Command.bid(paddle, lot, offer.maximum)
+        and sender == Caller.bidder(paddle))
+  }
+
+  claim every paddle: Paddle, a: LotNumber, b: LotNumber {
+    if (old @book).are_linked(paddle, a, b) { @book.are_linked(paddle, a, b) }
+  }
+
   caller = command.caller()
   if not @recognizes(caller, credentials) { return none }
   if @receipts.get(caller.key()) is some(latest) and stamp.number <= latest.stamp.number {
