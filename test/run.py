@@ -1,0 +1,127 @@
+#!/usr/bin/env python3
+# Runs the built server on real sockets, through a network that loses and repeats datagrams. The
+# sale has as many lots and links as are allowed, and one bid sets nearly every link going.
+# The test runner sets PROGRAM and PORT.
+import os
+import random
+import select
+import socket
+import subprocess
+import time
+from collections import deque
+
+ADDRESS = ("127.0.0.1", int(os.environ["PORT"]))
+LOTS, BIDDERS, GROUPS = 9_999, 500, 10_000
+BLOCKER, LATECOMER = BIDDERS + 1, BIDDERS + 2
+FIRST_HOME = 8 * (GROUPS // BIDDERS) + 1  # The blocker leads on every lot below this.
+CHAIN = LOTS - FIRST_HOME
+
+network = random.Random(1)
+terminal = socket.socket(socket.AF_INET, socket.SOCK_DGRAM)
+last_numbers = {}
+
+
+def token(caller):
+    return "f" * 32 if caller == "staff" else f"{caller:032x}"
+
+
+def start_server():
+    server = subprocess.Popen(
+        [os.environ["PROGRAM"], "--listen", "%s:%d" % ADDRESS, "--data", "sale"],
+        env={**os.environ, "STAFF_TOKEN": token("staff")},
+        stdout=subprocess.PIPE,
+    )
+    assert server.stdout.readline().startswith(b"listening"), "the server didn't start"
+    return server
+
+
+def run(requests, loss=0.0):
+    """Sends each caller's requests one at a time, as a terminal does, with 64 callers at once.
+    Returns the replies in the order that they came, without their first lines."""
+    queues = {caller: deque(own) for caller, own in requests.items()}
+    ready, unanswered, replies = deque(queues), {}, []
+    deadline = time.monotonic() + 300
+    while ready or unanswered:
+        now = time.monotonic()
+        assert now < deadline, f"no answer to {list(unanswered)[:3]}"
+        while ready and len(unanswered) < 64:
+            caller = ready.popleft()
+            last_numbers[caller] = last_numbers.get(caller, 0) + 1
+            unanswered[f"{caller} {last_numbers[caller]} {queues[caller].popleft()}"] = (caller, 0)
+
+        for line, (caller, resend_at) in unanswered.items():
+            if resend_at <= now:
+                unanswered[line] = (caller, now + 0.1)
+                for _ in range(2 if loss and network.random() < 0.1 else 1):
+                    if network.random() >= loss:
+                        terminal.sendto(f"{token(caller)} {line}".encode(), ADDRESS)
+
+        while select.select([terminal], [], [], 0.02)[0]:
+            line, reply = terminal.recv(1_200).decode().rstrip().split("\n", 1)
+            if line in unanswered and reply != "retry" and network.random() >= loss:
+                caller, _ = unanswered.pop(line)
+                replies.append(reply)
+                if queues[caller]:
+                    ready.append(caller)
+            if not select.select([terminal], [], [], 0)[0]:
+                break
+
+    return replies
+
+
+def run_all_ok(requests, loss=0.0):
+    refused = [reply for reply in run(requests, loss) if not reply.startswith("ok")]
+    assert not refused, refused[:3]
+
+
+def expect(caller, request, part):
+    [reply] = run({caller: [request]})
+    assert part in reply, f"{request} gave {reply}"
+
+
+def fill_sale():
+    """Each group in the chain leads on its home lot. Its next eight choices would lose to the
+    blocker, and its last would take the next group's home. The other groups have no bids."""
+    lots = [f"LOT {lot} 100 100" for lot in range(1, LOTS + 1)]
+    bidders = [f"BIDDER {paddle} {token(paddle)}" for paddle in range(1, LATECOMER + 1)]
+    run_all_ok({"staff": lots + bidders})
+    run_all_ok({BLOCKER: [f"BID {lot} 1000000" for lot in range(1, FIRST_HOME)]})
+
+    requests = {paddle: [] for paddle in range(1, BIDDERS + 1)}
+    for group in range(GROUPS):
+        home = FIRST_HOME + (group if group < CHAIN else 0)
+        blocked = [8 * (group // BIDDERS) + n for n in range(1, 9)]
+        own = requests[1 + group % BIDDERS]
+        own.append("LINK " + " ".join(map(str, [home, *blocked, home + 1])))
+        if group < CHAIN:
+            own += [f"BID {home} 1000", *(f"BID {lot} 200" for lot in blocked), f"BID {home + 1} 5000"]
+
+    run_all_ok(requests, loss=0.01)
+
+
+def timed(what, work):
+    began = time.monotonic()
+    result = work()
+    print(f"{what}: {time.monotonic() - began:.1f} s")
+    return result
+
+
+server = start_server()
+try:
+    timed("filling the sale", fill_sale)
+    expect(LATECOMER, "LINK 1 2", "too_many")
+    expect(LATECOMER, f"ASK {LOTS}", "price=none")
+    timed("the longest chain", lambda: expect(LATECOMER, f"BID {FIRST_HOME} 2000", "you=leading"))
+
+    server.kill()
+    server.wait()
+    server = timed("restarting", start_server)
+    expect(1, f"ASK {FIRST_HOME}", f"lot={FIRST_HOME + 1} you=leading price=1100")
+    expect(BLOCKER, "ASK 1", "you=leading price=220")
+    expect("staff", "CLOSE", "ok")
+    expect("staff", f"SHEET {LOTS}", f"leader={1 + (CHAIN - 1) % BIDDERS} price=100 reserve=met max=5000")
+
+    server.terminate()
+    assert server.wait(20) == 0, "the server didn't stop cleanly"
+finally:
+    server.kill()
