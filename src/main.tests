@@ -127,6 +127,14 @@ test "a delayed bid that would have met the seller's minimum doesn't raise its o
   })
 }
 
+test "a leader who enters the same maximum again, under a new number, pays no more" {
+  with_sale(() => {
+    _ = bidder(ann, "1 BID 1 300")
+    expect bidder(ann, "2 BID 1 300")
+      == "too_low last=2\nlot=1 you=leading price=100 next=320 reserve=met max=300"
+  })
+}
+
 test "a copy of a refused bid stays refused" {
   with_sale(() => {
     expect bidder(ann, "1 BID 4 300") == "no_lot last=1"
@@ -321,6 +329,24 @@ test "the server stops promptly when it's told to" {
     since = checkpoint()
     send_sigterm()
     expect since.exit_codes() == [0] and checkpoint().at - since.at < 1000
+  })
+}
+
+test "a bid that a shutdown interrupts can be sent again after the restart" {
+  with_sale(() => {
+    set_disk_fault(:slow(1s))
+    _ = tasks.all(
+      () => bidder(ann, "1 BID 1 300"),
+      () => {
+        scenarios.wait(100ms)
+        send_sigterm()
+      },
+    )
+
+    set_disk_fault(:ok)
+    start([])
+    expect bidder(ann, "1 BID 1 300")
+      == "ok last=1\nlot=1 you=leading price=100 next=320 reserve=met max=300"
   })
 }
 
