@@ -6,12 +6,27 @@ SPEC.md is silent on these. Each says what the server does until the owner decid
 - **Does a lead below the seller's minimum count as a lead?** Yes. The reply says that the minimum isn't met, and the bidder's other linked lots go on waiting, though this one may not sell.
 - **When is a maximum on a linked lot "accepted"?** When the server confirms it, even if it then has to wait. So it can later take the lead from an equal maximum that was left after it.
 - **May a leader's own raise ever move the price?** Only if it takes their maximum to the seller's minimum for the first time. The price then goes to that minimum, or the lot could never sell to them.
+- **Should a bid expire on its way?** It doesn't. One that's late, but that no later command of the bidder's has overtaken, counts from when it arrives, and that includes meeting the seller's minimum.
+- **Which ladder and currency does the house use?** The ladder in README.md is made up, and is fixed in the build. Amounts are whole units.
 - **Must maximums be secret from someone who taps the network?** They aren't: datagrams are plain text, so the terminals need a private network or a tunnel.
 
 ## Rules that must always hold
 1. I never have to pay more than my maximum.
 2. I never lead on more than one of the lots that I've linked.
 3. The highest maximum leads, and of equal ones, the one that was accepted first.
-4. A packet that's repeated, or that arrives after a later one of mine, changes nothing, so it can't raise my price.
+4. A packet that's repeated, or that arrives after a later command of mine, changes nothing, so it can't raise my price.
 5. Nobody else can bid in my name, and no reply gives away more of my maximum, or of the seller's minimum, than the price does.
 6. A bid that the server has confirmed isn't lost, even if the power fails.
+
+## Other rules
+- A maximum needn't be a round figure, and a step is added to the amount as it is, so 105 is followed by 115.
+- A raised maximum counts as accepted when it was raised. A price never falls.
+- A refused command uses up its number. One that gets `bad` or `denied` doesn't.
+- Only a caller's latest verdict is kept, so a copy of an earlier command gets `stale` even if the first one succeeded.
+- A waiting bid is tested against `next` when it's accepted, and not again when its turn comes.
+- A lead is never given up for a better choice. A new bid on that choice waits.
+- A later LINK may reorder, extend or join groups, but has to name every lot of each group that it touches. Nothing unlinks a lot.
+- A bidder may link 200 lots, and a sale 100,000 in all.
+- A bidder may send 100 requests at once, and 20 a second after that. Staff have no limit, and share one series of numbers.
+- A lot with no leader shows `reserve=unmet`, even if its minimum is no more than its opening bid.
+- After CLOSE, bidders can still ASK, and staff can still register bidders and replace tokens.

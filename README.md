@@ -1,2 +1,93 @@
 # Am I Still Leading
-A UDP server that takes secret maximum bids before an auction, and answers each with the current price.
+A UDP server that takes secret maximum bids before an auction. It bids on each person's behalf, and tells them whether they lead, the price and the next acceptable bid. A bidder can link lots, to lead on at most one of them. Datagrams may be lost, repeated or delayed. They aren't encrypted, so keep the terminals on a private network.
+
+## Running it
+Build it with `stet build`, and then, in bash:
+
+    new_token() { od -An -N16 -tx1 /dev/urandom | tr -d ' \n'; }
+    export STAFF_TOKEN=$(new_token)
+    tmp/main --listen 127.0.0.1:7000 --data data &
+    sleep 1
+
+    say() { (exec 3<>/dev/udp/127.0.0.1/7000; echo "$*" >&3; timeout 2 dd bs=1200 count=1 status=none <&3); }
+    ann=$(new_token) bob=$(new_token)
+    say $STAFF_TOKEN staff 1 LOT 1 100 250
+    say $STAFF_TOKEN staff 2 LOT 2 100 100
+    say $STAFF_TOKEN staff 3 BIDDER 11 $ann
+    say $STAFF_TOKEN staff 4 BIDDER 12 $bob
+    say $ann 11 1 LINK 1 2
+    say $ann 11 2 BID 1 300
+    say $ann 11 3 BID 2 150
+    say $bob 12 1 BID 1 400
+    say $ann 11 4 ASK 1
+
+Bob has outbid Ann on lot 1, so the server has moved her to lot 2. The last reply is:
+
+    11 4 ASK 1
+    ok last=3
+    lot=1 you=outbid price=320 next=340 reserve=met max=300
+    lot=2 you=leading price=100 next=160 reserve=met max=150
+
+A data folder holds one sale. SIGTERM stops the server.
+
+## The protocol
+A request is one datagram of ASCII, of at most 512 bytes: `TOKEN WHO NUMBER ACTION`. A token is 32 random lower-case hex digits. WHO is a paddle or `staff`. Paddles and lots go from 1 to 9,999, and amounts are whole numbers from 1 to 10^12.
+
+| Who | Action | What it does |
+|-|-|-|
+| bidder | `BID lot maximum` | Leaves or raises a maximum. It can't be lowered or withdrawn |
+| bidder | `LINK lot lot …` | Links 2 to 10 lots, first choice first. Send it before bidding on them |
+| bidder | `ASK lot` | Only asks how things stand |
+| staff | `LOT lot opening minimum` | Lists a lot, or corrects one that has no bids |
+| staff | `BIDDER paddle token` | Registers a bidder, or replaces their token |
+| staff | `CLOSE` | Ends the bidding on every lot, for good |
+| staff | `SHEET lot` | After CLOSE, shows the lot's leader, price and leading maximum |
+
+A reply's first line repeats the request, without the caller's token. The second has a verdict, and `last`, the caller's highest command number so far. Then a bidder gets a line for the lot, and for each that's linked to it, even if they were refused:
+
+- `you` is `leading`, `outbid`, `waiting` (they lead on a linked lot) or `no_bid`.
+- `price` is the visible price, and `reserve` says whether it has `met` the seller's minimum.
+- `next` is the least that this bidder may bid, and `max` is their own maximum. Like `price`, they can be `none`.
+
+| Verdict | Meaning |
+|-|-|
+| `ok` | It's done, and on disk |
+| `too_low`, `no_lot`, `closed` | The bid is under `next`, there's no such lot, or the bidding has ended |
+| `leads_several`, `splits_group`, `too_many` | They already lead on two of the link's lots, it leaves out part of an earlier link, or too many lots are linked |
+| `has_bids`, `still_open` | It's too late for LOT, or too early for SHEET |
+| `stale` | That number has been used or overtaken, so this datagram did nothing |
+| `retry` | The disk failed or the bidder is sending too fast. Send the same datagram again |
+| `bad`, `denied` | It's malformed, or the token is wrong |
+
+Nothing follows `retry`, `bad` or `denied`. A datagram that isn't a token and one printable line gets no reply.
+
+**What a terminal has to do**
+1. Give each command a higher NUMBER than the caller's `last`. ASK tells a terminal what that is. ASK and SHEET don't use up their number, but give each a new one, so that a late reply can be told apart.
+2. Send the same datagram until it's answered, and only then send the caller's next command. A copy gets the first verdict again, with how things stand now.
+3. Ignore a reply that doesn't repeat the request that it's waiting for.
+
+## How the server bids
+The first bidder leads at the opening bid. After that the highest maximum leads, at one step above the rival's, or at its own amount if that's less. A maximum that covers the seller's minimum takes the price at least that far. A bid has to be a step above the price, and a step above the bidder's own maximum.
+
+| From | 1 | 100 | 200 | 500 | 1,000 | 2,000 | 5,000 | 10,000 | 20,000 | 50,000 | 100,000 |
+|-|-|-|-|-|-|-|-|-|-|-|-|
+| Step | 5 | 10 | 20 | 50 | 100 | 200 | 500 | 1,000 | 2,000 | 5,000 | 10,000 |
+
+While a bidder leads on a linked lot, their bids on the others wait, and affect nobody. When they're outbid, the server enters the waiting bids in order of choice until one leads.
+
+## What's proved
+These hold of every book that the server saves, taking the store's word for its tables:
+- A leader's price is never more than their maximum.
+- Nobody leads on two lots that they've linked, and a bid waits only while its owner leads on one.
+- Of the bids that aren't waiting, the highest maximum leads, and of equal ones, the first accepted.
+
+These hold of the functions that carry out a request, once it has been parsed:
+- A command changes nothing without its caller's token, or if its number has been used or overtaken. So a duplicate or an overtaken packet can't raise a price.
+- A new bid is accepted exactly when it's at least `next`. Only a bidder's own bid changes their maximum, and a confirmed link is never undone.
+- A leader's raise leaves the price alone, unless it's their first maximum to cover the seller's minimum.
+- A bidder's standing gives the true lead and price. It depends on other maximums and the seller's minimum only through whether they lead, the price, and whether the minimum is met.
+
+The rest is only tested: parsing and the wording of replies, the token check for ASK and SHEET, the ladder's figures, the order of choice, closing, that a chain of linked bids ends without a panic, and that confirmed bids survive crashes and disk faults. Prices and positions are also compared with a slow model, and test/run.py runs a sale with the most lots and links allowed.
+
+## The code
+In src/, main.stet runs the socket, and talk.stet answers each datagram with protocol.stet and replies.stet. state.stet checks tokens and numbers. book.stet has the bids and links, book_rules.stet what's proved of them, and lot.stet and ladder.stet the price of one lot.
