@@ -15,7 +15,7 @@ SPEC.md is silent on these. Each says what the server does until the owner decid
 2. I never lead on more than one of the lots that I've linked.
 3. The highest maximum leads, and of equal ones, the one that was accepted first.
 4. A packet that's repeated, or that arrives after a later command of mine, changes nothing, so it can't raise my price.
-5. Nobody else can bid in my name, and no reply gives away more of my maximum, or of the seller's minimum, than the price does.
+5. Nobody else can bid in my name, and no other bidder learns more of my maximum, or of the seller's minimum, than the price shows.
 6. A bid that the server has confirmed isn't lost, even if the power fails.
 
 ## Other rules

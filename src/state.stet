@@ -63,6 +63,11 @@ pub fn State.handle(
 
   // Only the caller's own token gets a verdict, or changes anything.
   claim (result is not none) == (old self).recognizes(sender, credentials)
+  claim result is none or match command {
+    :bid(paddle, _, _) | :link(paddle, _) => (old @bidders).row(paddle)?.token == credentials.given
+    else => credentials.given == credentials.staff
+  }
+
   claim if result is none { identical(self, old self) }
 
   // **A duplicate or a delayed packet changes nothing.** Once a command has a verdict, its number
