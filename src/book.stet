@@ -79,6 +79,24 @@ pub fn Book.standing(self, paddle: Paddle, number: LotNumber) -> Standing? {
       and standing.price == @lots.row(number)?.lead?.price
   }
 
+  // The maximum that's shown is the bidder's own, and so is the bid that's said to be waiting.
+  claim if result is some(standing) and @is_valid() {
+    standing.own_maximum == @offer_of(paddle, number)?.maximum
+      and (standing.position is :no_bid) == (@offer_of(paddle, number) is none)
+      and (standing.position is :waiting) == @is_waiting(paddle, number)
+  }
+
+  claim if result is some(standing) { standing.is_reserve_met == @price_meets_reserve(number) }
+
+  // **`next` is the least acceptable bid,** and it's none if there isn't one, as after the close.
+  claim if result is some(standing) {
+    every maximum: Amount {
+      @is_acceptable(paddle, number, maximum) == (standing.next is some(next) and maximum >= next)
+    }
+  }
+
+  claim if @is_closed { result?.next is none }
+
   lot = try @lots.get(number)
   own = @bids.get((paddle, number))
   position: Position = match own {
@@ -182,7 +200,8 @@ pub fn Book.bid(edit self, paddle: Paddle, number: LotNumber, maximum: Amount) {
   claim if fails { identical(self, old self) }
   claim identical(@links, old @links)
 
-  // The next acceptable bid that a bidder is told is exactly the least that's accepted.
+  // A bid is accepted exactly when the rules allow it, which is when it's at least `next`.
+  claim succeeds == (old self).is_acceptable(paddle, number, maximum)
   claim succeeds == ((old self).standing(paddle, number)?.next is some(next) and maximum >= next)
 
   // The maximum is recorded as it was given, and after every earlier one. No other changes.

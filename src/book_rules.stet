@@ -47,6 +47,20 @@ pub spec fn Book.bids_wait_only_behind_a_lead(self) -> Bool {
   every paddle: Paddle, number: LotNumber { not @is_stuck(paddle, number) }
 }
 
+// **Which bids are accepted.** The sale is open, and the maximum is at least the opening bid, a
+// step above any price, and a step above any earlier maximum of the bidder's.
+pub spec fn Book.is_acceptable(self, paddle: Paddle, number: LotNumber, maximum: Amount) -> Bool {
+  not @is_closed
+    and @lots.row(number) is some(lot)
+    and (if lot.lead is some(lead) { maximum >= step_above(lead.price) } else { true })
+    and (if @bids.row((paddle, number)) is some(own) {
+      maximum >= step_above(own.maximum)
+    } else {
+      true
+    })
+    and maximum >= lot.opening
+}
+
 // ## What the rules rest on
 
 spec fn Book.is_consistent(self) -> Bool {
@@ -77,6 +91,14 @@ spec fn Book.groups_agree(self) -> Bool {
 
 pub spec fn Book.is_leader(self, paddle: Paddle, number: LotNumber) -> Bool {
   @lots.row(number) is some(lot) and lot.lead is some(lead) and lead.offer.paddle == paddle
+}
+
+pub spec fn Book.is_waiting(self, paddle: Paddle, number: LotNumber) -> Bool {
+  @bids.row((paddle, number)) is some(bid) and bid.is_waiting
+}
+
+pub spec fn Book.price_meets_reserve(self, number: LotNumber) -> Bool {
+  @lots.row(number) is some(lot) and lot.lead is some(lead) and lead.price >= lot.reserve
 }
 
 pub spec fn Book.are_linked(self, paddle: Paddle, a: LotNumber, b: LotNumber) -> Bool {

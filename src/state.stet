@@ -80,6 +80,7 @@ pub fn State.handle(
   claim if command is :bid(paddle, lot, maximum) and result is not none and is_new {
     is_acceptable = (old @book).standing(paddle, lot)?.next is some(next) and maximum >= next
     (result == Verdict.ok) == is_acceptable
+      and is_acceptable == (old @book).is_acceptable(paddle, lot, maximum)
       and (not is_acceptable or @book.offer_of(paddle, lot)?.maximum == maximum)
   }
 
