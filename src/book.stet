@@ -1,6 +1,6 @@
 // The auctioneer's book, which has the lots of one sale and the bids on them. A method that refuses
 // leaves the book as it was.
-part book_rules
+part book_rules, change_rules
 
 import server/store
 import ./ladder { Amount, step_above }
@@ -38,10 +38,17 @@ pub fn Book.new() -> Book { Book {} }
 // ## Closing
 
 // Ends the bidding for good. A link can join any lots, so they all close together.
-pub fn Book.close(edit self) { @is_closed = true }
+pub fn Book.close(edit self) {
+  claim identical(self, Book { ..old self, is_closed: true })
+
+  @is_closed = true
+}
 
 // Returns a lot with its leader's maximum, which even staff can't see while the bidding is open.
 pub fn Book.sheet(self, number: LotNumber) -> Lot {
+  claim succeeds == (@is_closed and @lots.row(number) is not none)
+  claim if succeeds { @lots.row(number) == result }
+
   if not @is_closed { fail Refusal.still_open }
   @lots.get(number) else fail Refusal.no_lot
 }
@@ -50,8 +57,14 @@ pub fn Book.sheet(self, number: LotNumber) -> Lot {
 
 // Adds a lot, or corrects its terms.
 pub fn Book.list_lot(edit self, number: LotNumber, opening: Amount, reserve: Amount) {
-  claim if (old self).is_valid() { @is_valid() }
+  claim if (old self).is_valid() { @is_valid() and @may_follow(old self) }
   claim if fails { identical(self, old self) }
+  claim fails == (old @is_closed or (old @lots).row(number)?.has_bids == true)
+
+  // The terms are recorded as they were given.
+  claim if succeeds {
+    @lots.row(number) is some(listed) and listed.opening == opening and listed.reserve == reserve
+  }
 
   if @is_closed { fail Refusal.closed }
   if @lots.get(number) is some(lot) and lot.has_bids { fail Refusal.has_bids }
@@ -134,7 +147,7 @@ pub fn Book.leads(self, paddle: Paddle, number: LotNumber) -> Bool {
 // From now on, the bidder leads on at most one of these lots. A group can be reordered, extended
 // or joined to another, but never split.
 pub fn Book.link(edit self, paddle: Paddle, group: Group) {
-  claim if (old self).is_valid() { @is_valid() }
+  claim if (old self).is_valid() { @is_valid() and @may_follow(old self) }
   claim if fails { identical(self, old self) }
   claim identical(self, Book { ..old self, links: @links })
 
@@ -197,6 +210,7 @@ fn put_group(edit links: store.Table<(Paddle, LotNumber), Link>, paddle: Paddle,
 
 pub fn Book.bid(edit self, paddle: Paddle, number: LotNumber, maximum: Amount) {
   claim if (old self).is_valid() { @is_valid() }
+  claim if (old self).is_valid() { @may_follow(old self) }
   claim if fails { identical(self, old self) }
   claim identical(@links, old @links)
 
@@ -247,6 +261,7 @@ pub fn Book.bid(edit self, paddle: Paddle, number: LotNumber, maximum: Amount) {
 // most one loser, so no other group needs looking at.
 fn Book.settle(edit self, first_paddle: Paddle, first_number: LotNumber) {
   claim if (old self).is_valid_but_for(first_paddle, first_number) { @is_valid() }
+  claim @has_terms_of(old self)
   claim every owner: Paddle, other: LotNumber {
     @offer_of(owner, other) == (old self).offer_of(owner, other)
   }
@@ -257,6 +272,7 @@ fn Book.settle(edit self, first_paddle: Paddle, first_number: LotNumber) {
       @is_valid_but_for(paddle, number)
     }
 
+    invariant @has_terms_of(old self)
     invariant every owner: Paddle, other: LotNumber {
       @offer_of(owner, other) == (old self).offer_of(owner, other)
     }

@@ -52,13 +52,9 @@ pub spec fn Book.bids_wait_only_behind_a_lead(self) -> Bool {
 pub spec fn Book.is_acceptable(self, paddle: Paddle, number: LotNumber, maximum: Amount) -> Bool {
   not @is_closed
     and @lots.row(number) is some(lot)
-    and (if lot.lead is some(lead) { maximum >= step_above(lead.price) } else { true })
-    and (if @bids.row((paddle, number)) is some(own) {
-      maximum >= step_above(own.maximum)
-    } else {
-      true
-    })
     and maximum >= lot.opening
+    and (if lot.lead is some(lead) { maximum >= step_above(lead.price) })
+    and (if @bids.row((paddle, number)) is some(own) { maximum >= step_above(own.maximum) })
 }
 
 // ## What the rules rest on

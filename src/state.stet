@@ -23,8 +23,9 @@ pub const database = saved_state.Database<State>.new()
 
 pub State is saved_state.Stored {
   fn rules(before: State, after: State, edit _tx: saved_state.Tx) {
-    // Whatever code makes a change, the book that it saves keeps the rules in book_rules.stet.
+    // Whatever code makes a change, it keeps the rules in book_rules.stet and change_rules.stet.
     proved require if before.book.is_valid() { after.book.is_valid() }
+    proved require if before.book.is_valid() { after.book.may_follow(before.book) }
   }
 }
 
@@ -88,6 +89,10 @@ pub fn State.handle(
   claim if command is :link(paddle, group) and result == Verdict.ok and is_new {
     every a in group, b in group { @book.are_linked(paddle, a, b) }
   }
+
+  // The bidding ends when staff send a new CLOSE, and at no other time.
+  claim @book.is_closed
+    == (old @book.is_closed or (command is :close and result is not none and is_new))
 
   // Nothing but a bidder's own bid sets or changes their maximum, and nothing undoes their link.
   claim every paddle: Paddle, lot: LotNumber {
