@@ -4,7 +4,7 @@ part book_rules, change_rules
 
 import server/store
 import ./ladder { Amount, step_above }
-import ./lot { Lot, LotNumber, Offer, Paddle }
+import ./lot { Lead, Lot, LotNumber, Offer, Paddle }
 import ./refusal { Refusal }
 
 pub const max_group_size = 10
@@ -147,7 +147,8 @@ pub fn Book.leads(self, paddle: Paddle, number: LotNumber) -> Bool {
 // From now on, the bidder leads on at most one of these lots. A group can be reordered, extended
 // or joined to another, but never split.
 pub fn Book.link(edit self, paddle: Paddle, group: Group) {
-  claim if (old self).is_valid() { @is_valid() and @may_follow(old self) }
+  claim if (old self).is_valid() { @is_valid() }
+  claim if (old self).is_valid() { @may_follow(old self) }
   claim if fails { identical(self, old self) }
   claim identical(self, Book { ..old self, links: @links })
 
@@ -180,6 +181,9 @@ pub fn Book.link(edit self, paddle: Paddle, group: Group) {
   }
 
   put_group(edit @links, paddle, group)
+  prove if (old self).is_valid() { @groups_agree() }
+  prove if (old self).is_valid() { @nobody_leads_twice_in_a_group() }
+  prove if (old self).is_valid() { @bids_wait_only_behind_a_lead() }
 }
 
 fn put_group(edit links: store.Table<(Paddle, LotNumber), Link>, paddle: Paddle, group: Group) {
@@ -260,22 +264,18 @@ pub fn Book.bid(edit self, paddle: Paddle, number: LotNumber, maximum: Amount) {
 // Bids for this bidder's group, then for the group of whoever loses, and so on. Each round has at
 // most one loser, so no other group needs looking at.
 fn Book.settle(edit self, first_paddle: Paddle, first_number: LotNumber) {
-  claim if (old self).is_valid_but_for(first_paddle, first_number) { @is_valid() }
-  claim @has_terms_of(old self)
-  claim every owner: Paddle, other: LotNumber {
-    @offer_of(owner, other) == (old self).offer_of(owner, other)
-  }
+  spec was_valid = (old self).is_valid_but_for(first_paddle, first_number)
+  claim if was_valid { @is_valid() }
+  claim if was_valid { @moves_prices_fairly(old self) }
+  claim @only_enters_bids_of(old self)
 
   var paddle = first_paddle, number = first_number
   loop {
-    invariant if (old self).is_valid_but_for(first_paddle, first_number) {
-      @is_valid_but_for(paddle, number)
-    }
-
-    invariant @has_terms_of(old self)
-    invariant every owner: Paddle, other: LotNumber {
-      @offer_of(owner, other) == (old self).offer_of(owner, other)
-    }
+    invariant if was_valid { @is_valid_but_for(paddle, number) }
+    invariant if was_valid { @prices_never_fall(old self) }
+    invariant if was_valid { @prices_answer_rivals(old self) }
+    invariant if was_valid { @prices_rise_only_as_needed(old self) }
+    invariant @only_enters_bids_of(old self)
 
     number = @next_choice(paddle, number) else return
     bid = @bids.get((paddle, number)) else panic("the next choice has a bid")
@@ -285,6 +285,14 @@ fn Book.settle(edit self, first_paddle: Paddle, first_number: LotNumber) {
 
 // The lot to bid on next in this lot's group. There's none while the bidder leads on one of them.
 fn Book.next_choice(self, paddle: Paddle, number: LotNumber) -> LotNumber? {
+  claim if result is some(choice) { @is_waiting(paddle, choice) }
+  claim if @is_valid_but_for(paddle, number) {
+    match result {
+      none => @is_valid()
+      some(choice) => @is_valid_but_for(paddle, choice) and @is_stuck(paddle, choice)
+    }
+  }
+
   group = @group(paddle, number)
   if group.any(other => @leads(paddle, other)) { return none }
   group.first_where(other => @bids.get((paddle, other)) is some(bid) and bid.is_waiting)
@@ -292,6 +300,14 @@ fn Book.next_choice(self, paddle: Paddle, number: LotNumber) -> LotNumber? {
 
 // Puts an offer into the bidding. Returns whoever lost, if anyone did.
 fn Book.enter(edit self, number: LotNumber, offer: Offer) -> Paddle? {
+  spec is_its_turn = (old self).is_valid_but_for(offer.paddle, number)
+    and (old self).is_stuck(offer.paddle, number)
+    and (old self).offer_of(offer.paddle, number) == offer
+
+  claim if is_its_turn {
+    if result is some(loser) { @is_valid_but_for(loser, number) } else { @is_valid() }
+  }
+
   var lot = @lots.get(number) else panic("every bid is on a listed lot")
   loser = lot.compete(offer)
   @lots.put(number, lot)

@@ -85,6 +85,8 @@ spec fn Book.groups_agree(self) -> Bool {
 
 // ## Terms
 
+pub spec fn Book.lead_of(self, number: LotNumber) -> Lead? { @lots.row(number)?.lead }
+
 pub spec fn Book.is_leader(self, paddle: Paddle, number: LotNumber) -> Bool {
   @lots.row(number) is some(lot) and lot.lead is some(lead) and lead.offer.paddle == paddle
 }

@@ -3,8 +3,13 @@
 part of book
 
 pub spec fn Book.may_follow(self, before: Book) -> Bool {
-  @stays_closed(before) and @keeps_terms(before) and @keeps_maximums(before)
+  @stays_closed(before)
+    and @keeps_terms(before)
+    and @keeps_maximums(before)
+    and @moves_prices_fairly(before)
 }
+
+// ## What stays fixed
 
 // **A closed sale stays closed,** with the same lots, leaders, prices, bids and links. Closing it
 // changes none of those either.
@@ -35,12 +40,76 @@ spec fn Book.keeps_maximums(self, before: Book) -> Bool {
   }
 }
 
+// ## Prices
+
+// With the rule that a price is within the leader's maximum, these leave only one possible price.
+spec fn Book.moves_prices_fairly(self, before: Book) -> Bool {
+  @prices_never_fall(before)
+    and @prices_answer_rivals(before)
+    and @prices_rise_only_as_needed(before)
+}
+
+// A lot that has a leader always will, and its price never falls.
+spec fn Book.prices_never_fall(self, before: Book) -> Bool {
+  every number: LotNumber {
+    if before.lead_of(number) is some(was) {
+      @lead_of(number) is some(lead) and lead.price >= was.price
+    }
+  }
+}
+
+// **A rival who loses takes the price a step above their maximum,** or as near as the leader's
+// allows.
+spec fn Book.prices_answer_rivals(self, before: Book) -> Bool {
+  every rival: Paddle, number: LotNumber {
+    if @has_lost(before, rival, number) {
+      @bids.row((rival, number)) is some(bid)
+        and @lead_of(number) is some(lead)
+        and lead.price >= min(step_above(bid.maximum), lead.offer.maximum)
+    }
+  }
+}
+
+// **Nobody pays more than it takes to lead.** A price starts at the opening bid. It moves only to
+// the seller's minimum, or to at most a step above someone else who has just lost on that lot.
+spec fn Book.prices_rise_only_as_needed(self, before: Book) -> Bool {
+  every number: LotNumber {
+    if @lots.row(number) is some(lot) and lot.lead is some(lead) {
+      lead.price == (before.lead_of(number)?.price else lot.opening)
+        or lead.price == lot.reserve
+        or any rival: Paddle {
+          @has_lost(before, rival, number)
+            and @bids.row((rival, number)) is some(bid)
+            and lead.price <= step_above(bid.maximum)
+        }
+    }
+  }
+}
+
 // ## Terms
 
-// The same lots are listed, each with the same opening bid and minimum.
-spec fn Book.has_terms_of(self, other: Book) -> Bool {
-  every number: LotNumber {
-    @lots.row(number)?.opening == other.lots.row(number)?.opening
-      and @lots.row(number)?.reserve == other.lots.row(number)?.reserve
-  }
+// The bid joined the bidding in this change. It's new, it was raised, or it has stopped waiting.
+spec fn Book.has_entered(self, before: Book, paddle: Paddle, number: LotNumber) -> Bool {
+  @bids.row((paddle, number)) is some(bid)
+    and not bid.is_waiting
+    and before.bids.row((paddle, number)) != some(bid)
+}
+
+// The bidder lost the lead in this change, or tried for it and failed.
+spec fn Book.has_lost(self, before: Book, paddle: Paddle, number: LotNumber) -> Bool {
+  not @is_leader(paddle, number)
+    and (before.is_leader(paddle, number) or @has_entered(before, paddle, number))
+}
+
+// Some waiting bids have been entered, and that's all. No maximum, link or lot's terms has changed.
+spec fn Book.only_enters_bids_of(self, before: Book) -> Bool {
+  identical(self, Book { ..before, lots: @lots, bids: @bids })
+    and every number: LotNumber {
+      @lots.row(number)?.opening == before.lots.row(number)?.opening
+        and @lots.row(number)?.reserve == before.lots.row(number)?.reserve
+    }
+    and every paddle: Paddle, number: LotNumber {
+      @offer_of(paddle, number) == before.offer_of(paddle, number)
+        and (if @is_waiting(paddle, number) { before.is_waiting(paddle, number) })
+    }
 }
