@@ -255,9 +255,19 @@ pub fn Book.bid(edit self, paddle: Paddle, number: LotNumber, maximum: Amount) {
 
   if @leads(paddle, number) {
     _ = @enter(number, offer)  // A leader's raise has no reason to wait, and displaces nobody.
+    prove if (old self).is_valid() { @is_valid() }
+    prove if (old self).is_valid() { @moves_prices_fairly(old self) }
+    prove if (old self).is_valid() { @follows_order_of_choice(old self) }
   } else {
     @bids.put((paddle, number), Bid { maximum, order: offer.order, is_waiting: true })
+    spec placed = self
+    prove if (old self).is_valid() { @is_valid_but_for(paddle, number) }
     @settle(paddle, number)
+
+    // What `settle` claims is measured from `placed`, and it's the same from the command's start.
+    proof if (old self).is_valid() {
+      placing_moves_nothing(old self, placed, self, paddle, number)
+    }
   }
 }
 
@@ -267,6 +277,7 @@ fn Book.settle(edit self, first_paddle: Paddle, first_number: LotNumber) {
   spec was_valid = (old self).is_valid_but_for(first_paddle, first_number)
   claim if was_valid { @is_valid() }
   claim if was_valid { @moves_prices_fairly(old self) }
+  claim if was_valid { @follows_order_of_choice(old self) }
   claim @only_enters_bids_of(old self)
 
   var paddle = first_paddle, number = first_number
@@ -275,6 +286,8 @@ fn Book.settle(edit self, first_paddle: Paddle, first_number: LotNumber) {
     invariant if was_valid { @prices_never_fall(old self) }
     invariant if was_valid { @prices_answer_rivals(old self) }
     invariant if was_valid { @prices_rise_only_as_needed(old self) }
+    invariant if was_valid { @passes_over_no_choice(old self) }
+    invariant if was_valid { @stops_at_first_lead(old self) }
     invariant @only_enters_bids_of(old self)
 
     number = @next_choice(paddle, number) else return
@@ -290,6 +303,12 @@ fn Book.next_choice(self, paddle: Paddle, number: LotNumber) -> LotNumber? {
     match result {
       none => @is_valid()
       some(choice) => @is_valid_but_for(paddle, choice) and @is_stuck(paddle, choice)
+    }
+  }
+
+  claim if result is some(choice) and @groups_agree() {
+    every better: LotNumber {
+      if @prefers(paddle, better, choice) { not @is_waiting(paddle, better) }
     }
   }
 

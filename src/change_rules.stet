@@ -7,6 +7,7 @@ pub spec fn Book.may_follow(self, before: Book) -> Bool {
     and @keeps_terms(before)
     and @keeps_maximums(before)
     and @moves_prices_fairly(before)
+    and @follows_order_of_choice(before)
 }
 
 // ## What stays fixed
@@ -44,6 +45,7 @@ spec fn Book.keeps_maximums(self, before: Book) -> Bool {
 
 // With the rule that a price is within the leader's maximum, these leave only one possible price.
 spec fn Book.moves_prices_fairly(self, before: Book) -> Bool {
+  opaque
   @prices_never_fall(before)
     and @prices_answer_rivals(before)
     and @prices_rise_only_as_needed(before)
@@ -86,7 +88,51 @@ spec fn Book.prices_rise_only_as_needed(self, before: Book) -> Bool {
   }
 }
 
+// ## The order of choice
+
+spec fn Book.follows_order_of_choice(self, before: Book) -> Bool {
+  opaque
+  @gives_up_no_lead(before) and @passes_over_no_choice(before) and @stops_at_first_lead(before)
+}
+
+// A leader's bid stays in the bidding, even if they'd rather have another lot.
+spec fn Book.gives_up_no_lead(self, before: Book) -> Bool {
+  every paddle: Paddle, number: LotNumber {
+    if before.is_leader(paddle, number) { not @is_waiting(paddle, number) }
+  }
+}
+
+// **No bid is entered while a better choice is left waiting,** unless it's a leader's raise.
+spec fn Book.passes_over_no_choice(self, before: Book) -> Bool {
+  every paddle: Paddle, better: LotNumber, tried: LotNumber {
+    if @prefers(paddle, better, tried) and @has_entered(before, paddle, tried) {
+      before.is_leader(paddle, tried) or not @is_waiting(paddle, better)
+    }
+  }
+}
+
+// **While a bidder leads, their other linked bids aren't entered.** One that was entered is a
+// better choice, which lost before they took that lead.
+spec fn Book.stops_at_first_lead(self, before: Book) -> Bool {
+  every paddle: Paddle, tried: LotNumber, led: LotNumber {
+    if tried != led
+        and @are_linked(paddle, tried, led)
+        and @has_entered(before, paddle, tried)
+        and @is_leader(paddle, led) {
+      not before.is_leader(paddle, led) and @prefers(paddle, tried, led)
+    }
+  }
+}
+
 // ## Terms
+
+// The bidder has linked the two lots, and named `a` before `b`.
+spec fn Book.prefers(self, paddle: Paddle, a: LotNumber, b: LotNumber) -> Bool {
+  @links.row((paddle, a)) is some(link)
+    and link.group.find(a) is some(rank_a)
+    and link.group.find(b) is some(rank_b)
+    and rank_a < rank_b
+}
 
 // The bid joined the bidding in this change. It's new, it was raised, or it has stopped waiting.
 spec fn Book.has_entered(self, before: Book, paddle: Paddle, number: LotNumber) -> Bool {
@@ -112,4 +158,29 @@ spec fn Book.only_enters_bids_of(self, before: Book) -> Bool {
       @offer_of(paddle, number) == before.offer_of(paddle, number)
         and (if @is_waiting(paddle, number) { before.is_waiting(paddle, number) })
     }
+}
+
+// ## Lemmas
+
+// A new bid is first placed as a waiting one. That step enters nothing, and moves no lead or price.
+proof fn placing_moves_nothing(
+  before: Book,
+  placed: Book,
+  after: Book,
+  paddle: Paddle,
+  number: LotNumber,
+) {
+  require every other: LotNumber { placed.lead_of(other) == before.lead_of(other) }
+  require placed.bids.differs_only_at(before.bids, (paddle, number))
+  require placed.is_waiting(paddle, number) and not before.is_leader(paddle, number)
+  require placed.offer_of(paddle, number) != before.offer_of(paddle, number)
+  require after.offer_of(paddle, number) == placed.offer_of(paddle, number)
+
+  claim if after.moves_prices_fairly(placed) { after.moves_prices_fairly(before) }
+  claim if after.follows_order_of_choice(placed) { after.follows_order_of_choice(before) }
+
+  prove every owner: Paddle, other: LotNumber {
+    after.has_entered(placed, owner, other) == after.has_entered(before, owner, other)
+      and placed.is_leader(owner, other) == before.is_leader(owner, other)
+  }
 }
