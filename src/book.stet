@@ -280,8 +280,12 @@ fn Book.settle(edit self, first_paddle: Paddle, first_number: LotNumber) {
   claim if was_valid { @follows_order_of_choice(old self) }
   claim @only_enters_bids_of(old self)
 
+  // **A chain of linked bids ends,** since each round enters a bid that was waiting.
+  claim terminates
+
   var paddle = first_paddle, number = first_number
   loop {
+    decreases @waiting_count()
     invariant if was_valid { @is_valid_but_for(paddle, number) }
     invariant if was_valid { @prices_never_fall(old self) }
     invariant if was_valid { @prices_answer_rivals(old self) }

@@ -95,6 +95,16 @@ pub spec fn Book.is_waiting(self, paddle: Paddle, number: LotNumber) -> Bool {
   @bids.row((paddle, number)) is some(bid) and bid.is_waiting
 }
 
+spec fn Book.waiting_count(self) -> Int {
+  claim result >= 0
+
+  @bids.sum(one_if_waiting)
+}
+
+spec fn one_if_waiting(bid: Bid) -> Int {
+  if bid.is_waiting { 1 } else { 0 }
+}
+
 pub spec fn Book.price_meets_reserve(self, number: LotNumber) -> Bool {
   @lots.row(number) is some(lot) and lot.lead is some(lead) and lead.price >= lot.reserve
 }
@@ -139,4 +149,15 @@ pub proof fn standing_keeps_secrets(a: Book, b: Book, paddle: Paddle, number: Lo
       == (y.lead is some(other) and other.price >= y.reserve)
 
   claim a.standing(paddle, number) == b.standing(paddle, number)
+}
+
+// ## Panics
+
+// Nothing calls this. It shows that no bid on a valid book panics, or runs forever.
+pub fn bid_runs_to_its_end(edit book: Book, paddle: Paddle, number: LotNumber, maximum: Amount) {
+  proved require book.is_valid() and book.bids_accepted < Int.max_value()
+  claim never panics
+  claim terminates
+
+  book.bid(paddle, number, maximum)
 }
