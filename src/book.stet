@@ -62,9 +62,8 @@ pub fn Book.list_lot(edit self, number: LotNumber, opening: Amount, reserve: Amo
   claim fails == (old @is_closed or (old @lots).row(number)?.has_bids == true)
 
   // The terms are recorded as they were given.
-  claim if succeeds {
-    @lots.row(number) is some(listed) and listed.opening == opening and listed.reserve == reserve
-  }
+  claim if succeeds { @terms_of(number) == (opening, reserve) }
+  claim @lots.differs_only_at(old @lots, number)
 
   if @is_closed { fail Refusal.closed }
   if @lots.get(number) is some(lot) and lot.has_bids { fail Refusal.has_bids }
@@ -151,6 +150,17 @@ pub fn Book.link(edit self, paddle: Paddle, group: Group) {
   claim if (old self).is_valid() { @may_follow(old self) }
   claim if fails { identical(self, old self) }
   claim identical(self, Book { ..old self, links: @links })
+  claim succeeds == (old self).may_link(paddle, group)
+
+  // The order of choice is recorded as it was given, and no other group changes.
+  claim every owner: Paddle, number: LotNumber {
+    @links.row((owner, number))
+      == if succeeds and owner == paddle and group.has(number) {
+        some(Link { group })
+      } else {
+        (old @links).row((owner, number))
+      }
+  }
 
   // The lots are all linked to each other, and no earlier link is undone.
   claim if succeeds {
@@ -217,6 +227,7 @@ pub fn Book.bid(edit self, paddle: Paddle, number: LotNumber, maximum: Amount) {
   claim if (old self).is_valid() { @may_follow(old self) }
   claim if fails { identical(self, old self) }
   claim identical(@links, old @links)
+  claim every other: LotNumber { @terms_of(other) == (old self).terms_of(other) }
 
   // A bid is accepted exactly when the rules allow it, which is when it's at least `next`.
   claim succeeds == (old self).is_acceptable(paddle, number, maximum)
@@ -287,16 +298,17 @@ fn Book.settle(edit self, first_paddle: Paddle, first_number: LotNumber) {
   loop {
     decreases @waiting_count()
     invariant if was_valid { @is_valid_but_for(paddle, number) }
-    invariant if was_valid { @prices_never_fall(old self) }
-    invariant if was_valid { @prices_answer_rivals(old self) }
-    invariant if was_valid { @prices_rise_only_as_needed(old self) }
+    invariant if was_valid { @moves_prices_fairly(old self) }
     invariant if was_valid { @passes_over_no_choice(old self) }
     invariant if was_valid { @stops_at_first_lead(old self) }
     invariant @only_enters_bids_of(old self)
 
     number = @next_choice(paddle, number) else return
     bid = @bids.get((paddle, number)) else panic("the next choice has a bid")
-    paddle = @enter(number, Offer { paddle, maximum: bid.maximum, order: bid.order }) else return
+    spec was = self
+    loser = @enter(number, Offer { paddle, maximum: bid.maximum, order: bid.order })
+    proof if was_valid { fair_moves_add_up(old self, was, self) }
+    paddle = loser else return
   }
 }
 
@@ -330,6 +342,8 @@ fn Book.enter(edit self, number: LotNumber, offer: Offer) -> Paddle? {
   claim if is_its_turn {
     if result is some(loser) { @is_valid_but_for(loser, number) } else { @is_valid() }
   }
+
+  claim if is_its_turn { @moves_prices_fairly(old self) }
 
   var lot = @lots.get(number) else panic("every bid is on a listed lot")
   loser = lot.compete(offer)

@@ -57,6 +57,20 @@ pub spec fn Book.is_acceptable(self, paddle: Paddle, number: LotNumber, maximum:
     and (if @bids.row((paddle, number)) is some(own) { maximum >= step_above(own.maximum) })
 }
 
+// **Which links are accepted.** The sale is open, the lots are listed, no earlier link is split,
+// the bidder leads on at most one of the lots, and there's room for those that are newly linked.
+pub spec fn Book.may_link(self, paddle: Paddle, group: Group) -> Bool {
+  added = group.count(number => @links.row((paddle, number)) is none)
+  not @is_closed
+    and every number in group { @lots.row(number) is not none }
+    and every a in group, b: LotNumber {
+      if @are_linked(paddle, a, b) { group.has(b) }
+    }
+    and group.count(number => @is_leader(paddle, number)) <= 1
+    and @links.count_in(:under(paddle)) + added <= max_links_per_bidder
+    and @links.count_in(:all) + added <= max_links
+}
+
 // ## What the rules rest on
 
 spec fn Book.is_consistent(self) -> Bool {
@@ -84,6 +98,11 @@ spec fn Book.groups_agree(self) -> Bool {
 }
 
 // ## Terms
+
+// The opening bid and the seller's minimum.
+pub spec fn Book.terms_of(self, number: LotNumber) -> (Amount, Amount)? {
+  @lots.row(number).map(lot => (lot.opening, lot.reserve))
+}
 
 pub spec fn Book.lead_of(self, number: LotNumber) -> Lead? { @lots.row(number)?.lead }
 

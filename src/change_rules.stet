@@ -22,10 +22,7 @@ spec fn Book.stays_closed(self, before: Book) -> Bool {
 spec fn Book.keeps_terms(self, before: Book) -> Bool {
   every paddle: Paddle, number: LotNumber {
     if before.bids.row((paddle, number)) is not none {
-      before.lots.row(number) is some(was)
-        and @lots.row(number) is some(lot)
-        and lot.opening == was.opening
-        and lot.reserve == was.reserve
+      @terms_of(number) == before.terms_of(number)
     }
   }
 }
@@ -150,13 +147,13 @@ spec fn Book.has_lost(self, before: Book, paddle: Paddle, number: LotNumber) -> 
 // Some waiting bids have been entered, and that's all. No maximum, link or lot's terms has changed.
 spec fn Book.only_enters_bids_of(self, before: Book) -> Bool {
   identical(self, Book { ..before, lots: @lots, bids: @bids })
-    and every number: LotNumber {
-      @lots.row(number)?.opening == before.lots.row(number)?.opening
-        and @lots.row(number)?.reserve == before.lots.row(number)?.reserve
-    }
+    and every number: LotNumber { @terms_of(number) == before.terms_of(number) }
     and every paddle: Paddle, number: LotNumber {
       @offer_of(paddle, number) == before.offer_of(paddle, number)
         and (if @is_waiting(paddle, number) { before.is_waiting(paddle, number) })
+        and (if @is_leader(paddle, number) {
+          before.is_leader(paddle, number) or before.is_waiting(paddle, number)
+        })
     }
 }
 
@@ -183,4 +180,28 @@ proof fn placing_moves_nothing(
     after.has_entered(placed, owner, other) == after.has_entered(before, owner, other)
       and placed.is_leader(owner, other) == before.is_leader(owner, other)
   }
+}
+
+// Two stretches of a chain, each of which moves the prices fairly, are fair when taken together.
+proof fn fair_moves_add_up(first: Book, middle: Book, last: Book) {
+  require first.prices_are_within_maximums()
+  require middle.prices_are_within_maximums() and middle.best_bids_lead()
+  require last.prices_are_within_maximums()
+  require middle.only_enters_bids_of(first) and last.only_enters_bids_of(middle)
+  require middle.moves_prices_fairly(first) and last.moves_prices_fairly(middle)
+
+  claim last.moves_prices_fairly(first)
+
+  prove every rival: Paddle, number: LotNumber {
+    last.has_lost(first, rival, number)
+      == (middle.has_lost(first, rival, number) or last.has_lost(middle, rival, number))
+  }
+
+  prove every a: Amount, b: Amount {
+    if a <= b { step_above(a) <= step_above(b) }
+  }
+
+  prove last.prices_never_fall(first)
+  prove last.prices_answer_rivals(first)
+  prove last.prices_rise_only_as_needed(first)
 }

@@ -1,7 +1,7 @@
 // All that the server saves: the book, who may call, and what each caller last did.
 import server/saved_state
 import server/store
-import ./book { Book }
+import ./book { Book, Link }
 import ./lot { LotNumber, Paddle }
 import ./requests { Caller, Command, Stamp, Verdict }
 import ./tokens { Credentials, TokenHash }
@@ -77,6 +77,21 @@ pub fn State.handle(
   claim if result is not none { @last_number(sender) >= stamp.number }
   claim every anyone: Caller { @last_number(anyone) >= (old self).last_number(anyone) }
 
+  // It uses up nobody else's numbers, and a copy of it will get the same verdict.
+  claim every other: Caller {
+    other == sender or @last_number(other) == (old self).last_number(other)
+  }
+
+  claim if result is some(verdict) and is_new {
+    @receipts.row(sender.key()) == Receipt { stamp, verdict }
+  }
+
+  claim if result is some(verdict)
+      and not is_new
+      and (old @receipts).row(sender.key()) is some(latest) {
+    verdict == if latest.stamp == stamp { latest.verdict } else { Verdict.stale }
+  }
+
   // A new bid is confirmed exactly when it's acceptable, and then it's in the book.
   claim if command is :bid(paddle, lot, maximum) and result is not none and is_new {
     is_acceptable = (old @book).standing(paddle, lot)?.next is some(next) and maximum >= next
@@ -85,9 +100,46 @@ pub fn State.handle(
       and (not is_acceptable or @book.offer_of(paddle, lot)?.maximum == maximum)
   }
 
-  // A new link that's confirmed is in the book.
+  // The same goes for a new link, whose order of choice is kept as it was given.
+  claim if command is :link(paddle, group) and result is not none and is_new {
+    (result == Verdict.ok) == (old @book).may_link(paddle, group)
+  }
+
   claim if command is :link(paddle, group) and result == Verdict.ok and is_new {
     every a in group, b in group { @book.are_linked(paddle, a, b) }
+  }
+
+  claim every paddle: Paddle, lot: LotNumber {
+    @book.links.row((paddle, lot)) == match command {
+      :link(owner, group)
+        if result == Verdict.ok and is_new and owner == paddle and group.has(lot) =>
+          some(Link { group })
+      else => (old @book).links.row((paddle, lot))
+    }
+  }
+
+  // Only a new LOT that's confirmed sets a lot's terms, and it sets the ones that it gave.
+  claim every lot: LotNumber {
+    @book.terms_of(lot) == match command {
+      :list_lot(number, opening, reserve) if result == Verdict.ok and is_new and number == lot =>
+        some((opening, reserve))
+      else => (old @book).terms_of(lot)
+    }
+  }
+
+  // Only a new BIDDER sets or replaces a token.
+  claim every paddle: Paddle {
+    @bidders.row(paddle)?.token == match command {
+      :register(owner, token) if result is not none and is_new and owner == paddle => some(token)
+      else => (old @bidders).row(paddle)?.token
+    }
+  }
+
+  // No leader or price changes except by a bid that's confirmed.
+  claim if command is not :bid(_, _, _) or result != Verdict.ok {
+    if (old @book).is_valid() {
+      every lot: LotNumber { @book.lead_of(lot) == (old @book).lead_of(lot) }
+    }
   }
 
   // The bidding ends when staff send a new CLOSE, and at no other time.
