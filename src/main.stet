@@ -14,6 +14,10 @@ import ./state { database }
 import ./talk
 import ./tokens { TokenHash }
 
+// There's one way to send a reply and one way to change the sale, so their claims cover them all.
+claim never uses Udp.reply except [reply_to]
+claim never uses saved_state.Database.change except [talk.save]
+
 data Options is cli.Cli {
   listen: net.Address,  // where the terminals send their datagrams
   data: cli.File,       // the folder that holds the sale
@@ -30,18 +34,27 @@ fn next_datagram(socket: net.Socket) -> tasks.Next<Datagram> {
   }
 }
 
+fn reply_to(socket: net.Socket, datagram: Datagram, staff_token: TokenHash) {
+  // Only the answer to this datagram is sent, and only to its sender.
+  claim before Udp.reply(_, to, bytes) {
+    identical(to, datagram.sender)
+      and last talk.answer(datagram.bytes, staff_token) returned some(text)
+      and bytes == text.bytes
+  }
+
+  reply = talk.answer(datagram.bytes, staff_token) else return
+
+  // If this fails, the terminal asks again, as it does when the network loses a reply.
+  _ = Udp.reply(socket, datagram.sender, reply)
+}
+
 // Gives each datagram a task of its own, so that commands which come together share a disk sync.
 // Returns true if it was canceled, and false if the socket failed.
 fn answer_datagrams(socket: net.Socket, staff_token: TokenHash) -> Bool {
   tasks.workers<Datagram>(
     limits: tasks.request_limits,
     () => next_datagram(socket),
-    datagram => {
-      reply = talk.answer(datagram.bytes, staff_token) else return
-
-      // If this fails, the terminal asks again, as it does when the network loses a reply.
-      _ = Udp.reply(socket, datagram.sender, reply)
-    },
+    datagram => reply_to(socket, datagram, staff_token),
   )
 
   tasks.is_canceled()

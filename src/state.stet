@@ -31,6 +31,8 @@ pub State is saved_state.Stored {
 
 pub proof fn new_state_is_valid() { claim State {}.book.is_valid() }
 
+pub spec fn State.token_of(self, paddle: Paddle) -> TokenHash? { @bidders.row(paddle)?.token }
+
 pub fn State.recognizes(self, caller: Caller, credentials: Credentials) -> Bool {
   claim result == match caller {
     :staff => credentials.given == credentials.staff
