@@ -44,7 +44,7 @@ pub fn Book.close(edit self) {
   @is_closed = true
 }
 
-// Returns a lot with its leader's maximum, which even staff can't see while the bidding is open.
+// Returns a lot with its leader's maximum, which staff can't ask for while the bidding is open.
 pub fn Book.sheet(self, number: LotNumber) -> Lot {
   claim succeeds == (@is_closed and @lots.row(number) is not none)
   claim if succeeds { @lots.row(number) == result }
@@ -59,7 +59,11 @@ pub fn Book.sheet(self, number: LotNumber) -> Lot {
 pub fn Book.list_lot(edit self, number: LotNumber, opening: Amount, reserve: Amount) {
   claim if (old self).is_valid() { @is_valid() and @may_follow(old self) }
   claim if fails { identical(self, old self) }
-  claim fails == (old @is_closed or (old @lots).row(number)?.has_bids == true)
+  claim if (old self).listing_refusal(number) is some(reason) {
+    fails Refusal(given) and given == reason
+  } else {
+    succeeds
+  }
 
   // The terms are recorded as they were given.
   claim if succeeds { @terms_of(number) == (opening, reserve) }
@@ -150,7 +154,11 @@ pub fn Book.link(edit self, paddle: Paddle, group: Group) {
   claim if (old self).is_valid() { @may_follow(old self) }
   claim if fails { identical(self, old self) }
   claim identical(self, Book { ..old self, links: @links })
-  claim succeeds == (old self).may_link(paddle, group)
+  claim if (old self).link_refusal(paddle, group) is some(reason) {
+    fails Refusal(given) and given == reason
+  } else {
+    succeeds
+  }
 
   // The order of choice is recorded as it was given, and no other group changes.
   claim every owner: Paddle, number: LotNumber {
@@ -232,6 +240,7 @@ pub fn Book.bid(edit self, paddle: Paddle, number: LotNumber, maximum: Amount) {
   // A bid is accepted exactly when the rules allow it, which is when it's at least `next`.
   claim succeeds == (old self).is_acceptable(paddle, number, maximum)
   claim succeeds == ((old self).standing(paddle, number)?.next is some(next) and maximum >= next)
+  claim if fails Refusal(given) { given == (old self).bid_refusal(paddle, number, maximum) }
 
   // The maximum is recorded as it was given, and after every earlier one. No other changes.
   claim if succeeds {

@@ -57,18 +57,31 @@ pub spec fn Book.is_acceptable(self, paddle: Paddle, number: LotNumber, maximum:
     and (if @bids.row((paddle, number)) is some(own) { maximum >= step_above(own.maximum) })
 }
 
+// Why a bid is refused, or none if it isn't.
+pub spec fn Book.bid_refusal(self, paddle: Paddle, number: LotNumber, maximum: Amount) -> Refusal? {
+  if @is_acceptable(paddle, number, maximum) { return none }
+  if @is_closed { :closed } else if @lots.row(number) is none { :no_lot } else { :too_low }
+}
+
 // **Which links are accepted.** The sale is open, the lots are listed, no earlier link is split,
 // the bidder leads on at most one of the lots, and there's room for those that are newly linked.
-pub spec fn Book.may_link(self, paddle: Paddle, group: Group) -> Bool {
+pub spec fn Book.link_refusal(self, paddle: Paddle, group: Group) -> Refusal? {
+  if @is_closed { return :closed }
+  if any number in group { @lots.row(number) is none } { return :no_lot }
+  if any a in group, b: LotNumber { @are_linked(paddle, a, b) and not group.has(b) } {
+    return :splits_group
+  }
+
+  if group.count(number => @is_leader(paddle, number)) > 1 { return :leads_several }
+
   added = group.count(number => @links.row((paddle, number)) is none)
-  not @is_closed
-    and every number in group { @lots.row(number) is not none }
-    and every a in group, b: LotNumber {
-      if @are_linked(paddle, a, b) { group.has(b) }
-    }
-    and group.count(number => @is_leader(paddle, number)) <= 1
-    and @links.count_in(:under(paddle)) + added <= max_links_per_bidder
+  has_room = @links.count_in(:under(paddle)) + added <= max_links_per_bidder
     and @links.count_in(:all) + added <= max_links
+  if has_room { none } else { :too_many }
+}
+
+pub spec fn Book.listing_refusal(self, number: LotNumber) -> Refusal? {
+  if @is_closed { :closed } else if @lots.row(number)?.has_bids == true { :has_bids } else { none }
 }
 
 // ## What the rules rest on

@@ -10,6 +10,7 @@ import system
 import tasks
 import server/saved_state
 import ./protocol
+import ./secrecy
 import ./state { database }
 import ./talk
 import ./tokens { TokenHash }

@@ -31,13 +31,18 @@ pub fn to_query(state: State, query: Query) -> Text {
 
 // The verdict, and a line for each of the lots that exists.
 fn to_bidder(state: State, paddle: Paddle, verdict: Verdict, lots: [LotNumber]) -> Text {
-  var reply = verdict_line(state, :bidder(paddle), verdict)
-  for lot in lots {
-    standing = state.book.standing(paddle, lot) else continue
-    reply.add("\nlot={lot} {standing_words(standing)}")
+  standings = lots.map(lot => (lot, state.book.standing(paddle, lot)))
+  verdict_line(state, :bidder(paddle), verdict) + standing_lines(standings)
+}
+
+// This isn't given the state, so it has no secret to give away.
+fn standing_lines(standings: [(LotNumber, Standing?)]) -> Text {
+  var lines = ""
+  for (lot, standing) in standings {
+    if standing is some(known) { lines.add("\nlot={lot} {standing_words(known)}") }
   }
 
-  reply
+  lines
 }
 
 fn verdict_line(state: State, caller: Caller, verdict: Verdict) -> Text {

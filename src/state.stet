@@ -3,6 +3,7 @@ import server/saved_state
 import server/store
 import ./book { Book, Link }
 import ./lot { LotNumber, Paddle }
+import ./refusal { Refusal }
 import ./requests { Caller, Command, Stamp, Verdict }
 import ./tokens { Credentials, TokenHash }
 
@@ -32,6 +33,12 @@ pub State is saved_state.Stored {
 pub proof fn new_state_is_valid() { claim State {}.book.is_valid() }
 
 pub spec fn State.token_of(self, paddle: Paddle) -> TokenHash? { @bidders.row(paddle)?.token }
+
+// The caller has the same token in both, and the same latest command.
+pub spec fn State.has_account_of(self, other: State, caller: Caller) -> Bool {
+  @receipts.row(caller.key()) == other.receipts.row(caller.key())
+    and (if caller is :bidder(paddle) { @token_of(paddle) == other.token_of(paddle) })
+}
 
 pub fn State.recognizes(self, caller: Caller, credentials: Credentials) -> Bool {
   claim result == match caller {
@@ -64,6 +71,8 @@ pub fn State.handle(
   spec sender = command.caller()
   spec is_new = stamp.number > (old self).last_number(sender)
 
+  claim result == (old self).verdict_on(credentials, stamp, command)
+
   // Only the caller's own token gets a verdict, or changes anything.
   claim (result is not none) == (old self).recognizes(sender, credentials)
   claim result is none or match command {
@@ -88,12 +97,6 @@ pub fn State.handle(
     @receipts.row(sender.key()) == Receipt { stamp, verdict }
   }
 
-  claim if result is some(verdict)
-      and not is_new
-      and (old @receipts).row(sender.key()) is some(latest) {
-    verdict == if latest.stamp == stamp { latest.verdict } else { Verdict.stale }
-  }
-
   // A new bid is confirmed exactly when it's acceptable, and then it's in the book.
   claim if command is :bid(paddle, lot, maximum) and result is not none and is_new {
     is_acceptable = (old @book).standing(paddle, lot)?.next is some(next) and maximum >= next
@@ -102,11 +105,7 @@ pub fn State.handle(
       and (not is_acceptable or @book.offer_of(paddle, lot)?.maximum == maximum)
   }
 
-  // The same goes for a new link, whose order of choice is kept as it was given.
-  claim if command is :link(paddle, group) and result is not none and is_new {
-    (result == Verdict.ok) == (old @book).may_link(paddle, group)
-  }
-
+  // A new link that's confirmed is in the book, with its order of choice as it was given.
   claim if command is :link(paddle, group) and result == Verdict.ok and is_new {
     every a in group, b in group { @book.are_linked(paddle, a, b) }
   }
@@ -135,6 +134,11 @@ pub fn State.handle(
       :register(owner, token) if result is not none and is_new and owner == paddle => some(token)
       else => (old @bidders).row(paddle)?.token
     }
+  }
+
+  // A link touches no lot or bid.
+  claim if command is :link(_, _) {
+    identical(@book.lots, old @book.lots) and identical(@book.bids, old @book.bids)
   }
 
   // No leader or price changes except by a bid that's confirmed.
@@ -171,6 +175,31 @@ pub fn State.handle(
   @run(command) catch reason { verdict = :refused(reason) }
   @receipts.put(caller.key(), Receipt { stamp, verdict })
   verdict
+}
+
+// A copy gets its first verdict, and a new command is refused only if the book's rules say so.
+pub spec fn State.verdict_on(
+  self,
+  credentials: Credentials,
+  stamp: Stamp,
+  command: Command,
+) -> Verdict? {
+  if not @recognizes(command.caller(), credentials) { return none }
+  if @receipts.row(command.caller().key()) is some(latest) {
+    if stamp == latest.stamp { return latest.verdict }
+    if stamp.number <= latest.stamp.number { return :stale }
+  }
+
+  if @refusal(command) is some(reason) { :refused(reason) } else { :ok }
+}
+
+pub spec fn State.refusal(self, command: Command) -> Refusal? {
+  match command {
+    :list_lot(number, _, _) => @book.listing_refusal(number)
+    :register(_, _) | :close => none
+    :bid(paddle, number, maximum) => @book.bid_refusal(paddle, number, maximum)
+    :link(paddle, group) => @book.link_refusal(paddle, group)
+  }
 }
 
 fn State.run(edit self, command: Command) {

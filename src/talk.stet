@@ -97,6 +97,13 @@ pub fn carry_out(
   stamp: Stamp,
   command: Command,
 ) -> Text {
+  claim State.handle(_, credentials, stamp, command) called and State.handle.calls.size == 1
+  claim if (old state).verdict_on(credentials, stamp, command) is some(given) {
+    result == replies.to_command(state, command, given)
+  } else {
+    result == "denied"
+  }
+
   // Staff may have replaced the token while this command waited its turn.
   verdict = state.handle(credentials, stamp, command) else return "denied"
   replies.to_command(state, command, verdict)

@@ -1,0 +1,124 @@
+// Proves that a reply gives away no secret. Each proof takes two sales that look alike to the
+// caller, and that may differ in everything else, and shows that the replies are the same.
+// talk.stet claims that these are the replies which are sent. Nothing calls this code.
+import ./book { Book }
+import ./lot { LotNumber, Paddle }
+import ./replies
+import ./requests { Caller, Command, Query, Stamp, Verdict }
+import ./state { State }
+import ./talk
+import ./tokens { Credentials }
+
+// ## What a caller may know
+
+spec fn look_alike(a: State, b: State, caller: Caller) -> Bool {
+  a.has_account_of(b, caller) and a.book.is_closed == b.book.is_closed and match caller {
+    :staff => look_alike_to_staff(a.book, b.book)
+    :bidder(paddle) => look_alike_to_bidder(a.book, b.book, paddle)
+  }
+}
+
+// **Until the close, staff learn only which lots are listed, and which have bids.** After it they
+// may see each lot's leading offer, but still no losing one.
+spec fn look_alike_to_staff(a: Book, b: Book) -> Bool {
+  every number: LotNumber {
+    a.lots.row(number)?.has_bids == b.lots.row(number)?.has_bids
+      and (if a.is_closed { a.lots.row(number) == b.lots.row(number) })
+  }
+}
+
+// **A bidder learns nobody else's maximum, and no seller's minimum.** They may know the opening
+// bids, their own maximums and links, how many lots are linked in all, and how the bidding stands.
+spec fn look_alike_to_bidder(a: Book, b: Book, paddle: Paddle) -> Bool {
+  lots_look_alike(a, b, paddle)
+    and bidding_looks_alike(a, b, paddle)
+    and a.links.count_in(:all) == b.links.count_in(:all)
+    and a.links.count_in(:under(paddle)) == b.links.count_in(:under(paddle))
+}
+
+spec fn lots_look_alike(a: Book, b: Book, paddle: Paddle) -> Bool {
+  every number: LotNumber {
+    a.lots.row(number)?.opening == b.lots.row(number)?.opening
+      and a.bids.row((paddle, number))?.maximum == b.bids.row((paddle, number))?.maximum
+      and a.links.row((paddle, number)) == b.links.row((paddle, number))
+  }
+}
+
+// Each price, whether it meets the seller's minimum, and whether this bidder leads or is waiting.
+spec fn bidding_looks_alike(a: Book, b: Book, paddle: Paddle) -> Bool {
+  every number: LotNumber {
+    a.lead_of(number)?.price == b.lead_of(number)?.price
+      and a.price_meets_reserve(number) == b.price_meets_reserve(number)
+      and a.is_leader(paddle, number) == b.is_leader(paddle, number)
+      and a.is_waiting(paddle, number) == b.is_waiting(paddle, number)
+  }
+}
+
+// ## The proofs
+
+pub proof fn query_keeps_secrets(a: State, b: State, query: Query) {
+  require look_alike(a, b, if query is :ask(paddle, _) { :bidder(paddle) } else { :staff })
+
+  claim replies.to_query(a, query) == replies.to_query(b, query)
+}
+
+// Whether a command is refused, and why, depends on no secret at all. So nobody can probe for a
+// maximum with a bid that doesn't commit them.
+pub fn verdict_keeps_secrets(
+  edit a: State,
+  edit b: State,
+  credentials: Credentials,
+  stamp: Stamp,
+  command: Command,
+) -> Bool fails nothing {
+  proved require look_alike(a, b, command.caller())
+  claim result
+
+  proof refusal_keeps_secrets(a, b, command)
+  a.handle(credentials, stamp, command) == b.handle(credentials, stamp, command)
+}
+
+// A bid meets the secrets, and may turn out differently in the two sales. The reply to it differs
+// only if the bidding then looks different. Any other command's reply is always the same.
+pub fn command_keeps_secrets(
+  edit a: State,
+  edit b: State,
+  credentials: Credentials,
+  stamp: Stamp,
+  command: Command,
+) -> ProofOnly<Bool> fails nothing {
+  proved require look_alike(a, b, command.caller())
+  claim result
+
+  proof refusal_keeps_secrets(a, b, command)
+  spec verdict = a.verdict_on(credentials, stamp, command)
+  prove verdict == b.verdict_on(credentials, stamp, command)
+  reply_a = talk.carry_out(edit a, credentials, stamp, command)
+  reply_b = talk.carry_out(edit b, credentials, stamp, command)
+  prove a.last_number(command.caller()) == b.last_number(command.caller())
+  prove a.book.is_closed == b.book.is_closed
+  prove if command.caller() is :bidder(paddle) { lots_look_alike(a.book, b.book, paddle) }
+  prove if command is :link(paddle, _) { bidding_looks_alike(a.book, b.book, paddle) }
+  proof if verdict is some(given) { wording_keeps_secrets(a, b, command, given) }
+  proof_only(
+    reply_a == reply_b
+      or (command is :bid(paddle, _, _) and not bidding_looks_alike(a.book, b.book, paddle))
+  )
+}
+
+// ## Lemmas
+
+proof fn refusal_keeps_secrets(a: State, b: State, command: Command) {
+  require look_alike(a, b, command.caller())
+
+  claim a.refusal(command) == b.refusal(command)
+}
+
+proof fn wording_keeps_secrets(a: State, b: State, command: Command, verdict: Verdict) {
+  require a.last_number(command.caller()) == b.last_number(command.caller())
+  require a.book.is_closed == b.book.is_closed
+  require if command.caller() is :bidder(paddle) { lots_look_alike(a.book, b.book, paddle) }
+
+  claim replies.to_command(a, command, verdict) == replies.to_command(b, command, verdict)
+    or (command.caller() is :bidder(paddle) and not bidding_looks_alike(a.book, b.book, paddle))
+}
