@@ -20,6 +20,17 @@ pub fn open_envelope(datagram: [u8]) -> Envelope? {
 }
 
 pub fn parse(line: Str) -> Request? {
+  // **A bid is for the paddle, the lot and the maximum that were written,** under the number given.
+  claim if result is some(request) and request.action is :command(:bid(paddle, lot, maximum)) {
+    written = line.word_list()
+    written.size == 5
+      and written[2] == "BID"
+      and paddle == value_of_digits(written[0], 10)
+      and request.stamp.number == value_of_digits(written[1], 10)
+      and lot == value_of_digits(written[3], 10)
+      and maximum == value_of_digits(written[4], 10)
+  }
+
   words = line.words().list()
   [sender, digits, ..] = words[..] else return none
   number = try RequestNumber.of(try digits.parse_digits(10))

@@ -14,6 +14,44 @@ test "a bid reads back as it was written" (
   expect request?.action == Action.command(:bid(paddle, lot, maximum))
 }
 
+test "a lot, a question and a close read back as they were written" (
+  paddle: Paddle,
+  lot: LotNumber,
+  opening: Amount,
+  reserve: Amount,
+) {
+  expect parse("staff 1 LOT {lot} {opening} {reserve}")?.action
+    == Action.command(:list_lot(lot, opening, reserve))
+  expect parse("staff 1 CLOSE")?.action == Action.command(:close)
+  expect parse("staff 1 SHEET {lot}")?.action == Action.query(:sheet(lot))
+  expect parse("{paddle} 1 ASK {lot}")?.action == Action.query(:ask(paddle, lot))
+}
+
+test "a link keeps its order of choice, and is read only if it has two or more different lots" (
+  paddle: Paddle,
+  group: Group,
+) {
+  request = parse("{paddle} 1 LINK {group.map(lot => "{lot}").join(" ")}")
+  if group.size >= 2 and Set.of(group).size == group.size {
+    expect request?.action == Action.command(:link(paddle, group))
+  } else {
+    expect request is none
+  }
+}
+
+test "a token is 32 lower-case hex digits, and each of them counts" {
+  token = "0123456789abcdef".repeat(2)
+  hash = tokens.hash(token) else panic("it's a token")
+  for at in 0..32 {
+    other = if token[at] == '0' { "1" } else { "0" }
+    expect tokens.hash("{token[..at]}{other}{token[at + 1..]}") is some(changed) and changed != hash
+  }
+
+  for bad in [token[1..], "{token}0", "g{token[1..]}", token.upper_ascii()] {
+    expect tokens.hash(bad) is none
+  }
+}
+
 test "a line with a number that's out of range, or the wrong words, isn't a request" {
   line = each(
     "",

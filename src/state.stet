@@ -82,6 +82,9 @@ pub fn State.handle(
 
   claim if result is none { identical(self, old self) }
 
+  // A command that isn't confirmed commits nobody to anything.
+  claim if result != Verdict.ok { identical(@book, old @book) }
+
   // **A duplicate or a delayed packet changes nothing.** Once a command has a verdict, its number
   // and all lower ones are used up, and they stay that way.
   claim if not is_new { identical(self, old self) }
@@ -142,10 +145,8 @@ pub fn State.handle(
   }
 
   // No leader or price changes except by a bid that's confirmed.
-  claim if command is not :bid(_, _, _) or result != Verdict.ok {
-    if (old @book).is_valid() {
-      every lot: LotNumber { @book.lead_of(lot) == (old @book).lead_of(lot) }
-    }
+  claim if (old @book).is_valid() and (command is not :bid(_, _, _) or result != Verdict.ok) {
+    every lot: LotNumber { @book.lead_of(lot) == (old @book).lead_of(lot) }
   }
 
   // The bidding ends when staff send a new CLOSE, and at no other time.
