@@ -256,6 +256,58 @@ test "whatever fails, a bid and the moves that it causes are kept together, and 
   })
 }
 
+// A copy edits nothing, so it has no write of its own to wait for.
+test "whatever fails, a copy that overlaps its original confirms only what's on disk" {
+  with_sale(() => {
+    replies = simulate(() => tasks.map_index(2, i => {
+      send("terminal-{i}", token_of(ann), "{ann} 1 BID 1 300")
+    }))
+
+    power_loss()
+    start([])
+    seen = bidder(ann, "2 ASK 1")
+    kept = "ok last=1\nlot=1 you=leading price=100 next=320 reserve=met max=300"
+    lost = "ok last=0\nlot=1 you=no_bid price=none next=100 reserve=unmet max=none"
+    expect seen == kept or (seen == lost and not replies.any(reply => reply.starts_with("ok")))
+  })
+}
+
+test "while a bid is on its way to the disk, neither a copy nor a question confirms it" {
+  with_sale(() => {
+    set_disk_fault(:slow(10s))
+    requests = ["1 BID 1 300", "1 BID 1 300", "2 ASK 1"]
+    replies = tasks.map_index(requests.size, i => {
+      scenarios.wait(200ms * i)
+      send("terminal-{i}", token_of(ann), "{ann} {requests[i]}")
+    })
+
+    // The terminals stop waiting after 5 s, which is before the disk has synced.
+    expect replies
+      == ["", "", "ok last=0\nlot=1 you=no_bid price=none next=100 reserve=unmet max=none"]
+  })
+}
+
+test "a bid that races with the close is on the sheet if it's confirmed, and the close lasts" {
+  with_sale(() => {
+    _ = bidder(ann, "1 BID 1 300")
+    (reply, closing) =
+      simulate(only: [], () => tasks.all(() => bidder(bob, "1 BID 1 400"), () => staff("7 CLOSE")))
+    expect closing == "ok last=7"
+    expect reply.starts_with("ok") or reply.starts_with("closed")
+
+    power_loss()
+    start([])
+    expect bidder(cy, "1 BID 1 900").starts_with("closed")
+    lead = if reply.starts_with("ok") {
+      "leader=12 price=320 reserve=met max=400"
+    } else {
+      "leader=11 price=100 reserve=met max=300"
+    }
+
+    expect staff("8 SHEET 1") == "ok last=7\nlot=1 {lead}"
+  })
+}
+
 test "a bidder whose linked bids race with a rival's leads on exactly one lot" {
   with_sale(() => {
     for request in ["1 LINK 1 2 3", "2 BID 1 300", "3 BID 2 300"] { _ = bidder(ann, request) }
