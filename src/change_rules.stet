@@ -201,6 +201,7 @@ proof fn fair_moves_add_up(first: Book, middle: Book, last: Book) {
     if a <= b { step_above(a) <= step_above(b) }
   }
 
+  // Each of the three rules in turn.
   prove last.prices_never_fall(first)
   prove last.prices_answer_rivals(first)
   prove last.prices_rise_only_as_needed(first)

@@ -95,10 +95,10 @@ pub fn command_keeps_secrets(
   prove verdict == b.verdict_on(credentials, stamp, command)
   reply_a = talk.carry_out(edit a, credentials, stamp, command)
   reply_b = talk.carry_out(edit b, credentials, stamp, command)
+
+  // With the same verdict, the caller's own part of each sale has changed in the same way.
   prove a.last_number(command.caller()) == b.last_number(command.caller())
-  prove a.book.is_closed == b.book.is_closed
   prove if command.caller() is :bidder(paddle) { lots_look_alike(a.book, b.book, paddle) }
-  prove if command is :link(paddle, _) { bidding_looks_alike(a.book, b.book, paddle) }
   proof if verdict is some(given) { wording_keeps_secrets(a, b, command, given) }
   proof_only(
     reply_a == reply_b
