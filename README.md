@@ -76,18 +76,39 @@ The first bidder leads at the opening bid. After that the highest maximum leads,
 While a bidder leads on a linked lot, their bids on the others wait, and affect nobody. When they're outbid, the server enters the waiting bids in order of choice until one leads.
 
 ## What's proved
-These hold of every book that the server saves, taking the store's word for its tables:
+**Of every change that the server saves,** whichever command makes it:
 - A leader's price is never more than their maximum.
 - Nobody leads on two lots that they've linked, and a bid waits only while its owner leads on one.
 - Of the bids that aren't waiting, the highest maximum leads, and of equal ones, the first accepted.
+- A price starts at the opening bid, and never falls. Each rival who loses takes it a step above their maximum, or as near as the leader's allows. Nothing else raises it, except meeting the seller's minimum.
+- Waiting bids are entered in their owner's order of choice, and only until one leads. A lead is never given up.
+- A maximum is never lowered or withdrawn, and a lot's terms are fixed by its first bid.
+- A closed sale stays closed, with the same lots, leaders, prices and bids.
 
-These hold of the functions that carry out a request, once it has been parsed:
-- A command changes nothing without its caller's token, or if its number has been used or overtaken. So a duplicate or an overtaken packet can't raise a price.
-- A new bid is accepted exactly when it's at least `next`. Only a bidder's own bid changes their maximum, and a confirmed link is never undone.
+**Of each request:**
+- Without its caller's token, a request that can be parsed gets `denied` and changes nothing. That includes ASK and SHEET.
+- A command changes nothing if its number has been used or overtaken, so a duplicate or an overtaken packet can't raise a price. A copy of the latest one gets the same verdict.
+- A new bid is accepted exactly when it's at least `next`. That's the least amount that meets the opening bid and is a step above both the price and the bidder's own maximum, and after CLOSE it's `none`.
+- A new LINK or LOT is refused only for the reasons that the protocol gives. No refused command changes a lot, a bid or a link.
+- A bid is for the paddle, lot and maximum in the request's line. Only a bidder's own bid changes their maximum, and a confirmed link is never undone. Only LOT sets a lot's terms, only BIDDER sets a token, and only CLOSE ends the bidding.
 - A leader's raise leaves the price alone, unless it's their first maximum to cover the seller's minimum.
-- A bidder's standing gives the true lead and price. It depends on other maximums and the seller's minimum only through whether they lead, the price, and whether the minimum is met.
+- A bidder's standing on a lot has their true position and maximum, the price, and whether it meets the minimum.
+- A chain of linked bids always ends, and no bid panics, in a sale of fewer than 2^63 - 1 bids.
+- A command gets its verdict only once the store says that it's saved. A reply goes only to the address that the request came from.
 
-The rest is only tested: parsing and the wording of replies, the token check for ASK and SHEET, the ladder's figures, the order of choice, closing, that a chain of linked bids ends without a panic, and that confirmed bids survive crashes and disk faults. Prices and positions are also compared with a slow model, and test/run.py runs a sale with the most lots and links allowed.
+**Of secrets,** in the whole text of a reply:
+- A bidder's reply depends on other maximums and on sellers' minimums only through the prices, whether they meet those minimums, and where that bidder leads or waits. Whether a command is refused, and why, depends only on how those stood before it.
+- Until CLOSE, a reply to staff depends on no maximum, price or leader, though LOT shows whether a lot has bids. After it, a reply may show a lot's leading bid, but depends on the other maximums only through the price.
+
+**Where the proofs stop**
+- They take the store's word for its tables and for what's on disk, and assume that nothing else has edited the data folder.
+- Secrecy is about the words of a reply. It leaves out how long one takes, whether it's `retry`, the log, and anyone who can read the network or the data folder.
+- Whoever has a bidder's token is that bidder. Staff hand out the tokens and can replace them, so **staff could bid or ASK in a bidder's name.**
+- They use the code's own ladder, limits on links and hashing of tokens.
+
+**Only tested:** the ladder's figures and the limits; receiving a datagram, and reading its token and any request other than BID; that a reply lists the right lots and words them correctly; the rate limit; that other requests don't panic; and that confirmed bids and the close survive a power failure, and bids a disk fault too. Prices and positions are also compared with a slow model, and test/run.py runs a sale with the most lots and links allowed.
 
 ## The code
-In src/, main.stet runs the socket, and talk.stet answers each datagram with protocol.stet and replies.stet. state.stet checks tokens and numbers. book.stet has the bids and links, book_rules.stet what's proved of them, and lot.stet and ladder.stet the price of one lot.
+In src/, main.stet runs the socket, and talk.stet answers each datagram with protocol.stet and replies.stet. state.stet checks tokens and numbers. book.stet has the bids and links, and lot.stet and ladder.stet the price of one lot.
+
+Three files are only for proofs. book_rules.stet says what's true of the book between commands, change_rules.stet how a command may change it, and secrecy.stet what each caller may know.

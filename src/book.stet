@@ -65,8 +65,11 @@ pub fn Book.list_lot(edit self, number: LotNumber, opening: Amount, reserve: Amo
     succeeds
   }
 
-  // The terms are recorded as they were given.
-  claim if succeeds { @terms_of(number) == (opening, reserve) }
+  // The terms are recorded as they were given, and can still be corrected.
+  claim if succeeds {
+    @terms_of(number) == (opening, reserve) and @listing_refusal(number) is none
+  }
+
   claim @lots.differs_only_at(old @lots, number)
 
   if @is_closed { fail Refusal.closed }
