@@ -248,7 +248,8 @@ test "whatever fails, a bid and the moves that it causes are kept together, and 
     seen = bidder(ann, "4 ASK 1")
     expect seen == after or (seen == before and not reply.starts_with("ok"))
 
-    expect bidder(bob, "1 BID 1 400")
+    // Bob's first terminal may still hold a copy of the earlier reply.
+    expect send("another-terminal", token_of(bob), "{bob} 1 BID 1 400")
       == "ok last=1\nlot=1 you=leading price=320 next=420 reserve=met max=400"
     power_loss()
     start([])
