@@ -127,6 +127,50 @@ test "a delayed bid that would have met the seller's minimum doesn't raise its o
   })
 }
 
+test "a delayed bid can't raise the price of an owner who has moved to another terminal" {
+  with_sale(() => {
+    // The first terminal asks twice, and then its bid is held up on the way.
+    for request in ["1 ASK 1", "2 ASK 3"] { _ = bidder(ann, request) }
+    delayed = "3 BID 3 900"
+
+    // The second is told that there's no bid, so Ann leaves a lower one.
+    expect send("second", token_of(ann), "{ann} 1 ASK 3").starts_with("ok last=0")
+    confirmed = send("second", token_of(ann), "{ann} 1 BID 3 200")
+    expect confirmed == "ok last=1\nlot=3 you=leading price=100 next=220 reserve=unmet max=200"
+
+    _ = bidder(ann, delayed)
+    expect bidder(ann, "2 ASK 3") == confirmed
+  })
+}
+
+test "bids that overtake their link don't lead on both of its lots" {
+  with_sale(() => {
+    for request in ["2 BID 1 300", "3 BID 2 300", "1 LINK 1 2", "2 BID 1 300", "3 BID 2 300"] {
+      _ = bidder(ann, request)
+    }
+
+    expect bidder(ann, "4 ASK 1") == """
+      ok last=3
+      lot=1 you=leading price=100 next=320 reserve=met max=300
+      lot=2 you=waiting price=none next=320 reserve=unmet max=300
+      """
+  })
+}
+
+test "a command with the highest number doesn't stop its bidder from bidding" {
+  with_sale(() => {
+    _ = bidder(ann, "{Int.max_value()} BID 4 300")
+    expect bidder(ann, "1 BID 1 300").starts_with("ok last=1\nlot=1 you=leading")
+  })
+}
+
+test "a command with the highest number doesn't stop staff from closing the sale" {
+  with_sale(() => {
+    _ = staff("{Int.max_value()} LOT 4 100 100")
+    expect staff("7 CLOSE") == "ok last=7"
+  })
+}
+
 test "a leader who enters the same maximum again, under a new number, pays no more" {
   with_sale(() => {
     _ = bidder(ann, "1 BID 1 300")
