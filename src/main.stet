@@ -9,6 +9,7 @@ import settings
 import system
 import tasks
 import server/saved_state
+import ./delays
 import ./protocol
 import ./secrecy
 import ./state { database }

@@ -27,6 +27,11 @@ pub State is saved_state.Stored {
     // Whatever code makes a change, it keeps the rules in book_rules.stet and change_rules.stet.
     proved require if before.book.is_valid() { after.book.is_valid() }
     proved require if before.book.is_valid() { after.book.may_follow(before.book) }
+
+    // **Nobody's numbers can be used up.** A change takes one at most, and gives none back.
+    proved require every caller: Caller {
+      0 <= after.last_number(caller) - before.last_number(caller) <= 1
+    }
   }
 }
 
