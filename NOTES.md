@@ -10,24 +10,24 @@ SPEC.md is silent on these. Each says what the server does until the owner decid
 - **Which ladder and currency does the house use?** The ladder in README.md is made up, and is fixed in the build. Amounts are whole units.
 - **Must maximums be secret from someone who taps the network?** They aren't: datagrams are plain text, so the terminals need a private network or a tunnel.
 - **Must bidders be protected from staff?** They aren't, so rule 5 depends on honest staff. No request of staff's own shows a maximum before CLOSE. But staff hand out the tokens and can replace them, and with one they could ASK or BID as that bidder.
-- **Should a new token start a bidder's numbers again?** It doesn't. So a faulty terminal, or a thief, that uses the highest number there is leaves that paddle unable to send any more commands.
 
 ## Rules that must always hold
 1. I never have to pay more than my maximum.
 2. I never lead on more than one of the lots that I've linked.
 3. The highest maximum leads, and of equal ones, the one that was accepted first.
-4. A packet that's repeated, or that arrives after a later command of mine, changes nothing, so it can't raise my price.
+4. A packet that's repeated, or that arrives after a later command of mine, changes nothing, so it can't raise my price. That holds across terminals, as long as none of them skips a number.
 5. Nobody else can bid in my name, and no other bidder learns more of my maximum, or of the seller's minimum, than the price shows.
 6. A bid that the server has confirmed isn't lost, even if the power fails.
 7. My price rises from the opening bid no further than it takes to beat a rival by a step, or to meet the seller's minimum.
 8. My waiting bids are entered in my order of choice, and only until one leads.
 9. A lot's terms don't change once anyone has bid on it, and no leader or price changes after the close.
 10. No reply to staff shows a maximum before the close.
+11. No command can leave a bidder, or staff, without a number for their next one.
 
 ## Other rules
 - A maximum needn't be a round figure, and a step is added to the amount as it is, so 105 is followed by 115.
 - A raised maximum counts as accepted when it was raised. A price never falls.
-- A refused command uses up its number. One that gets `bad` or `denied` doesn't.
+- A refused command uses up its number. One that gets `early`, `bad` or `denied` doesn't. A new token carries on with the same numbers.
 - Only a caller's latest verdict is kept, so a copy of an earlier command gets `stale` even if the first one succeeded.
 - A waiting bid is tested against `next` when it's accepted, and not again when its turn comes.
 - A lead is never given up for a better choice. A new bid on that choice waits.

@@ -43,7 +43,7 @@ A request is one datagram of ASCII, of at most 512 bytes: `TOKEN WHO NUMBER ACTI
 | staff | `CLOSE` | Ends the bidding on every lot, for good |
 | staff | `SHEET lot` | After CLOSE, shows the lot's leader, price and leading maximum |
 
-A reply's first line repeats the request, without the caller's token. The second has a verdict, and `last`, the caller's highest command number so far. Then a bidder gets a line for the lot, and for each that's linked to it, even if they were refused:
+A reply's first line repeats the request, without the caller's token. The second has a verdict, and `last`, the number of the caller's latest command, or 0. Then a bidder gets a line for the lot, and for each that's linked to it, even if they were refused:
 
 - `you` is `leading`, `outbid`, `waiting` (they lead on a linked lot) or `no_bid`.
 - `price` is the visible price, and `reserve` says whether it has `met` the seller's minimum.
@@ -55,14 +55,15 @@ A reply's first line repeats the request, without the caller's token. The second
 | `too_low`, `no_lot`, `closed` | The bid is under `next`, there's no such lot, or the bidding has ended |
 | `leads_several`, `splits_group`, `too_many` | They already lead on two of the link's lots, it leaves out part of an earlier link, or too many lots are linked |
 | `has_bids`, `still_open` | It's too late for LOT, or too early for SHEET |
-| `stale` | That number has been used or overtaken, so this datagram did nothing |
+| `stale` | That number has been used, so this datagram did nothing |
+| `early` | The command skips a number, so it did nothing. A copy would run if it came in its turn |
 | `retry` | The disk failed or the bidder is sending too fast. Send the same datagram again |
 | `bad`, `denied` | It's malformed, or the token is wrong |
 
 Nothing follows `retry`, `bad` or `denied`. A datagram that isn't a token and one printable line gets no reply.
 
 **What a terminal has to do**
-1. Give each command a higher NUMBER than the caller's `last`. ASK tells a terminal what that is. ASK and SHEET don't use up their number, but give each a new one, so that a late reply can be told apart.
+1. Give each command the NUMBER `last` + 1, and **never a higher one.** Then whichever terminal the caller uses next, their next command makes a delayed one `stale`. ASK and SHEET tell a terminal what `last` is. They may have any NUMBER, and don't use it up, but give each a new one, so that a late reply can be told apart.
 2. Send the same datagram until it's answered, and only then send the caller's next command. A copy gets the first verdict again, with how things stand now.
 3. Ignore a reply that doesn't repeat the request that it's waiting for.
 
@@ -84,10 +85,11 @@ While a bidder leads on a linked lot, their bids on the others wait, and affect 
 - Waiting bids are entered in their owner's order of choice, and only until one leads. A lead is never given up.
 - A maximum is never lowered or withdrawn, and a lot's terms are fixed by its first bid.
 - A closed sale stays closed, with the same lots, leaders, prices and bids.
+- It uses at most one of a caller's numbers, so no command can leave them without a next one.
 
 **Of each request:**
 - Without its caller's token, a request that can be parsed gets `denied` and changes nothing. That includes ASK and SHEET.
-- A command changes nothing if its number has been used or overtaken, so a duplicate or an overtaken packet can't raise a price. A copy of the latest one gets the same verdict.
+- A command changes nothing unless it has its caller's next number. So a duplicate can't raise a price, and nor can a packet that another of the caller's commands has overtaken. A copy of the latest one gets the same verdict.
 - A new bid is accepted exactly when it's at least `next`. That's the least amount that meets the opening bid and is a step above both the price and the bidder's own maximum, and after CLOSE it's `none`.
 - A new LINK or LOT is refused only for the reasons that the protocol gives. No refused command changes a lot, a bid or a link.
 - A bid is for the paddle, lot and maximum in the request's line. Only a bidder's own bid changes their maximum, and a confirmed link is never undone. Only LOT sets a lot's terms, only BIDDER sets a token, and only CLOSE ends the bidding.
@@ -102,6 +104,7 @@ While a bidder leads on a linked lot, their bids on the others wait, and affect 
 
 **Where the proofs stop**
 - They take the store's word for its tables and for what's on disk, and assume that nothing else has edited the data folder.
+- Duplicates and delays are harmless only if terminals never skip a number. The server refuses a command that does, but can't tell a late copy of it from a new command once its number comes up.
 - Secrecy is about the words of a reply. It leaves out how long one takes, whether it's `retry`, the log, and anyone who can read the network or the data folder.
 - Whoever has a bidder's token is that bidder. Staff hand out the tokens and can replace them, so **staff could bid or ASK in a bidder's name.**
 - They use the code's own ladder, limits on links and hashing of tokens.
@@ -111,4 +114,4 @@ While a bidder leads on a linked lot, their bids on the others wait, and affect 
 ## The code
 In src/, main.stet runs the socket, and talk.stet answers each datagram with protocol.stet and replies.stet. state.stet checks tokens and numbers. book.stet has the bids and links, and lot.stet and ladder.stet the price of one lot.
 
-Three files are only for proofs. book_rules.stet says what's true of the book between commands, change_rules.stet how a command may change it, and secrecy.stet what each caller may know.
+Four files are only for proofs. book_rules.stet says what's true of the book between commands, change_rules.stet how a command may change it, delays.stet what an overtaken packet may do, and secrecy.stet what each caller may know.

@@ -63,15 +63,26 @@ test "only staff can list a lot" {
 
 test "a copy of a command gets the same verdict, and one that was overtaken changes nothing" {
   with_server(() => {
-    expect staff("5 LOT 1 100 250") == "ok last=5"
+    expect staff("1 LOT 2 100 100") == "ok last=1"
+    expect staff("2 LOT 1 100 250") == "ok last=2"
     listed = stored_rows("book.lots")
-    expect staff("5 LOT 1 100 250") == "ok last=5"
-    expect staff("4 LOT 1 100 999") == "stale last=5"
-    expect staff("5 LOT 1 100 999") == "stale last=5"
+    expect staff("2 LOT 1 100 250") == "ok last=2"
+    expect staff("1 LOT 1 100 999") == "stale last=2"
+    expect staff("2 LOT 1 100 999") == "stale last=2"
     expect stored_rows("book.lots") == listed
 
-    expect staff("6 LOT 1 100 999") == "ok last=6"
+    expect staff("3 LOT 1 100 999") == "ok last=3"
     expect stored_rows("book.lots") != listed
+  })
+}
+
+test "a command that skips a number does nothing, unless it comes again in its turn" {
+  with_server(() => {
+    expect staff("2 LOT 1 100 250") == "early last=0"
+    expect stored_rows("book.lots").is_empty()
+    expect staff("1 LOT 2 100 100") == "ok last=1"
+    expect staff("3 LOT 1 100 250") == "early last=1"
+    expect staff("2 LOT 1 100 250") == "ok last=2"
   })
 }
 
@@ -121,9 +132,9 @@ test "a copy of a bid says how things stand now" {
 
 test "a delayed bid that would have met the seller's minimum doesn't raise its owner's price" {
   with_sale(() => {
-    _ = bidder(ann, "2 BID 3 200")
+    _ = bidder(ann, "1 BID 3 200")
     expect bidder(ann, "1 BID 3 900")
-      == "stale last=2\nlot=3 you=leading price=100 next=220 reserve=unmet max=200"
+      == "stale last=1\nlot=3 you=leading price=100 next=220 reserve=unmet max=200"
   })
 }
 
@@ -262,6 +273,7 @@ test "of equal maximums that come at once, each with a copy, one leads and is to
 
 test "bids and their numbers survive a power failure" {
   with_sale(() => {
+    _ = bidder(ann, "1 BID 1 200")
     confirmed = bidder(ann, "2 BID 3 200")
     power_loss()
     start([])
@@ -350,6 +362,19 @@ test "a bid that races with the close is on the sheet if it's confirmed, and the
     }
 
     expect staff("8 SHEET 1") == "ok last=7\nlot=1 {lead}"
+  })
+}
+
+test "of two bids that a bidder sends from two terminals at once, exactly one runs" {
+  with_sale(() => {
+    maximums = [200, 900]
+    replies = simulate(only: [], () => tasks.map(maximums, maximum => {
+      send("terminal-{maximum}", token_of(ann), "{ann} 1 BID 3 {maximum}")
+    }))
+
+    (ran, overtaken) = if replies[0].starts_with("ok") { (0, 1) } else { (1, 0) }
+    expect replies[ran].starts_with("ok last=1") and replies[overtaken].starts_with("stale last=1")
+    expect bidder(ann, "1 ASK 3").ends_with("max={maximums[ran]}")
   })
 }
 

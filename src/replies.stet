@@ -50,6 +50,7 @@ fn verdict_line(state: State, caller: Caller, verdict: Verdict) -> Text {
     :ok => "ok"
     :refused(reason) => reason.name
     :stale => "stale"
+    :early => "early"
   }
 
   "{word} last={state.last_number(caller)}"

@@ -15,7 +15,7 @@ pub fn Caller.key(self) -> Int {
   }
 }
 
-// Each caller numbers their own commands, and a later one has a higher number.
+// Each caller numbers their own commands 1, 2, 3 and so on, without a gap.
 pub type RequestNumber = Int where 1 <= it
 
 // A command changes the sale, and a query only reads it.
@@ -54,4 +54,5 @@ pub data Request { stamp: Stamp, action: Action }
 pub type Verdict =
   | ok
   | refused(Refusal)
-  | stale  // The caller has already used that number, or a higher one.
+  | stale  // The caller has already used that number.
+  | early  // The caller hasn't yet used the number before it.

@@ -64,9 +64,9 @@ pub fn State.last_number(self, caller: Caller) -> Int {
   @receipts.get(caller.key())?.stamp.number else 0
 }
 
-// Runs a command, unless it's a copy or a later one has overtaken it. A copy of the latest command
-// gets the same verdict again, since the first reply may have been lost. Returns none if the token
-// isn't the caller's.
+// Runs a command if it has its caller's next number. A copy of the latest command gets the same
+// verdict again, since the first reply may have been lost. Returns none if the token isn't the
+// caller's.
 pub fn State.handle(
   edit self,
   credentials: Credentials,
@@ -74,7 +74,7 @@ pub fn State.handle(
   command: Command,
 ) -> Verdict? {
   spec sender = command.caller()
-  spec is_new = stamp.number > (old self).last_number(sender)
+  spec is_new = stamp.number == (old self).last_number(sender) + 1
 
   claim result == (old self).verdict_on(credentials, stamp, command)
 
@@ -90,10 +90,13 @@ pub fn State.handle(
   // A command that isn't confirmed commits nobody to anything.
   claim if result != Verdict.ok { identical(@book, old @book) }
 
-  // **A duplicate or a delayed packet changes nothing.** Once a command has a verdict, its number
-  // and all lower ones are used up, and they stay that way.
+  // **A duplicate or a delayed packet changes nothing.** Unless a command is early, its number
+  // and all lower ones are used up once it has a verdict, and they stay that way.
   claim if not is_new { identical(self, old self) }
-  claim if result is not none { @last_number(sender) >= stamp.number }
+  claim if result is some(verdict) and verdict is not :early {
+    @last_number(sender) >= stamp.number
+  }
+
   claim every anyone: Caller { @last_number(anyone) >= (old self).last_number(anyone) }
 
   // It uses up nobody else's numbers, and a copy of it will get the same verdict.
@@ -176,6 +179,10 @@ pub fn State.handle(
     return if stamp == latest.stamp { latest.verdict } else { :stale }
   }
 
+  // With no gaps, any two terminals give the caller's next command the same number, so only the
+  // first to arrive can run.
+  if stamp.number - 1 > @last_number(caller) { return :early }
+
   // A refusal gets a receipt too, so that a late copy can't succeed once things have changed.
   var verdict = Verdict.ok
   @run(command) catch reason { verdict = :refused(reason) }
@@ -196,6 +203,7 @@ pub spec fn State.verdict_on(
     if stamp.number <= latest.stamp.number { return :stale }
   }
 
+  if stamp.number != @last_number(command.caller()) + 1 { return :early }
   if @refusal(command) is some(reason) { :refused(reason) } else { :ok }
 }
 

@@ -36,15 +36,21 @@ type SampleNumber = Int where 1 <= it <= 9
 type SampleCommand = Int where 0 <= it < 5
 data Packet { paddle: SamplePaddle, number: SampleNumber, command: SampleCommand }
 
-fn Packet.line(self) -> Text { "{@paddle} {@number} {sample_commands[@command]}" }
+// A terminal may be behind the server, but it never skips a number.
+fn Packet.line(self, state: State) -> Text {
+  number = min(@number, state.last_number(:bidder(@paddle)) + 1)
+  "{@paddle} {number} {sample_commands[@command]}"
+}
 
 test "copies of every earlier packet, after each new one, change no reply and no standing" (
   packets: List<Packet>,
 ) {
-  var clean = small_sale(), noisy = small_sale()
-  for i, packet in packets {
-    expect noisy.deliver(packet.line()) == clean.deliver(packet.line())
-    for earlier in reverse packets[..i + 1] { _ = noisy.deliver(earlier.line()) }
+  var clean = small_sale(), noisy = small_sale(), sent = List<Text>()
+  for packet in packets {
+    line = packet.line(clean)
+    expect noisy.deliver(line) == clean.deliver(line)
+    sent.push(line)
+    for earlier in reverse sent { _ = noisy.deliver(earlier) }
 
     expect noisy.all_standings() == clean.all_standings()
   }

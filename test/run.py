@@ -2,6 +2,7 @@
 # Runs the built server on real sockets, through a network that loses and repeats datagrams. The
 # sale has as many lots and links as are allowed, and one bid sets nearly every link going.
 # The test runner sets PROGRAM and PORT.
+import itertools
 import os
 import random
 import select
@@ -19,10 +20,18 @@ CHAIN = LOTS - FIRST_HOME
 network = random.Random(1)
 terminal = socket.socket(socket.AF_INET, socket.SOCK_DGRAM)
 last_numbers = {}
+query_numbers = itertools.count(1)
 
 
 def token(caller):
     return "f" * 32 if caller == "staff" else f"{caller:032x}"
+
+
+def next_line(caller, request):
+    if request.startswith(("ASK", "SHEET")):
+        return f"{caller} {next(query_numbers)} {request}"
+    last_numbers[caller] = last_numbers.get(caller, 0) + 1
+    return f"{caller} {last_numbers[caller]} {request}"
 
 
 def start_server():
@@ -46,8 +55,7 @@ def run(requests, loss=0.0):
         assert now < deadline, f"no answer to {list(unanswered)[:3]}"
         while ready and len(unanswered) < 64:
             caller = ready.popleft()
-            last_numbers[caller] = last_numbers.get(caller, 0) + 1
-            unanswered[f"{caller} {last_numbers[caller]} {queues[caller].popleft()}"] = (caller, 0)
+            unanswered[next_line(caller, queues[caller].popleft())] = (caller, 0)
 
         for line, (caller, resend_at) in unanswered.items():
             if resend_at <= now:
