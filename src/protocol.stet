@@ -31,6 +31,9 @@ pub fn parse(line: Str) -> Request? {
       and maximum == value_of_digits(written[4], 10)
   }
 
+  // The whole line decides what counts as a copy, so one command never gets another's verdict.
+  claim if result is some(request) { request.stamp.fingerprint == sha256.sha256(line) }
+
   words = line.words().list()
   [sender, digits, ..] = words[..] else return none
   number = try RequestNumber.of(try digits.parse_digits(10))

@@ -99,9 +99,9 @@ pub fn State.handle(
 
   claim every anyone: Caller { @last_number(anyone) >= (old self).last_number(anyone) }
 
-  // It uses up nobody else's numbers, and a copy of it will get the same verdict.
+  // A copy of it will get the same verdict, and so will a copy of anyone else's latest command.
   claim every other: Caller {
-    other == sender or @last_number(other) == (old self).last_number(other)
+    other == sender or @receipts.row(other.key()) == (old @receipts).row(other.key())
   }
 
   claim if result is some(verdict) and is_new {
