@@ -3,13 +3,15 @@
 ## Open questions
 SPEC.md is silent on these. Each says what the server does until the owner decides otherwise.
 
+- **Can every terminal number its commands without a gap?** It has to, and a command that skips a number gets `early`. If gaps were allowed, a delayed packet from one terminal could outrank a later command from another. A terminal that skips anyway, and then gives up on that command, isn't protected from a late copy of it.
 - **Does a lead below the seller's minimum count as a lead?** Yes. The reply says that the minimum isn't met, and the bidder's other linked lots go on waiting, though this one may not sell.
 - **When is a maximum on a linked lot "accepted"?** When the server confirms it, even if it then has to wait. So it can later take the lead from an equal maximum that was left after it.
 - **May a leader's own raise ever move the price?** Only if it takes their maximum to the seller's minimum for the first time. The price then goes to that minimum, or the lot could never sell to them.
 - **Should a bid expire on its way?** It doesn't. One that's late, but that no later command of the bidder's has overtaken, counts from when it arrives, and that includes meeting the seller's minimum.
 - **Which ladder and currency does the house use?** The ladder in README.md is made up, and is fixed in the build. Amounts are whole units.
 - **Must maximums be secret from someone who taps the network?** They aren't: datagrams are plain text, so the terminals need a private network or a tunnel.
-- **Must bidders be protected from staff?** They aren't, so rule 5 depends on honest staff. No request of staff's own shows a maximum before CLOSE. But staff hand out the tokens and can replace them, and with one they could ASK or BID as that bidder.
+- **Must bidders be protected from staff?** They aren't, so rule 5 depends on honest staff. No request of staff's own shows a maximum before CLOSE. But staff hand out the tokens and can replace them, and with one they could ASK or BID as that bidder. If they then put the old token back, an ASK leaves no sign.
+- **Should BIDDER refuse a token that's already in use?** It doesn't. If staff give one token to two paddles, each can act as the other, and a bidder who's given the staff's token can act as staff.
 
 ## Rules that must always hold
 1. I never have to pay more than my maximum.
@@ -35,4 +37,5 @@ SPEC.md is silent on these. Each says what the server does until the owner decid
 - A bidder may link 200 lots, and a sale 100,000 in all.
 - A bidder may send 100 requests at once, and 20 a second after that. Staff have no limit, and share one series of numbers.
 - A lot with no leader shows `reserve=unmet`, even if its minimum is no more than its opening bid.
+- While the disk is full, staff's commands get `retry` too, so the sale can't be closed until there's room.
 - After CLOSE, bidders can still ASK, and staff can still register bidders and replace tokens.

@@ -28,7 +28,7 @@ Bob has outbid Ann on lot 1, so the server has moved her to lot 2. The last repl
     lot=1 you=outbid price=320 next=340 reserve=met max=300
     lot=2 you=leading price=100 next=160 reserve=met max=150
 
-A data folder holds one sale. SIGTERM stops the server.
+A data folder holds one sale. Make new tokens for each sale, the staff's too, or a packet from the last one could run in this one. SIGTERM stops the server.
 
 ## The protocol
 A request is one datagram of ASCII, of at most 512 bytes: `TOKEN WHO NUMBER ACTION`. A token is 32 random lower-case hex digits. WHO is a paddle or `staff`. Paddles and lots go from 1 to 9,999, and amounts are whole numbers from 1 to 10^12.
@@ -109,7 +109,7 @@ While a bidder leads on a linked lot, their bids on the others wait, and affect 
 - Whoever has a bidder's token is that bidder. Staff hand out the tokens and can replace them, so **staff could bid or ASK in a bidder's name.**
 - They use the code's own ladder, limits on links and hashing of tokens.
 
-**Only tested:** the ladder's figures and the limits; receiving a datagram, and reading its token and any request other than BID; that a reply lists the right lots and words them correctly; the rate limit; that other requests don't panic; and that confirmed bids and the close survive a power failure, and bids a disk fault too. Prices and positions are also compared with a slow model, and test/run.py runs a sale with the most lots and links allowed.
+**Only tested:** the ladder's figures and the limits; receiving a datagram, and reading its token and any request other than BID; that a well-formed request isn't `bad`; that a reply lists the right lots, and words them and `last` correctly; the rate limit; that other requests don't panic; and that confirmed bids and the close survive a power failure, and bids a disk fault too. Prices and positions are also compared with a slow model, and test/run.py runs a sale with the most lots and links allowed.
 
 ## The code
 In src/, main.stet runs the socket, and talk.stet answers each datagram with protocol.stet and replies.stet. state.stet checks tokens and numbers. book.stet has the bids and links, and lot.stet and ladder.stet the price of one lot.
