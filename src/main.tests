@@ -86,6 +86,26 @@ test "a command that skips a number does nothing, unless it comes again in its t
   })
 }
 
+test "a copy of a bid that was early doesn't raise its owner's price, even after a power failure" {
+  with_sale(() => {
+    expect bidder(ann, "2 BID 3 900").starts_with("early last=0\nlot=3 you=no_bid")
+    standing = "lot=3 you=leading price=100 next=220 reserve=unmet max=200"
+    expect bidder(ann, "1 BID 3 200") == "ok last=1\n{standing}"
+    power_loss()
+    start([])
+    expect bidder(ann, "2 BID 3 900") == "early last=2\n{standing}"
+  })
+}
+
+test "a copy of a CLOSE that was early doesn't end the bidding" {
+  with_sale(() => {
+    expect staff("8 CLOSE") == "early last=6"
+    expect staff("7 LOT 4 100 100") == "ok last=7"
+    expect staff("8 CLOSE") == "early last=8"
+    expect bidder(ann, "1 BID 4 100").starts_with("ok last=1")
+  })
+}
+
 test "a bidder can ask about a lot" {
   with_sale(() => {
     expect bidder(ann, "1 ASK 3")
