@@ -1,7 +1,9 @@
-// Proves that a delayed packet does no harm, without assuming anything about how commands are
-// numbered. Nothing calls this code.
+// Proves that a delayed or repeated packet does no harm, without assuming anything about how
+// commands are numbered. Nothing calls this code.
+import ./lot { Paddle }
 import ./requests { Command, Stamp }
 import ./state { State }
+import ./talk
 import ./tokens { Credentials }
 
 pub data Packet { credentials: Credentials, stamp: Stamp, command: Command }
@@ -29,4 +31,27 @@ pub fn overtaken_packet_changes_nothing(
   was_overtaken = deliver(edit delayed, other)
   ran_late = deliver(edit delayed, packet)
   proof_only(if ran_on_time and was_overtaken { not ran_late })
+}
+
+// **Once a command has had any answer but `retry` or `denied`, no copy of it changes a lot, a bid,
+// a link or a token, or closes the sale.** Any packets at all may come between the two, including
+// other copies, and the copy may come with any token.
+pub fn answered_command_never_runs_again(
+  edit state: State,
+  packet: Packet,
+  between: [Packet],
+  credentials: Credentials,
+) -> ProofOnly<Bool> fails nothing {
+  claim result
+
+  reply = talk.carry_out(edit state, packet.credentials, packet.stamp, packet.command)
+  if reply == "retry" or reply == "denied" { return proof_only(true) }
+  for other in between { _ = deliver(edit state, other) }
+
+  spec before = state
+  _ = deliver(edit state, Packet { ..packet, credentials })
+  proof_only(
+    identical(state.book, before.book)
+      and every paddle: Paddle { state.token_of(paddle) == before.token_of(paddle) }
+  )
 }

@@ -36,23 +36,27 @@ type SampleNumber = Int where 1 <= it <= 9
 type SampleCommand = Int where 0 <= it < 5
 data Packet { paddle: SamplePaddle, number: SampleNumber, command: SampleCommand }
 
-// A terminal may be behind the server, but it never skips a number.
-fn Packet.line(self, state: State) -> Text {
-  number = min(@number, state.last_number(:bidder(@paddle)) + 1)
-  "{@paddle} {number} {sample_commands[@command]}"
-}
+fn Packet.line(self) -> Text { "{@paddle} {@number} {sample_commands[@command]}" }
 
-test "copies of every earlier packet, after each new one, change no reply and no standing" (
+test "copies of every answered packet, after each new one, change no reply and no standing" (
   packets: List<Packet>,
 ) {
-  var clean = small_sale(), noisy = small_sale(), sent = List<Text>()
+  var clean = small_sale(), noisy = small_sale(), answered = List<Packet>()
   for packet in packets {
-    line = packet.line(clean)
-    expect noisy.deliver(line) == clean.deliver(line)
-    sent.push(line)
-    for earlier in reverse sent { _ = noisy.deliver(earlier) }
+    reply = clean.deliver(packet.line())
+    expect noisy.deliver(packet.line()) == reply
+    if reply != "retry" { answered.push(packet) }
 
-    expect noisy.all_standings() == clean.all_standings()
+    standings = clean.all_standings()
+    for earlier in reverse answered {
+      _ = noisy.deliver(earlier.line())
+      expect noisy.all_standings() == standings
+
+      // A copy that comes in its turn uses up its number, so both sales have to get that one.
+      if earlier.number == clean.last_number(:bidder(earlier.paddle)) + 1 {
+        expect clean.deliver(earlier.line()).starts_with("early last={earlier.number}\n")
+      }
+    }
   }
 }
 
