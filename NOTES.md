@@ -3,7 +3,7 @@
 ## Open questions
 SPEC.md is silent on these. Each says what the server does until the owner decides otherwise.
 
-- **Can every terminal number its commands without a gap?** It has to, and a command that skips a number gets `early`. If gaps were allowed, a delayed packet from one terminal could outrank a later command from another. A terminal that skips anyway, and then gives up on that command, isn't protected from a late copy of it.
+- **Can every terminal number its commands without a gap?** It has to, and a command that skips a number gets `early`. If gaps were allowed, a delayed packet from one terminal could outrank a later command from another.
 - **Does a lead below the seller's minimum count as a lead?** Yes. The reply says that the minimum isn't met, and the bidder's other linked lots go on waiting, though this one may not sell.
 - **When is a maximum on a linked lot "accepted"?** When the server confirms it, even if it then has to wait. So it can later take the lead from an equal maximum that was left after it.
 - **May a leader's own raise ever move the price?** Only if it takes their maximum to the seller's minimum for the first time. The price then goes to that minimum, or the lot could never sell to them.
@@ -17,7 +17,7 @@ SPEC.md is silent on these. Each says what the server does until the owner decid
 1. I never have to pay more than my maximum.
 2. I never lead on more than one of the lots that I've linked.
 3. The highest maximum leads, and of equal ones, the one that was accepted first.
-4. A packet that's repeated, or that arrives after a later command of mine, changes nothing, so it can't raise my price. That holds across terminals, as long as none of them skips a number.
+4. Once a command has had any answer but `retry` or `denied`, no copy of it changes a lot, a bid, a link or a token, or closes the sale, whatever numbers my terminal used. So a repeated packet can't raise my price. Nor can one that arrives after a later command of mine has run, from any terminal, unless it skipped a number and was never answered `early`.
 5. Nobody else can bid in my name, and no other bidder learns more of my maximum, or of the seller's minimum, than the price shows.
 6. A bid that the server has confirmed isn't lost, even if the power fails.
 7. My price rises from the opening bid no further than it takes to beat a rival by a step, or to meet the seller's minimum.
@@ -29,7 +29,9 @@ SPEC.md is silent on these. Each says what the server does until the owner decid
 ## Other rules
 - A maximum needn't be a round figure, and a step is added to the amount as it is, so 105 is followed by 115.
 - A raised maximum counts as accepted when it was raised. A price never falls.
-- A refused command uses up its number. One that gets `early`, `bad` or `denied` doesn't. A new token carries on with the same numbers.
+- A refused command uses up its number. One that gets `bad` or `denied` doesn't, and nor does one that gets `early` before its turn. A new token carries on with the same numbers, and the same early commands.
+- A copy is a datagram with the very same line after its token. Different early commands with one number each count toward the 20.
+- `early` is only sent once it's on disk, so while the disk is full, a new command that skips a number gets `retry`.
 - Only a caller's latest verdict is kept, so a copy of an earlier command gets `stale` even if the first one succeeded.
 - A waiting bid is tested against `next` when it's accepted, and not again when its turn comes.
 - A lead is never given up for a better choice. A new bid on that choice waits.

@@ -56,11 +56,15 @@ A reply's first line repeats the request, without the caller's token. The second
 | `leads_several`, `splits_group`, `too_many` | They already lead on two of the link's lots, it leaves out part of an earlier link, or too many lots are linked |
 | `has_bids`, `still_open` | It's too late for LOT, or too early for SHEET |
 | `stale` | That number has been used, so this datagram did nothing |
-| `early` | The command skips a number, so it did nothing. A copy would run if it came in its turn |
-| `retry` | The disk failed or the bidder is sending too fast. Send the same datagram again |
+| `early` | The command skipped a number, so it didn't run, and no copy of it ever will |
+| `retry` | The disk failed, the bidder is sending too fast, or the caller has too many early commands. Send the same datagram again |
 | `bad`, `denied` | It's malformed, or the token is wrong |
 
 Nothing follows `retry`, `bad` or `denied`. A datagram that isn't a token and one printable line gets no reply.
+
+The server remembers up to 20 commands that it has answered `early` for each caller, even across a restart, and forgets each once its number is used. While it has 20, any other command that skips a number gets `retry`. A copy that comes in its turn gets `early` again and uses up the number, so the same bid can then be sent under the next one. A different command with that number runs as usual.
+
+**A command that skips a number and has never been answered `early` can't be told from a new one.** If it's held up on the way, or only gets `retry`, it runs if it arrives in its turn.
 
 **What a terminal has to do**
 1. Give each command the NUMBER `last` + 1, and **never a higher one.** Then whichever terminal the caller uses next, their next command makes a delayed one `stale`. ASK and SHEET tell a terminal what `last` is. They may have any NUMBER, and don't use it up, but give each a new one, so that a late reply can be told apart.
@@ -86,10 +90,13 @@ While a bidder leads on a linked lot, their bids on the others wait, and affect 
 - A maximum is never lowered or withdrawn, and a lot's terms are fixed by its first bid.
 - A closed sale stays closed, with the same lots, leaders, prices and bids.
 - It uses at most one of a caller's numbers, so no command can leave them without a next one.
+- It forgets no command that was answered `early`, until that command's number has been used.
 
 **Of each request:**
 - Without its caller's token, a request that can be parsed gets `denied` and changes nothing. That includes ASK and SHEET.
-- A command changes nothing unless it has its caller's next number. So a duplicate can't raise a price, and nor can a packet that another of the caller's commands has overtaken. A copy of the latest one gets the same verdict.
+- Once a command has had any answer but `retry` or `denied`, no copy of it changes a lot, a bid, a link or a token, or closes the sale, whatever numbers were used and whatever came between.
+- A command runs only if it has its caller's next number, so a packet changes nothing once another command has used that number. A copy of the latest one gets the same verdict.
+- A command that skips a number gets `early` and is remembered, unless 20 others are. Then it gets `retry`, and changes nothing.
 - A new bid is accepted exactly when it's at least `next`. That's the least amount that meets the opening bid and is a step above both the price and the bidder's own maximum, and after CLOSE it's `none`.
 - A new LINK or LOT is refused only for the reasons that the protocol gives. No refused command changes a lot, a bid or a link.
 - A bid is for the paddle, lot and maximum in the request's line. Only a bidder's own bid changes their maximum, and a confirmed link is never undone. Only LOT sets a lot's terms, only BIDDER sets a token, and only CLOSE ends the bidding.
@@ -104,7 +111,7 @@ While a bidder leads on a linked lot, their bids on the others wait, and affect 
 
 **Where the proofs stop**
 - They take the store's word for its tables and for what's on disk, and assume that nothing else has edited the data folder.
-- Duplicates and delays are harmless only if terminals never skip a number. The server refuses a command that does, but can't tell a late copy of it from a new command once its number comes up.
+- A command that skips a number and has never been answered `early` counts as new when its number comes up. So does one that got `early` from a build that didn't yet remember them.
 - Secrecy is about the words of a reply. It leaves out how long one takes, whether it's `retry`, the log, and anyone who can read the network or the data folder.
 - Whoever has a bidder's token is that bidder. Staff hand out the tokens and can replace them, so **staff could bid or ASK in a bidder's name.**
 - They use the code's own ladder, limits on links and hashing of tokens.
@@ -114,4 +121,4 @@ While a bidder leads on a linked lot, their bids on the others wait, and affect 
 ## The code
 In src/, main.stet runs the socket, and talk.stet answers each datagram with protocol.stet and replies.stet. state.stet checks tokens and numbers. book.stet has the bids and links, and lot.stet and ladder.stet the price of one lot.
 
-Four files are only for proofs. book_rules.stet says what's true of the book between commands, change_rules.stet how a command may change it, delays.stet what an overtaken packet may do, and secrecy.stet what each caller may know.
+Four files are only for proofs. book_rules.stet says what's true of the book between commands, change_rules.stet how a command may change it, delays.stet what an overtaken or repeated packet may do, and secrecy.stet what each caller may know.

@@ -27,8 +27,11 @@ pub fn overtaken_packet_changes_nothing(
   proved require packet.command.caller() == other.command.caller()
   claim result
 
-  ran_on_time = deliver(edit on_time, packet)
-  was_overtaken = deliver(edit delayed, other)
+  spec before = on_time
+  _ = deliver(edit on_time, packet)
+  _ = deliver(edit delayed, other)
+  spec ran_on_time = not on_time.differs_only_in_early_commands(before)
+  spec was_overtaken = not delayed.differs_only_in_early_commands(before)
   ran_late = deliver(edit delayed, packet)
   proof_only(if ran_on_time and was_overtaken { not ran_late })
 }
@@ -46,7 +49,11 @@ pub fn answered_command_never_runs_again(
 
   reply = talk.carry_out(edit state, packet.credentials, packet.stamp, packet.command)
   if reply == "retry" or reply == "denied" { return proof_only(true) }
-  for other in between { _ = deliver(edit state, other) }
+  for other in between {
+    invariant state.is_spent(packet.command.caller(), packet.stamp)
+
+    _ = deliver(edit state, other)
+  }
 
   spec before = state
   _ = deliver(edit state, Packet { ..packet, credentials })

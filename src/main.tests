@@ -76,13 +76,17 @@ test "a copy of a command gets the same verdict, and one that was overtaken chan
   })
 }
 
-test "a command that skips a number does nothing, unless it comes again in its turn" {
+test "a command that skips a number does nothing, until it's sent under a new one" {
   with_server(() => {
     expect staff("2 LOT 1 100 250") == "early last=0"
     expect stored_rows("book.lots").is_empty()
     expect staff("1 LOT 2 100 100") == "ok last=1"
     expect staff("3 LOT 1 100 250") == "early last=1"
-    expect staff("2 LOT 1 100 250") == "ok last=2"
+    expect staff("2 LOT 1 100 250") == "early last=2"
+    expect staff("3 LOT 1 100 250") == "early last=3"
+    expect stored_rows("book.lots").size == 1
+    expect staff("4 LOT 1 100 250") == "ok last=4"
+    expect stored_rows("book.lots").size == 2
   })
 }
 
@@ -180,8 +184,11 @@ test "bids that overtake their link don't lead on both of its lots" {
       _ = bidder(ann, request)
     }
 
-    expect bidder(ann, "4 ASK 1") == """
-      ok last=3
+    // Both bids were answered `early`, so they only count under new numbers.
+    for request in ["4 BID 1 300", "5 BID 2 300"] { expect bidder(ann, request).starts_with("ok") }
+
+    expect bidder(ann, "6 ASK 1") == """
+      ok last=5
       lot=1 you=leading price=100 next=320 reserve=met max=300
       lot=2 you=waiting price=none next=320 reserve=unmet max=300
       """

@@ -6,6 +6,7 @@ import ./requests { Caller, Command, Query, Verdict }
 import ./state { State }
 
 pub fn to_command(state: State, command: Command, verdict: Verdict) -> Text {
+  if verdict is :retry { return "retry" }  // Nothing follows it.
   match command {
     :list_lot(_, _, _) | :register(_, _) | :close => verdict_line(state, :staff, verdict)
     :bid(paddle, lot, _) => to_bidder(state, paddle, verdict, state.book.group(paddle, lot))
@@ -51,6 +52,7 @@ fn verdict_line(state: State, caller: Caller, verdict: Verdict) -> Text {
     :refused(reason) => reason.name
     :stale => "stale"
     :early => "early"
+    :retry => "retry"
   }
 
   "{word} last={state.last_number(caller)}"

@@ -55,4 +55,5 @@ pub type Verdict =
   | ok
   | refused(Refusal)
   | stale  // The caller has already used that number.
-  | early  // The caller hasn't yet used the number before it.
+  | early  // It first came before the caller had used the number before it, so it will never run.
+  | retry  // It's early, but there's no room to remember that, so it isn't answered yet.

@@ -4,7 +4,7 @@ import server/store
 import ./book { Book, Link }
 import ./lot { LotNumber, Paddle }
 import ./refusal { Refusal }
-import ./requests { Caller, Command, Stamp, Verdict }
+import ./requests { Caller, Command, RequestNumber, Stamp, Verdict }
 import ./tokens { Credentials, TokenHash }
 
 data Bidder { token: TokenHash }
@@ -12,10 +12,17 @@ data Bidder { token: TokenHash }
 // A caller's latest command, and how it turned out.
 data Receipt { stamp: Stamp, verdict: Verdict }
 
+const max_early_commands = 20
+
+// A caller's commands that were answered `early`, and whose numbers haven't been used yet.
+type EarlyStamps = List<Stamp> where it.size <= max_early_commands
+data EarlyCommands { stamps: EarlyStamps }
+
 pub type State {
   pub readonly book: Book = Book.new(),
   bidders: store.Table<Paddle, Bidder> = store.Table(),
-  receipts: store.Table<Int, Receipt> = store.Table(),  // by Caller.key
+  receipts: store.Table<Int, Receipt> = store.Table(),     // by Caller.key
+  early: store.Table<Int, EarlyCommands> = store.Table(),  // by Caller.key
 }
 
 pub State is store.Tables
@@ -32,6 +39,11 @@ pub State is saved_state.Stored {
     proved require every caller: Caller {
       0 <= after.last_number(caller) - before.last_number(caller) <= 1
     }
+
+    // **A command that's spent stays spent,** so no copy of it can ever run.
+    proved require every caller: Caller, stamp: Stamp {
+      if before.is_spent(caller, stamp) { after.is_spent(caller, stamp) }
+    }
   }
 }
 
@@ -39,9 +51,19 @@ pub proof fn new_state_is_valid() { claim State {}.book.is_valid() }
 
 pub spec fn State.token_of(self, paddle: Paddle) -> TokenHash? { @bidders.row(paddle)?.token }
 
-// The caller has the same token in both, and the same latest command.
+// The command's number has been used, or the command has been answered `early`.
+pub spec fn State.is_spent(self, caller: Caller, stamp: Stamp) -> Bool {
+  stamp.number <= @last_number(caller) or @early_stamps(caller).has(stamp)
+}
+
+pub spec fn State.differs_only_in_early_commands(self, other: State) -> Bool {
+  identical(self, State { ..other, early: @early })
+}
+
+// The caller has the same token in both, the same latest command, and the same early ones.
 pub spec fn State.has_account_of(self, other: State, caller: Caller) -> Bool {
   @receipts.row(caller.key()) == other.receipts.row(caller.key())
+    and @early.row(caller.key()) == other.early.row(caller.key())
     and (if caller is :bidder(paddle) { @token_of(paddle) == other.token_of(paddle) })
 }
 
@@ -64,9 +86,13 @@ pub fn State.last_number(self, caller: Caller) -> Int {
   @receipts.get(caller.key())?.stamp.number else 0
 }
 
-// Runs a command if it has its caller's next number. A copy of the latest command gets the same
-// verdict again, since the first reply may have been lost. Returns none if the token isn't the
-// caller's.
+fn State.early_stamps(self, caller: Caller) -> EarlyStamps {
+  @early.get(caller.key())?.stamps else []
+}
+
+// Runs a command if it has its caller's next number, and has never been answered `early`. A copy of
+// the latest command gets the same verdict again, since the first reply may have been lost. Returns
+// none if the token isn't the caller's.
 pub fn State.handle(
   edit self,
   credentials: Credentials,
@@ -74,7 +100,9 @@ pub fn State.handle(
   command: Command,
 ) -> Verdict? {
   spec sender = command.caller()
-  spec is_new = stamp.number == (old self).last_number(sender) + 1
+  spec turn = (old self).last_number(sender) + 1
+  spec were_early = (old self).early_stamps(sender)
+  spec is_new = stamp.number == turn and not were_early.has(stamp)
 
   claim result == (old self).verdict_on(credentials, stamp, command)
 
@@ -90,12 +118,31 @@ pub fn State.handle(
   // A command that isn't confirmed commits nobody to anything.
   claim if result != Verdict.ok { identical(@book, old @book) }
 
-  // **A duplicate or a delayed packet changes nothing.** Unless a command is early, its number
-  // and all lower ones are used up once it has a verdict, and they stay that way.
-  claim if not is_new { identical(self, old self) }
-  claim if result is some(verdict) and verdict is not :early {
-    @last_number(sender) >= stamp.number
+  // **A duplicate or a delayed packet doesn't run.** A command is spent once it has any verdict but
+  // `retry`, and it stays that way.
+  claim if not is_new {
+    identical(@book, old @book) and identical(@bidders, old @bidders)
   }
+
+  claim if result is some(verdict) and verdict is not :retry { @is_spent(sender, stamp) }
+  claim every anyone: Caller, earlier: Stamp {
+    if (old self).is_spent(anyone, earlier) { @is_spent(anyone, earlier) }
+  }
+
+  // Out of its turn, a command changes nothing, except that it's remembered the first time that
+  // it's answered `early`.
+  claim if stamp.number > turn and result == Verdict.early and not were_early.has(stamp) {
+    @differs_only_in_early_commands(old self) and @early_stamps(sender) == were_early + [stamp]
+  } else {
+    stamp.number == turn or identical(self, old self)
+  }
+
+  // It's forgotten when its number is used, and it takes up nobody else's room.
+  claim if result is not none and stamp.number == turn {
+    @early_stamps(sender) == were_early.filter(other => other.number > turn)
+  }
+
+  claim @early.differs_only_at(old @early, sender.key())
 
   claim every anyone: Caller { @last_number(anyone) >= (old self).last_number(anyone) }
 
@@ -104,7 +151,7 @@ pub fn State.handle(
     other == sender or @receipts.row(other.key()) == (old @receipts).row(other.key())
   }
 
-  claim if result is some(verdict) and is_new {
+  claim if result is some(verdict) and stamp.number == turn {
     @receipts.row(sender.key()) == Receipt { stamp, verdict }
   }
 
@@ -181,13 +228,35 @@ pub fn State.handle(
 
   // With no gaps, any two terminals give the caller's next command the same number, so only the
   // first to arrive can run.
-  if stamp.number - 1 > @last_number(caller) { return :early }
+  if stamp.number - 1 > @last_number(caller) { return @remember_early(caller, stamp) }
 
   // A refusal gets a receipt too, so that a late copy can't succeed once things have changed.
   var verdict = Verdict.ok
-  @run(command) catch reason { verdict = :refused(reason) }
+  if @early_stamps(caller).has(stamp) {
+    verdict = :early
+  } else {
+    @run(command) catch reason { verdict = :refused(reason) }
+  }
+
   @receipts.put(caller.key(), Receipt { stamp, verdict })
+  @forget_early(caller, stamp.number)
   verdict
+}
+
+// `early` promises that no copy will run, so a command gets it only if it can be remembered.
+fn State.remember_early(edit self, caller: Caller, stamp: Stamp) -> Verdict {
+  known = @early_stamps(caller)
+  if known.has(stamp) { return :early }
+  stamps = EarlyStamps.of(known + [stamp]) else return :retry
+  @early.put(caller.key(), EarlyCommands { stamps })
+  :early
+}
+
+// Once a number has been used, no command with that number can run anyway.
+fn State.forget_early(edit self, caller: Caller, used: RequestNumber) {
+  known = @early_stamps(caller)
+  stamps = known.filter(stamp => stamp.number > used)
+  if stamps.size < known.size { @early.put(caller.key(), EarlyCommands { stamps }) }
 }
 
 // A copy gets its first verdict, and a new command is refused only if the book's rules say so.
@@ -203,7 +272,12 @@ pub spec fn State.verdict_on(
     if stamp.number <= latest.stamp.number { return :stale }
   }
 
-  if stamp.number != @last_number(command.caller()) + 1 { return :early }
+  were_early = @early_stamps(command.caller())
+  if were_early.has(stamp) { return :early }
+  if stamp.number != @last_number(command.caller()) + 1 {
+    return if were_early.size < 20 { :early } else { :retry }
+  }
+
   if @refusal(command) is some(reason) { :refused(reason) } else { :ok }
 }
 
