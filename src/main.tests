@@ -110,6 +110,64 @@ test "a copy of a CLOSE that was early doesn't end the bidding" {
   })
 }
 
+test "of 25 early bids that come at once, 20 are remembered, and only the others can run" {
+  with_sale(() => {
+    bids = List.filled_by(25, i => "{i + 2} BID 1 {10_000 * (i + 1)}")
+    replies = simulate(only: [], () => tasks.map_index(bids.size, i => {
+      send("terminal-{i}", token_of(ann), "{ann} {bids[i]}")
+    }))
+
+    expect replies.count(reply => reply.starts_with("early last=0")) == 20
+    expect replies.count(reply => reply == "retry") == 5
+    expect bidder(bob, "2 BID 1 300").starts_with("early last=0")
+
+    power_loss()
+    start([])
+    expect bidder(ann, "1 BID 1 100").starts_with("ok last=1")
+    for i, reply in replies {
+      verdict = if reply == "retry" { "ok" } else { "early" }
+      expect bidder(ann, bids[i]).starts_with("{verdict} last={i + 2}\n")
+    }
+  })
+}
+
+test "whatever fails, a bid never runs once it or an overlapping copy has been answered early" {
+  with_sale(() => {
+    replies = simulate(() => tasks.map_index(2, i => {
+      send("terminal-{i}", token_of(ann), "{ann} 2 BID 3 900")
+    }))
+
+    power_loss()
+    start([])
+    expect bidder(ann, "1 BID 3 200").starts_with("ok last=1")
+    seen = bidder(ann, "2 BID 3 900")
+    refused = "early last=2\nlot=3 you=leading price=100 next=220 reserve=unmet max=200"
+    ran = "ok last=2\nlot=3 you=leading price=250 next=950 reserve=met max=900"
+    expect seen == refused or (seen == ran and not replies.any(reply => reply.contains("early")))
+  })
+}
+
+test "a command isn't answered early unless that can be saved" {
+  with_sale(() => {
+    set_disk_fault(:full)
+    expect staff("8 CLOSE") == "retry"
+    set_disk_fault(:ok)
+    expect staff("8 CLOSE") == "early last=6"
+  })
+}
+
+test "a new token doesn't bring an early bid back, and a stranger can't block a bid by being early" {
+  with_sale(() => {
+    expect send("thief", token_of(bob), "{ann} 3 BID 1 300") == "denied"
+    expect bidder(ann, "2 BID 1 900").starts_with("early last=0")
+    expect staff("7 BIDDER {ann} {token_of(99)}") == "ok last=7"
+
+    expect send("ann", token_of(99), "{ann} 1 BID 1 200").starts_with("ok last=1")
+    expect send("ann", token_of(99), "{ann} 2 BID 1 900").starts_with("early last=2")
+    expect send("ann", token_of(99), "{ann} 3 BID 1 300").starts_with("ok last=3")
+  })
+}
+
 test "a bidder can ask about a lot" {
   with_sale(() => {
     expect bidder(ann, "1 ASK 3")

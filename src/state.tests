@@ -1,3 +1,4 @@
+import random
 import ./protocol
 import ./replies
 
@@ -57,6 +58,48 @@ test "copies of every answered packet, after each new one, change no reply and n
         expect clean.deliver(earlier.line()).starts_with("early last={earlier.number}\n")
       }
     }
+  }
+}
+
+// One caller's numbers, as README.md describes them. This keeps every line that was early for good.
+data Numbering { last: Int, latest: (Text, Text)? = none, early: List<(Int, Text)> = [] }
+
+// Returns "runs" for a command that should, and otherwise its verdict.
+fn Numbering.judge(edit self, number: Int, line: Str) -> Text {
+  if @latest is some((known, verdict)) and known == line { return verdict }
+  if number <= @last { return "stale" }
+
+  was_early = @early.any(((_, known)) => known == line)
+  if number == @last + 1 {
+    @last = number
+    @latest = (line, if was_early { "early" } else { "ok" })
+    return if was_early { "early" } else { "runs" }
+  }
+
+  if was_early { return "early" }
+  if @early.count(((skipped_to, _)) => skipped_to > @last) == 20 { return "retry" }
+  @early.push((number, line))
+  "early"
+}
+
+// There are three commands for each number, and 24 that skip, so the limit of 20 is often reached.
+test "staff's commands run just when a plain model of the numbers says so" (seed: u64) {
+  var rng = random.new(seed), state = small_sale(), model = Numbering { last: 2 }, opening = 100
+  for _ in 0..200 {
+    number = model.last - 1 + rng.below(11)
+    amount = 10 * number + rng.below(3)
+    line = "staff {number} LOT 1 {amount} 250"
+    expected = match model.judge(number, line) {
+      "runs" => {
+        opening = amount
+        "ok last={number}"
+      }
+      "retry" => "retry"
+      verdict => "{verdict} last={model.last}"
+    }
+
+    expect state.deliver(line) == expected
+    expect state.book.lots.get(1)?.opening == opening
   }
 }
 
