@@ -503,6 +503,26 @@ test "a token works only for its owner, and only until staff replace it" {
   })
 }
 
+test "a token that staff paste twice doesn't let one bidder act as another" {
+  with_sale(() => {
+    expect staff("7 BIDDER 14 {token_of(ann)}") == "token_used last=7"
+    expect staff("8 BIDDER {bob} {token_of(ann)}") == "token_used last=8"
+    for paddle in [14, bob] {
+      expect send("ann", token_of(ann), "{paddle} 1 ASK 1") == "denied"
+    }
+
+    for paddle in [ann, bob] { expect bidder(paddle, "1 ASK 1").starts_with("ok") }
+  })
+}
+
+test "a bidder can't be given the staff's token" {
+  with_sale(() => {
+    expect staff("7 BIDDER {bob} {staff_token}") == "token_used last=7"
+    expect send("bob", staff_token, "{bob} 1 ASK 1") == "denied"
+    expect bidder(bob, "1 ASK 1").starts_with("ok")
+  })
+}
+
 // The replies are written out in full, so they have to be the same whatever the secrets are.
 test "no reply to a rival, to staff or to a stranger depends on a maximum or a minimum" {
   (leading, waiting, minimum) =
@@ -598,5 +618,15 @@ test "the server doesn't start with a staff token that could be guessed" {
   scenarios.run(main, autostart: false, settings: ["STAFF_TOKEN=secret"], () => {
     result = scenarios.run_command("--listen 127.0.0.1:8090 --data sale")
     expect result.exit_code == 2 and result.stderr.contains("STAFF_TOKEN")
+  })
+}
+
+test "the server doesn't start with a staff token that a bidder holds" {
+  with_sale(() => {
+    send_sigterm()
+    since = checkpoint()
+    start(["STAFF_TOKEN={token_of(bob)}"])
+    expect since.exit_codes() == [2] and since.was_logged("STAFF_TOKEN")
+    expect not since.was_logged(token_of(bob)) and since.output() == ""
   })
 }
