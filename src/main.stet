@@ -10,9 +10,10 @@ import system
 import tasks
 import server/saved_state
 import ./delays
+import ./lot { Paddle }
 import ./protocol
 import ./secrecy
-import ./state { database }
+import ./state { database, State }
 import ./talk
 import ./tokens { TokenHash }
 
@@ -63,6 +64,13 @@ fn answer_datagrams(socket: net.Socket, staff_token: TokenHash) -> Bool {
 }
 
 fn serve(address: net.Address, staff_token: TokenHash) {
+  // **Nothing is answered if a bidder holds the staff's token.**
+  claim before answer_datagrams(_, token) {
+    any saved_state.Database<State>.state(_) returned saved {
+      every paddle: Paddle { saved.token_of(paddle) != token }
+    }
+  }
+
   _serving = serving.begin()
   socket = net.listen_udp(address.host, address.port)
   port = LocalPort.of_socket(socket) else panic("an open UDP socket has a port")

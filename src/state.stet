@@ -44,6 +44,13 @@ pub State is saved_state.Stored {
     proved require every caller: Caller, stamp: Stamp {
       if before.is_spent(caller, stamp) { after.is_spent(caller, stamp) }
     }
+
+    // **No change gives two paddles the same token.** Older data may have two that share one.
+    proved require every a: Paddle, b: Paddle {
+      if a != b and after.token_of(a) is some(token) and after.token_of(b) == token {
+        before.token_of(a) == token and before.token_of(b) == token
+      }
+    }
   }
 }
 
@@ -192,6 +199,11 @@ pub fn State.handle(
       :register(owner, token) if result is not none and is_new and owner == paddle => some(token)
       else => (old @bidders).row(paddle)?.token
     }
+  }
+
+  // **No command gives a bidder the staff's token.** `State.rules` keeps the paddles' tokens apart.
+  claim every paddle: Paddle {
+    if @token_of(paddle) == credentials.staff { (old self).token_of(paddle) == credentials.staff }
   }
 
   // A link touches no lot or bid.
