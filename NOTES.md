@@ -11,7 +11,6 @@ SPEC.md is silent on these. Each says what the server does until the owner decid
 - **Which ladder and currency does the house use?** The ladder in README.md is made up, and is fixed in the build. Amounts are whole units.
 - **Must maximums be secret from someone who taps the network?** They aren't: datagrams are plain text, so the terminals need a private network or a tunnel.
 - **Must bidders be protected from staff?** They aren't, so rule 5 depends on honest staff. No request of staff's own shows a maximum before CLOSE. But staff hand out the tokens and can replace them, and with one they could ASK or BID as that bidder. If they then put the old token back, an ASK leaves no sign.
-- **Should BIDDER refuse a token that's already in use?** It doesn't. If staff give one token to two paddles, each can act as the other, and a bidder who's given the staff's token can act as staff.
 
 ## Rules that must always hold
 1. I never have to pay more than my maximum.
@@ -25,6 +24,7 @@ SPEC.md is silent on these. Each says what the server does until the owner decid
 9. A lot's terms don't change once anyone has bid on it, and no leader or price changes after the close.
 10. No reply to staff shows a maximum before the close.
 11. No command can leave a bidder, or staff, without a number for their next one.
+12. No command gives two callers the same token.
 
 ## Other rules
 - A maximum needn't be a round figure, and a step is added to the amount as it is, so 105 is followed by 115.
@@ -40,4 +40,6 @@ SPEC.md is silent on these. Each says what the server does until the owner decid
 - A bidder may send 100 requests at once, and 20 a second after that. Staff have no limit, and share one series of numbers.
 - A lot with no leader shows `reserve=unmet`, even if its minimum is no more than its opening bid.
 - While the disk is full, staff's commands get `retry` too, so the sale can't be closed until there's room.
+- Giving a paddle the token that it already holds is `ok`, unless it shares it.
+- Saved data in which two paddles share a token still opens, and both work until staff replace one. Until then, rule 5 doesn't hold between those two.
 - After CLOSE, bidders can still ASK, and staff can still register bidders and replace tokens.

@@ -28,7 +28,7 @@ Bob has outbid Ann on lot 1, so the server has moved her to lot 2. The last repl
     lot=1 you=outbid price=320 next=340 reserve=met max=300
     lot=2 you=leading price=100 next=160 reserve=met max=150
 
-A data folder holds one sale. Make new tokens for each sale, the staff's too, or a packet from the last one could run in this one. SIGTERM stops the server.
+A data folder holds one sale. Make new tokens for each sale, the staff's too, or a packet from the last one could run in this one. If a paddle holds STAFF_TOKEN, the server won't start, and exits with status 2. SIGTERM stops the server.
 
 ## The protocol
 A request is one datagram of ASCII, of at most 512 bytes: `TOKEN WHO NUMBER ACTION`. A token is 32 random lower-case hex digits. WHO is a paddle or `staff`. Paddles and lots go from 1 to 9,999, and amounts are whole numbers from 1 to 10^12.
@@ -55,6 +55,7 @@ A reply's first line repeats the request, without the caller's token. The second
 | `too_low`, `no_lot`, `closed` | The bid is under `next`, there's no such lot, or the bidding has ended |
 | `leads_several`, `splits_group`, `too_many` | They already lead on two of the link's lots, it leaves out part of an earlier link, or too many lots are linked |
 | `has_bids`, `still_open` | It's too late for LOT, or too early for SHEET |
+| `token_used` | BIDDER's token is the staff's, or another paddle holds it now. One that has been replaced is free again |
 | `stale` | That number has been used, so this datagram did nothing |
 | `early` | The command skipped a number, so it didn't run, and no copy of it ever will |
 | `retry` | The disk failed, the bidder is sending too fast, or the caller has too many early commands. Send the same datagram again |
@@ -89,6 +90,7 @@ While a bidder leads on a linked lot, their bids on the others wait, and affect 
 - Waiting bids are entered in their owner's order of choice, and only until one leads. A lead is never given up.
 - A maximum is never lowered or withdrawn, and a lot's terms are fixed by its first bid.
 - A closed sale stays closed, with the same lots, leaders, prices and bids.
+- It never gives two paddles the same token.
 - It uses at most one of a caller's numbers, so no command can leave them without a next one.
 - It forgets no command that was answered `early`, until that command's number has been used.
 
@@ -98,7 +100,8 @@ While a bidder leads on a linked lot, their bids on the others wait, and affect 
 - A command runs only if it has its caller's next number, so a packet changes nothing once another command has used that number. A copy of the latest one gets the same verdict.
 - A command that skips a number gets `early` and is remembered, unless 20 others are. Then it gets `retry`, and changes nothing.
 - A new bid is accepted exactly when it's at least `next`. That's the least amount that meets the opening bid and is a step above both the price and the bidder's own maximum, and after CLOSE it's `none`.
-- A new LINK or LOT is refused only for the reasons that the protocol gives. No refused command changes a lot, a bid or a link.
+- A new LINK, LOT or BIDDER is refused only for the reasons that the protocol gives. No refused command changes a lot, a bid, a link or a token.
+- No command gives a paddle the staff's token, and the server answers nothing if a paddle holds that token when it starts.
 - A bid is for the paddle, lot and maximum in the request's line. Only a bidder's own bid changes their maximum, and a confirmed link is never undone. Only LOT sets a lot's terms, only BIDDER sets a token, and only CLOSE ends the bidding.
 - A leader's raise leaves the price alone, unless it's their first maximum to cover the seller's minimum.
 - A bidder's standing on a lot has their true position and maximum, the price, and whether it meets the minimum.
@@ -107,16 +110,16 @@ While a bidder leads on a linked lot, their bids on the others wait, and affect 
 
 **Of secrets,** in the whole text of a reply:
 - A bidder's reply depends on other maximums and on sellers' minimums only through the prices, whether they meet those minimums, and where that bidder leads or waits. Whether a command is refused, and why, depends only on how those stood before it.
-- Until CLOSE, a reply to staff depends on no maximum, price or leader, though LOT shows whether a lot has bids. After it, a reply may show a lot's leading bid, but depends on the other maximums only through the price.
+- Until CLOSE, a reply to staff depends on no maximum, price or leader, though LOT shows whether a lot has bids, and BIDDER whether a token is in use. After it, a reply may show a lot's leading bid, but depends on the other maximums only through the price.
 
 **Where the proofs stop**
 - They take the store's word for its tables and for what's on disk, and assume that nothing else has edited the data folder.
 - A command that skips a number and has never been answered `early` counts as new when its number comes up. So does one that got `early` from a build that didn't yet remember them.
 - Secrecy is about the words of a reply. It leaves out how long one takes, whether it's `retry`, the log, and anyone who can read the network or the data folder.
-- Whoever has a bidder's token is that bidder. Staff hand out the tokens and can replace them, so **staff could bid or ASK in a bidder's name.**
+- Whoever has a bidder's token is that bidder. If an older build gave two paddles one token, each can act as the other until staff replace one. Staff hand out the tokens and can replace them, so **staff could bid or ASK in a bidder's name.**
 - They use the code's own ladder, limits on links and hashing of tokens.
 
-**Only tested:** the ladder's figures and the limits; receiving a datagram, and reading its token and any request other than BID; that a well-formed request isn't `bad`; that a reply lists the right lots, and words them and `last` correctly; the rate limit; that other requests don't panic; and that confirmed bids and the close survive a power failure, and bids a disk fault too. Prices and positions are also compared with a slow model, and test/run.py runs a sale with the most lots and links allowed.
+**Only tested:** the ladder's figures and the limits; receiving a datagram, and reading its token and any request other than BID; that a well-formed request isn't `bad`; that a reply lists the right lots, and words them and `last` correctly; the rate limit; the exit status and error for a bad STAFF_TOKEN; that other requests don't panic; and that confirmed bids and the close survive a power failure, and bids a disk fault too. Prices and positions are also compared with a slow model, and test/run.py runs a sale with the most lots and links allowed.
 
 ## The code
 In src/, main.stet runs the socket, and talk.stet answers each datagram with protocol.stet and replies.stet. state.stet checks tokens and numbers. book.stet has the bids and links, and lot.stet and ladder.stet the price of one lot.

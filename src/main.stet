@@ -71,6 +71,10 @@ fn serve(address: net.Address, staff_token: TokenHash) {
     }
   }
 
+  if not database.state().holders_of(staff_token).is_empty() {
+    fail settings.invalid("STAFF_TOKEN", "is a bidder's token, so choose another")
+  }
+
   _serving = serving.begin()
   socket = net.listen_udp(address.host, address.port)
   port = LocalPort.of_socket(socket) else panic("an open UDP socket has a port")

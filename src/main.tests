@@ -523,6 +523,18 @@ test "a bidder can't be given the staff's token" {
   })
 }
 
+test "of two desks that give out one token at once, only one does" {
+  with_sale(() => {
+    replies = simulate(only: [], () => tasks.map([7, 8], number => {
+      send("desk-{number}", staff_token, "staff {number} BIDDER {number} {token_of(99)}")
+    }))
+
+    expect replies[0] == "ok last=7" and replies[1] is "token_used last=8" | "early last=6"
+    expect send("guest", token_of(99), "7 1 ASK 1").starts_with("ok")
+    expect send("guest", token_of(99), "8 1 ASK 1") == "denied"
+  })
+}
+
 // The replies are written out in full, so they have to be the same whatever the secrets are.
 test "no reply to a rival, to staff or to a stranger depends on a maximum or a minimum" {
   (leading, waiting, minimum) =

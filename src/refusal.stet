@@ -8,3 +8,4 @@ pub type Refusal =
   | too_many       // The bidder, or the sale, would have too many linked lots.
   | closed         // The bidding has ended.
   | still_open     // The bidding hasn't ended, so the maximums are still secret.
+  | token_used     // The token is the staff's, or another paddle holds it.

@@ -7,13 +7,13 @@ import ./replies
 import ./requests { Caller, Command, Query, Stamp, Verdict }
 import ./state { State }
 import ./talk
-import ./tokens { Credentials }
+import ./tokens { Credentials, TokenHash }
 
 // ## What a caller may know
 
 spec fn look_alike(a: State, b: State, caller: Caller) -> Bool {
   a.has_account_of(b, caller) and a.book.is_closed == b.book.is_closed and match caller {
-    :staff => look_alike_to_staff(a.book, b.book)
+    :staff => look_alike_to_staff(a.book, b.book) and have_same_tokens(a, b)
     :bidder(paddle) => look_alike_to_bidder(a.book, b.book, paddle)
   }
 }
@@ -25,6 +25,11 @@ spec fn look_alike_to_staff(a: Book, b: Book) -> Bool {
     a.lots.row(number)?.has_bids == b.lots.row(number)?.has_bids
       and (if a.is_closed { a.lots.row(number) == b.lots.row(number) })
   }
+}
+
+// Staff hand out the tokens, and BIDDER tells them if one is in use.
+spec fn have_same_tokens(a: State, b: State) -> Bool {
+  every paddle: Paddle { a.token_of(paddle) == b.token_of(paddle) }
 }
 
 // **A bidder learns nobody else's maximum, and no seller's minimum.** They may know the opening
@@ -74,7 +79,7 @@ pub fn verdict_keeps_secrets(
   proved require look_alike(a, b, command.caller())
   claim result
 
-  proof refusal_keeps_secrets(a, b, command)
+  proof refusal_keeps_secrets(a, b, command, credentials.staff)
   a.handle(credentials, stamp, command) == b.handle(credentials, stamp, command)
 }
 
@@ -90,7 +95,7 @@ pub fn command_keeps_secrets(
   proved require look_alike(a, b, command.caller())
   claim result
 
-  proof refusal_keeps_secrets(a, b, command)
+  proof refusal_keeps_secrets(a, b, command, credentials.staff)
   spec verdict = a.verdict_on(credentials, stamp, command)
   prove verdict == b.verdict_on(credentials, stamp, command)
   reply_a = talk.carry_out(edit a, credentials, stamp, command)
@@ -108,10 +113,10 @@ pub fn command_keeps_secrets(
 
 // ## Lemmas
 
-proof fn refusal_keeps_secrets(a: State, b: State, command: Command) {
+proof fn refusal_keeps_secrets(a: State, b: State, command: Command, staff_token: TokenHash) {
   require look_alike(a, b, command.caller())
 
-  claim a.refusal(command) == b.refusal(command)
+  claim a.refusal(command, staff_token) == b.refusal(command, staff_token)
 }
 
 proof fn wording_keeps_secrets(a: State, b: State, command: Command, verdict: Verdict) {

@@ -9,6 +9,13 @@ import ./tokens { Credentials, TokenHash }
 
 data Bidder { token: TokenHash }
 
+data BidderIndexes { token: store.Index<TokenHash> }
+
+BidderIndexes is store.Indexes<Paddle, Bidder> {
+  // The index isn't unique, since older data may have two paddles that share a token.
+  fn add_keys(edit self, _paddle: Paddle, bidder: Bidder) { @token.add(bidder.token) }
+}
+
 // A caller's latest command, and how it turned out.
 data Receipt { stamp: Stamp, verdict: Verdict }
 
@@ -20,7 +27,7 @@ data EarlyCommands { stamps: EarlyStamps }
 
 pub type State {
   pub readonly book: Book = Book.new(),
-  bidders: store.Table<Paddle, Bidder> = store.Table(),
+  bidders: store.Table<Paddle, Bidder, store.InMemory, BidderIndexes> = store.Table(),
   receipts: store.Table<Int, Receipt> = store.Table(),     // by Caller.key
   early: store.Table<Int, EarlyCommands> = store.Table(),  // by Caller.key
 }
@@ -88,6 +95,12 @@ pub fn State.recognizes(self, caller: Caller, credentials: Credentials) -> Bool 
   tokens.matches(credentials.given, expected)
 }
 
+pub fn State.holders_of(self, token: TokenHash) -> List<Paddle> {
+  claim every paddle: Paddle { result.has(paddle) == (@token_of(paddle) == token) }
+
+  @bidders.all_with_key(it => it.token, token).keys()
+}
+
 // Returns 0 before the caller's first command.
 pub fn State.last_number(self, caller: Caller) -> Int {
   @receipts.get(caller.key())?.stamp.number else 0
@@ -123,7 +136,9 @@ pub fn State.handle(
   claim if result is none { identical(self, old self) }
 
   // A command that isn't confirmed commits nobody to anything.
-  claim if result != Verdict.ok { identical(@book, old @book) }
+  claim if result != Verdict.ok {
+    identical(@book, old @book) and identical(@bidders, old @bidders)
+  }
 
   // **A duplicate or a delayed packet doesn't run.** A command is spent once it has any verdict but
   // `retry`, and it stays that way.
@@ -193,10 +208,10 @@ pub fn State.handle(
     }
   }
 
-  // Only a new BIDDER sets or replaces a token.
+  // Only a new BIDDER that's confirmed sets or replaces a token.
   claim every paddle: Paddle {
     @bidders.row(paddle)?.token == match command {
-      :register(owner, token) if result is not none and is_new and owner == paddle => some(token)
+      :register(owner, token) if result == Verdict.ok and is_new and owner == paddle => some(token)
       else => (old @bidders).row(paddle)?.token
     }
   }
@@ -247,7 +262,7 @@ pub fn State.handle(
   if @early_stamps(caller).has(stamp) {
     verdict = :early
   } else {
-    @run(command) catch reason { verdict = :refused(reason) }
+    @run(command, credentials.staff) catch reason { verdict = :refused(reason) }
   }
 
   @receipts.put(caller.key(), Receipt { stamp, verdict })
@@ -271,7 +286,7 @@ fn State.forget_early(edit self, caller: Caller, used: RequestNumber) {
   if stamps.size < known.size { @early.put(caller.key(), EarlyCommands { stamps }) }
 }
 
-// A copy gets its first verdict, and a new command is refused only if the book's rules say so.
+// A copy gets its first verdict, and a new command is refused only if `refusal` says so.
 pub spec fn State.verdict_on(
   self,
   credentials: Credentials,
@@ -290,24 +305,36 @@ pub spec fn State.verdict_on(
     return if were_early.size < 20 { :early } else { :retry }
   }
 
-  if @refusal(command) is some(reason) { :refused(reason) } else { :ok }
+  if @refusal(command, credentials.staff) is some(reason) { :refused(reason) } else { :ok }
 }
 
-pub spec fn State.refusal(self, command: Command) -> Refusal? {
+pub spec fn State.refusal(self, command: Command, staff_token: TokenHash) -> Refusal? {
   match command {
     :list_lot(number, _, _) => @book.listing_refusal(number)
-    :register(_, _) | :close => none
+    :register(paddle, token) => {
+      is_held = any other: Paddle { other != paddle and @token_of(other) == token }
+      if is_held or token == staff_token { :token_used } else { none }
+    }
+    :close => none
     :bid(paddle, number, maximum) => @book.bid_refusal(paddle, number, maximum)
     :link(paddle, group) => @book.link_refusal(paddle, group)
   }
 }
 
-fn State.run(edit self, command: Command) {
+fn State.run(edit self, command: Command, staff_token: TokenHash) {
   match command {
     :list_lot(number, opening, reserve) => @book.list_lot(number, opening, reserve)
-    :register(paddle, token) => @bidders.put(paddle, Bidder { token })
+    :register(paddle, token) => @register(paddle, token, staff_token)
     :close => @book.close()
     :bid(paddle, number, maximum) => @book.bid(paddle, number, maximum)
     :link(paddle, group) => @book.link(paddle, group)
   }
+}
+
+fn State.register(edit self, paddle: Paddle, token: TokenHash, staff_token: TokenHash) {
+  if tokens.matches(token, staff_token) or @holders_of(token).any(holder => holder != paddle) {
+    fail Refusal.token_used
+  }
+
+  @bidders.put(paddle, Bidder { token })
 }

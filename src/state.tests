@@ -103,6 +103,22 @@ test "staff's commands run just when a plain model of the numbers says so" (seed
   }
 }
 
+test "two paddles that share a token in older data both work, until staff replace one" {
+  var state = small_sale()
+  text = "a".repeat(32)
+  token = tokens.hash(text) else panic("it's a token")
+  for paddle in 1..=2 { state.bidders.put(paddle, Bidder { token }) }
+
+  credentials = Credentials { given: token, staff: staff_token }
+  expect state.deliver("staff 3 BIDDER 1 {text}") == "token_used last=3"
+  expect state.deliver("staff 4 BIDDER 3 {text}") == "token_used last=4"
+  for paddle in 1..=2 { expect state.recognizes(:bidder(paddle), credentials) }
+
+  expect state.deliver("staff 5 BIDDER 2 {"b".repeat(32)}") == "ok last=5"
+  expect state.deliver("staff 6 BIDDER 1 {text}") == "ok last=6"
+  expect state.recognizes(:bidder(1), credentials) and not state.recognizes(:bidder(2), credentials)
+}
+
 test "a command whose token was replaced while it waited changes nothing" {
   var state = small_sale()
   _ = state.deliver("staff 3 BIDDER 1 {"a".repeat(32)}")
