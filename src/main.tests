@@ -1,7 +1,7 @@
 // These tests run the real main on a simulated network, disk and clock.
 import tasks
 import server/scenarios {
-  checkpoint, power_loss, send_sigterm, set_disk_fault, start, stored_rows, udp_connect_to,
+  checkpoint, kill, power_loss, send_sigterm, set_disk_fault, start, stored_rows, udp_connect_to,
   write_bytes,
 }
 
@@ -640,5 +640,96 @@ test "the server doesn't start with a staff token that a bidder holds" {
     start(["STAFF_TOKEN={token_of(bob)}"])
     expect since.exit_codes() == [2] and since.was_logged("STAFF_TOKEN")
     expect not since.was_logged(token_of(bob)) and since.output() == ""
+  })
+}
+
+// ## One sale, in which terminals skip numbers and staff paste tokens twice
+
+fn skip_a_number_and_think_again() {
+  expect bidder(ann, "2 BID 1 900").starts_with("early last=0\n")
+  expect bidder(ann, "1 BID 1 200").starts_with("ok last=1\n")
+  kill()
+  start([])
+  for _ in 0..2 {
+    expect bidder(ann, "2 BID 1 900")
+      == "early last=2\nlot=1 you=leading price=100 next=220 reserve=unmet max=200"
+  }
+
+  expect bidder(ann, "3 BID 1 900")
+    == "ok last=3\nlot=1 you=leading price=250 next=950 reserve=met max=900"
+  expect bidder(ann, "2 BID 1 900").starts_with("stale last=3\n")
+}
+
+fn use_a_skipped_number_for_another_bid() {
+  for _ in 0..2 {
+    expect bidder(bob, "2 BID 2 500").starts_with("early last=0\n")
+  }
+
+  expect bidder(bob, "1 BID 2 100").starts_with("ok last=1\n")
+  expect bidder(bob, "2 BID 2 150")
+    == "ok last=2\nlot=2 you=leading price=100 next=160 reserve=met max=150"
+  expect bidder(bob, "2 BID 2 500").starts_with("stale last=2\n")
+}
+
+fn close_too_early() {
+  expect staff("6 CLOSE") == "early last=4"
+  expect staff("5 LOT 3 100 100") == "ok last=5"
+  expect staff("6 CLOSE") == "early last=6"
+  expect bidder(ann, "4 BID 3 100").starts_with("ok last=4\n")
+}
+
+fn run_out_of_room_for_early_bids() {
+  for number in 4..=23 {
+    expect bidder(bob, "{number} BID 2 500").starts_with("early last=2\n")
+  }
+
+  expect bidder(bob, "24 BID 2 500") == "retry"
+  expect bidder(bob, "4 BID 2 500").starts_with("early last=2\n")
+  expect bidder(bob, "3 BID 2 160").starts_with("ok last=3\n")
+  expect bidder(bob, "4 BID 2 170").starts_with("ok last=4\n")
+  expect bidder(bob, "24 BID 2 500")
+    == "early last=4\nlot=2 you=leading price=100 next=180 reserve=met max=170"
+}
+
+fn paste_tokens_twice() {
+  for _ in 0..2 {
+    expect staff("7 BIDDER {cy} {token_of(ann)}") == "token_used last=7"
+  }
+
+  expect send("cy", token_of(ann), "{cy} 1 ASK 1") == "denied"
+  expect staff("8 BIDDER {bob} {staff_token}") == "token_used last=8"
+  expect bidder(bob, "5 ASK 2").starts_with("ok last=4\n")
+}
+
+fn pass_on_a_replaced_token() {
+  expect staff("9 BIDDER {ann} {token_of(ann)}") == "ok last=9"
+  expect staff("10 BIDDER {ann} {token_of(99)}") == "ok last=10"
+  expect staff("11 BIDDER {cy} {token_of(ann)}") == "ok last=11"
+  expect send("cy", token_of(ann), "{cy} 1 ASK 1").starts_with("ok last=0\n")
+  expect bidder(ann, "5 ASK 1") == "denied"
+}
+
+fn restart_with_the_wrong_staff_token() {
+  send_sigterm()
+  result = scenarios.run_command("STAFF_TOKEN={token_of(bob)} --listen 127.0.0.1:8090 --data sale")
+  expect result.exit_code == 2 and result.stderr.contains("STAFF_TOKEN")
+  start([])
+  expect send("ann", token_of(99), "{ann} 5 ASK 1")
+    == "ok last=4\nlot=1 you=leading price=250 next=950 reserve=met max=900"
+}
+
+test "a sale comes through skipped numbers, repeated packets and tokens that are pasted twice" {
+  with_server(() => {
+    var commands: List<Text> = ["LOT 1 100 250", "LOT 2 100 100"]
+    for paddle in [ann, bob] { commands.push("BIDDER {paddle} {token_of(paddle)}") }
+    for i, command in commands { expect staff("{i + 1} {command}") == "ok last={i + 1}" }
+
+    skip_a_number_and_think_again()
+    use_a_skipped_number_for_another_bid()
+    close_too_early()
+    run_out_of_room_for_early_bids()
+    paste_tokens_twice()
+    pass_on_a_replaced_token()
+    restart_with_the_wrong_staff_token()
   })
 }
