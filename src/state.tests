@@ -108,6 +108,7 @@ test "two paddles that share a token in older data both work, until staff replac
   text = "a".repeat(32)
   token = tokens.hash(text) else panic("it's a token")
   for paddle in 1..=2 { state.bidders.put(paddle, Bidder { token }) }
+  expect not state.bidders.has_conflict(2, Bidder { token })  // If it did, the store wouldn't open.
 
   credentials = Credentials { given: token, staff: staff_token }
   expect state.deliver("staff 3 BIDDER 1 {text}") == "token_used last=3"

@@ -1,7 +1,7 @@
 #!/usr/bin/env python3
 # Runs the built server on real sockets, through a network that loses and repeats datagrams. The
-# sale has as many lots and links as are allowed, and one bid sets nearly every link going.
-# The test runner sets PROGRAM and PORT.
+# sale has as many lots, links, bidders and early commands as are allowed, and one bid sets nearly
+# every link going. The test runner sets PROGRAM and PORT.
 import itertools
 import os
 import random
@@ -12,7 +12,8 @@ import time
 from collections import deque
 
 ADDRESS = ("127.0.0.1", int(os.environ["PORT"]))
-LOTS, BIDDERS, GROUPS = 9_999, 500, 10_000
+LOTS, PADDLES, BIDDERS, GROUPS = 9_999, 9_999, 500, 10_000
+MAX_EARLY, EARLY_BID = 20, "BID 1 2000000"
 BLOCKER, LATECOMER = BIDDERS + 1, BIDDERS + 2
 FIRST_HOME = 8 * (GROUPS // BIDDERS) + 1  # The blocker leads on every lot below this.
 CHAIN = LOTS - FIRST_HOME
@@ -91,7 +92,7 @@ def fill_sale():
     """Each group in the chain leads on its home lot. Its next eight choices would lose to the
     blocker, and its last would take the next group's home. The other groups have no bids."""
     lots = [f"LOT {lot} 100 100" for lot in range(1, LOTS + 1)]
-    bidders = [f"BIDDER {paddle} {token(paddle)}" for paddle in range(1, LATECOMER + 1)]
+    bidders = [f"BIDDER {paddle} {token(paddle)}" for paddle in range(1, PADDLES + 1)]
     run_all_ok({"staff": lots + bidders})
     run_all_ok({BLOCKER: [f"BID {lot} 1000000" for lot in range(1, FIRST_HOME)]})
 
@@ -107,6 +108,16 @@ def fill_sale():
     run_all_ok(requests, loss=0.01)
 
 
+def fill_early_commands():
+    """Every paddle skips a number, and then sends bids that would beat the blocker."""
+    paddles = range(1, PADDLES + 1)
+    before = dict(last_numbers)
+    last_numbers.update({paddle: before.get(paddle, 0) + 1 for paddle in paddles})
+    replies = run({paddle: [EARLY_BID] * MAX_EARLY for paddle in paddles})
+    assert all(reply.startswith("early") for reply in replies), "a bid wasn't answered early"
+    last_numbers.update({paddle: before.get(paddle, 0) for paddle in paddles})
+
+
 def timed(what, work):
     began = time.monotonic()
     result = work()
@@ -120,11 +131,16 @@ try:
     expect(LATECOMER, "LINK 1 2", "too_many")
     expect(LATECOMER, f"ASK {LOTS}", "price=none")
     timed("the longest chain", lambda: expect(LATECOMER, f"BID {FIRST_HOME} 2000", "you=leading"))
+    timed("filling the early commands", fill_early_commands)
 
     server.kill()
     server.wait()
     server = timed("restarting", start_server)
     expect(1, f"ASK {FIRST_HOME}", f"lot={FIRST_HOME + 1} you=leading price=1100")
+    expect(PADDLES, "BID 1 1", "too_low last=1")
+    for copy in range(MAX_EARLY):
+        expect(PADDLES, EARLY_BID, f"early last={2 + copy}")
+    expect("staff", f"BIDDER 1 {token(PADDLES)}", "token_used")
     expect(BLOCKER, "ASK 1", "you=leading price=220")
     expect("staff", "CLOSE", "ok")
     expect("staff", f"SHEET {LOTS}", f"leader={1 + (CHAIN - 1) % BIDDERS} price=100 reserve=met max=5000")
