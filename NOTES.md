@@ -1,16 +1,7 @@
 # Notes
 
 ## Open questions
-SPEC.md is silent on these. Each says what the server does until the owner decides otherwise.
-
-- **Can every terminal number its commands without a gap?** It has to, and a command that skips a number gets `early`. If gaps were allowed, a delayed packet from one terminal could outrank a later command from another.
-- **Does a lead below the seller's minimum count as a lead?** Yes. The reply says that the minimum isn't met, and the bidder's other linked lots go on waiting, though this one may not sell.
-- **When is a maximum on a linked lot "accepted"?** When the server confirms it, even if it then has to wait. So it can later take the lead from an equal maximum that was left after it.
-- **May a leader's own raise ever move the price?** Only if it takes their maximum to the seller's minimum for the first time. The price then goes to that minimum, or the lot could never sell to them.
-- **Should a bid expire on its way?** It doesn't. One that's late, but that no later command of the bidder's has overtaken, counts from when it arrives, and that includes meeting the seller's minimum.
-- **Which ladder and currency does the house use?** The ladder in README.md is made up, and is fixed in the build. Amounts are whole units.
-- **Must maximums be secret from someone who taps the network?** They aren't: datagrams are plain text, so the terminals need a private network or a tunnel.
-- **Must bidders be protected from staff?** They aren't, so rule 5 depends on honest staff. No request of staff's own shows a maximum before CLOSE. But staff hand out the tokens and can replace them, and with one they could ASK or BID as that bidder. If they then put the old token back, an ASK leaves no sign.
+There are none.
 
 ## Rules that must always hold
 1. I never have to pay more than my maximum.
@@ -27,6 +18,15 @@ SPEC.md is silent on these. Each says what the server does until the owner decid
 12. No command gives two callers the same token.
 
 ## Other rules
+- Terminals number their commands without gaps. With gaps, a delayed packet from one terminal could outrank a later command from another.
+- A lead below the seller's minimum is a lead. The bidder's other linked bids wait behind it, though that lot may not sell.
+- A waiting bid is accepted when it's confirmed. So it can later take the lead from an equal maximum that was left after it.
+- A leader's own raise moves the price only if it's their first maximum to cover the seller's minimum. The price then goes to that minimum.
+- Bids don't expire. One that's late, but that no later command of the bidder's has overtaken, counts from when it arrives, and that includes meeting the seller's minimum.
+- The house uses the ladder in README.md, which is fixed in the build. Amounts are whole units.
+- The network is private, so datagrams are plain text.
+- Staff are trusted, and rule 5 depends on that. They hand out the tokens and can replace them, so they could ASK or BID as a bidder. If they then put the old token back, an ASK leaves no sign.
+- Each sale needs new tokens, the staff's too.
 - A maximum needn't be a round figure, and a step is added to the amount as it is, so 105 is followed by 115.
 - A raised maximum counts as accepted when it was raised. A price never falls.
 - A refused command uses up its number. One that gets `bad` or `denied` doesn't, and nor does one that gets `early` before its turn. A new token carries on with the same numbers, and the same early commands.
