@@ -40,10 +40,13 @@ data Packet { paddle: SamplePaddle, number: SampleNumber, command: SampleCommand
 fn Packet.line(self) -> Text { "{@paddle} {@number} {sample_commands[@command]}" }
 
 test "copies of every answered packet, after each new one, change no reply and no standing" (
-  packets: List<Packet>,
+  packets: List<(Packet, Bool)>,
 ) {
   var clean = small_sale(), noisy = small_sale(), answered = List<Packet>()
-  for packet in packets {
+  for (drawn, may_skip) in packets {
+    // Few commands would run if every number were left as it was drawn.
+    turn = clean.last_number(:bidder(drawn.paddle)) + 1
+    packet = if may_skip { drawn } else { Packet { ..drawn, number: min(drawn.number, turn) } }
     reply = clean.deliver(packet.line())
     expect noisy.deliver(packet.line()) == reply
     if reply != "retry" { answered.push(packet) }
