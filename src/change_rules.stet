@@ -204,5 +204,5 @@ proof fn fair_moves_add_up(first: Book, middle: Book, last: Book) {
   // Each of the three rules in turn.
   prove last.prices_never_fall(first)
   prove last.prices_answer_rivals(first)
-  prove last.prices_rise_only_as_needed(first)
+  prove last.prices_rise_only_as_needed(first)  // This one is only here for the reader.
 }
