@@ -119,9 +119,9 @@ While a bidder leads on a linked lot, their bids on the others wait, and affect 
 - Whoever has a bidder's token is that bidder. If an older build gave two paddles one token, each can act as the other until staff replace one. Staff hand out the tokens and can replace them, so **staff could bid or ASK in a bidder's name.**
 - They use the code's own ladder, limits on links and hashing of tokens.
 
-**Only tested:** the ladder's figures and the limits; receiving a datagram, and reading its token and any request other than BID; that a well-formed request isn't `bad`; that a reply lists the right lots, and words them and `last` correctly; the rate limit; the exit status and error for a bad STAFF_TOKEN; that other requests don't panic; and that confirmed bids and the close survive a power failure, and bids a disk fault too. Prices and positions are also compared with a slow model, and test/run.py runs a sale with the most lots, links, bidders and early commands allowed.
+**Only tested:** the ladder's figures and the limits; receiving a datagram, and reading its token and any request other than BID; that a well-formed request isn't `bad`; that a reply lists the right lots, and words them and `last` correctly; the rate limit; the exit status and error for a bad STAFF_TOKEN; that other requests don't panic; and that confirmed bids, early commands and the close survive a power failure, and the first two a disk fault too. Prices, positions and the numbering of commands are also compared with slow models, and test/run.py runs a sale with the most lots, links, bidders and early commands allowed.
 
 ## The code
-In src/, main.stet runs the socket, and talk.stet answers each datagram with protocol.stet and replies.stet. state.stet checks tokens and numbers. book.stet has the bids and links, and lot.stet and ladder.stet the price of one lot.
+In src/, main.stet runs the socket, and talk.stet answers each datagram with protocol.stet and replies.stet. state.stet checks tokens and numbers, and remembers early commands. book.stet has the bids and links, and lot.stet and ladder.stet the price of one lot.
 
 Four files are only for proofs. book_rules.stet says what's true of the book between commands, change_rules.stet how a command may change it, delays.stet what an overtaken or repeated packet may do, and secrecy.stet what each caller may know.

@@ -56,6 +56,9 @@ fn respond(envelope: Envelope, staff_token: TokenHash) -> Text {
     }
   }
 
+  // A line that's `bad` never runs, however often it comes.
+  claim if protocol.parse(envelope.line) is none { save never called }
+
   request = protocol.parse(envelope.line) else return "bad"
   credentials = Credentials { given: envelope.token, staff: staff_token }
   saved = database.state()
