@@ -1,25 +1,31 @@
 # Notes
 
 ## Open questions
-There are none.
+1. **Should a withdrawal restore a price that was less than a full step above the rival?** Ann and Bob both bid 200, and Ann leads at 200. She raises to 500, which leaves the price alone. Cy bids 300, and staff withdraw it. Worked out afresh, Ann's price is 220, though without Cy it would still be 200. The server follows the ticket's steps, and takes the second sentence of rule 13 as what "costs me nothing" means. Going back to 200 would need a history of each lot's bids.
+2. **Is it acceptable that bids below the seller's minimum can be used to probe?** A bidder can outbid the leader, read their maximum from the price, and withdraw at no cost, as often as they like. They're bound only if the price meets the minimum. The server allows it, since they learn only what the price shows (rule 5).
 
 ## Rules that must always hold
+A bid that has been withdrawn no longer counts in any of these.
+
 1. I never have to pay more than my maximum.
 2. I never lead on more than one of the lots that I've linked.
 3. The highest maximum leads, and of equal ones, the one that was accepted first.
 4. Once a command has had any answer but `retry` or `denied`, no copy of it changes a lot, a bid, a link or a token, or closes the sale, whatever numbers my terminal used. So a repeated packet can't raise my price. Nor can one that arrives after a later command of mine has run, from any terminal, unless it skipped a number and was never answered `early`.
 5. Nobody else can bid in my name, and no other bidder learns more of my maximum, or of the seller's minimum, than the price shows.
-6. A bid that the server has confirmed isn't lost, even if the power fails.
+6. A bid or a withdrawal that the server has confirmed isn't lost, even if the power fails. A withdrawal and all that follows from it are saved together.
 7. My price rises from the opening bid no further than it takes to beat a rival by a step, or to meet the seller's minimum.
 8. My waiting bids are entered in my order of choice, and only until one leads.
-9. A lot's terms don't change once anyone has bid on it, and no leader or price changes after the close.
-10. No reply to staff shows a maximum before the close.
+9. A lot's terms don't change once anyone has bid on it, even if every bid is withdrawn, and no leader or price changes after the close.
+10. No reply to staff shows a maximum before the close. WITHDRAW tells them nothing of the bidding, except whether that paddle had a bid there.
 11. No command can leave a bidder, or staff, without a number for their next one.
 12. No command gives two callers the same token.
+13. A withdrawn bid never costs me anything. My price is always the opening bid, the seller's minimum, or at most a step above a rival's maximum that's still on the lot.
+14. Only I or staff can withdraw my bid, and only staff can while the lot's price meets the seller's minimum.
+15. Apart from a withdrawal, no price falls, no maximum is lowered and no lead is given up.
 
 ## Other rules
 - Terminals number their commands without gaps. With gaps, a delayed packet from one terminal could outrank a later command from another.
-- A lead below the seller's minimum is a lead. The bidder's other linked bids wait behind it, though that lot may not sell.
+- A lead below the seller's minimum is a lead. The bidder's other linked bids wait behind it, though that lot may not sell, unless they withdraw it.
 - A waiting bid is accepted when it's confirmed. So it can later take the lead from an equal maximum that was left after it.
 - A leader's own raise moves the price only if it's their first maximum to cover the seller's minimum. The price then goes to that minimum.
 - Bids don't expire. One that's late, but that no later command of the bidder's has overtaken, counts from when it arrives, and that includes meeting the seller's minimum.
@@ -28,13 +34,16 @@ There are none.
 - Staff are trusted, and rule 5 depends on that. They hand out the tokens and can replace them, so they could ASK or BID as a bidder. If they then put the old token back, an ASK leaves no sign.
 - Each sale needs new tokens, the staff's too.
 - A maximum needn't be a round figure, and a step is added to the amount as it is, so 105 is followed by 115.
-- A raised maximum counts as accepted when it was raised. A price never falls.
+- A raised maximum counts as accepted when it was raised. It replaces the old one, so a withdrawal takes both, and while it waits, neither counts in a price that's worked out afresh.
+- A withdrawal takes whatever bid that paddle has on the lot when it arrives. One by staff doesn't use a number of the bidder's, so a copy of the withdrawn BID can still get `ok`, with `you=no_bid`.
+- A withdrawal doesn't undo what the bid did on other lots. A bidder whom it moved to a linked lot stays there.
+- A withdrawal is answered within a second on a lot with 9,999 bids.
 - A refused command uses up its number. One that gets `bad` or `denied` doesn't, and nor does one that gets `early` before its turn. A new token carries on with the same numbers, and the same early commands.
 - A copy is a datagram with the very same line after its token. Different early commands with one number each count toward the 20.
 - `early` is only sent once it's on disk, so while the disk is full, a new command that skips a number gets `retry`.
 - Only a caller's latest verdict is kept, so a copy of an earlier command gets `stale` even if the first one succeeded.
 - A waiting bid is tested against `next` when it's accepted, and not again when its turn comes.
-- A lead is never given up for a better choice. A new bid on that choice waits.
+- A lead is never given up for a better choice. A new bid on that choice waits, and so does an outbid one that a withdrawal would have put in the lead.
 - A later LINK may reorder, extend or join groups, but has to name every lot of each group that it touches. Nothing unlinks a lot.
 - A bidder may link 200 lots, and a sale 100,000 in all.
 - A bidder may send 100 requests at once, and 20 a second after that. Staff have no limit, and share one series of numbers.
