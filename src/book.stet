@@ -4,7 +4,7 @@ part book_rules, change_rules
 
 import server/store
 import ./ladder { Amount, step_above }
-import ./lot { Lead, Lot, LotNumber, Offer, Paddle }
+import ./lot { Lead, Lot, LotNumber, max_paddle, Offer, Paddle }
 import ./refusal { Refusal }
 
 pub const max_group_size = 10
@@ -13,8 +13,8 @@ pub const max_group_size = 10
 const max_links_per_bidder = 200
 const max_links = 100_000
 
-// A bidder's latest maximum on a lot. It's kept after it has been outbid. While it's waiting, it
-// has no effect on the lot.
+// A bidder's latest maximum on a lot. It's kept after it has been outbid, and may lead again if
+// another is withdrawn. While it's waiting, it has no effect on the lot.
 pub data Bid { maximum: Amount, order: Int, is_waiting: Bool }
 
 // Lots of which a bidder wants at most one, with their first choice first.
@@ -148,6 +148,10 @@ pub fn Book.group(self, paddle: Paddle, number: LotNumber) -> Group {
 
 pub fn Book.leads(self, paddle: Paddle, number: LotNumber) -> Bool {
   @lots.get(number) is some(lot) and lot.is_led_by(paddle)
+}
+
+fn Book.leads_in_group(self, paddle: Paddle, number: LotNumber) -> Bool {
+  @group(paddle, number).any(other => @leads(paddle, other))
 }
 
 // From now on, the bidder leads on at most one of these lots. A group can be reordered, extended
@@ -340,9 +344,9 @@ fn Book.next_choice(self, paddle: Paddle, number: LotNumber) -> LotNumber? {
     }
   }
 
-  group = @group(paddle, number)
-  if group.any(other => @leads(paddle, other)) { return none }
-  group.first_where(other => @bids.get((paddle, other)) is some(bid) and bid.is_waiting)
+  if @leads_in_group(paddle, number) { return none }
+  @group(paddle, number)
+    .first_where(other => @bids.get((paddle, other)) is some(bid) and bid.is_waiting)
 }
 
 // Puts an offer into the bidding. Returns whoever lost, if anyone did.
@@ -367,4 +371,72 @@ fn Book.enter(edit self, number: LotNumber, offer: Offer) -> Paddle? {
   })
 
   loser
+}
+
+// ## Withdrawing
+
+// Staff can withdraw any bid. Its owner can only while the price is below the seller's minimum.
+pub type Withdrawer = staff | owner
+
+pub fn Book.withdraw(edit self, paddle: Paddle, number: LotNumber, withdrawer: Withdrawer) {
+  if @is_closed { fail Refusal.closed }
+  lot = @lots.get(number) else fail Refusal.no_lot
+  if not @bids.has((paddle, number)) { fail Refusal.no_bid }
+  if withdrawer is :owner and lot.is_reserve_met() { fail Refusal.binding }
+
+  @take_out(paddle, number)
+  if lot.is_led_by(paddle) { @settle(paddle, number) }
+}
+
+// Removes a bid, and puts its lot's lead and price right. No other lot changes.
+fn Book.take_out(edit self, paddle: Paddle, number: LotNumber) {
+  var lot = @lots.get(number) else panic("every bid is on a listed lot")
+  bid = @bids.get((paddle, number)) else panic("there's a bid to withdraw")
+  @bids.remove((paddle, number))
+  lead = lot.lead else return
+  if step_above(bid.maximum) < lead.price { return }
+
+  leader = if lead.offer.paddle == paddle { @pass_lead(number) } else { some(lead.offer) }
+  if leader is some(offer) {
+    lot.reprice(offer, @best_offer(number, rival => rival != offer.paddle)?.maximum)
+  } else {
+    lot.clear_lead()
+  }
+
+  @lots.put(number, lot)
+}
+
+// Returns the best outbid offer whose owner doesn't lead on a linked lot. Any better ones go back
+// to waiting.
+fn Book.pass_lead(edit self, number: LotNumber) -> Offer? {
+  heir = @best_offer(number, paddle => not @leads_in_group(paddle, number))
+  for paddle in 1..=max_paddle {
+    offer = @entered_offer(paddle, number) else continue
+    if heir is some(leader) and not offer.beats(leader) { continue }
+    @bids.put((paddle, number), Bid {
+      maximum: offer.maximum,
+      order: offer.order,
+      is_waiting: true,
+    })
+  }
+
+  heir
+}
+
+// This tries every paddle, since an index of the bids by lot would slow down each BID.
+fn Book.best_offer(self, number: LotNumber, is_eligible: fn(Paddle) -> Bool) -> Offer? {
+  var best: Offer? = none
+  for paddle in 1..=max_paddle {
+    offer = @entered_offer(paddle, number) else continue
+    if best is some(other) and not offer.beats(other) { continue }
+    if is_eligible(paddle) { best = offer }
+  }
+
+  best
+}
+
+// Returns none if the bidder has no bid on the lot, or it's waiting.
+fn Book.entered_offer(self, paddle: Paddle, number: LotNumber) -> Offer? {
+  bid = try @bids.get((paddle, number))
+  if bid.is_waiting { none } else { Offer { paddle, maximum: bid.maximum, order: bid.order } }
 }

@@ -119,3 +119,100 @@ test "a bidder can link only so many lots" {
   book.link(ann, [1, 2, 3, 4])
   book.link(bob, [201, 202])
 }
+
+// ## Withdrawing
+
+const dee: Paddle = max_paddle
+
+// The leader and the price of a lot that opens at 100, once staff have withdrawn one of its bids.
+fn without(
+  withdrawn: Paddle,
+  bids: [(Paddle, Amount)],
+  reserve: Amount = 100,
+) -> (Paddle, Amount)? {
+  var book = Book.new()
+  book.list_lot(1, 100, reserve)
+  for (paddle, maximum) in bids { book.bid(paddle, 1, maximum) }
+
+  book.withdraw(withdrawn, 1, :staff)
+  book.lots.get(1)?.lead.map(lead => (lead.offer.paddle, lead.price))
+}
+
+test "when the leader's bid is withdrawn, the highest that's left leads, or the first of equals" {
+  expect without(cy, [(ann, 200), (dee, 300), (cy, 900)]) == (dee, 220)
+  expect without(cy, [(dee, 300), (ann, 300), (cy, 900)]) == (dee, 300)
+  expect without(cy, [(ann, 300), (cy, 900)]) == (ann, 100)
+  expect without(cy, [(cy, 900)]) is none
+}
+
+test "a price that's worked out afresh meets the seller's minimum if the leader's maximum does" {
+  expect without(cy, [(ann, 250), (cy, 900)], reserve: 250) == (ann, 250)
+  expect without(cy, [(ann, 249), (cy, 900)], reserve: 250) == (ann, 100)
+  expect without(ann, [(ann, 300), (cy, 900)], reserve: 250) == (cy, 250)
+}
+
+test "without the rival who set it, the price is a step above the best one that's left" {
+  expect without(cy, [(ann, 200), (cy, 200), (ann, 900)]) == (ann, 100)
+  expect without(cy, [(bob, 195), (cy, 200), (ann, 900)]) == (ann, 205)
+
+  // This is the first of the open questions in NOTES.md.
+  expect without(cy, [(ann, 200), (bob, 200), (ann, 500), (cy, 300)]) == (ann, 220)
+}
+
+test "a withdrawal doesn't raise a price that had stopped short of a full step" {
+  var book = book_with_group()
+  for paddle in [bob, cy] { book.bid(paddle, 2, 200) }
+
+  book.bid(bob, 2, 900)
+  book.withdraw(ann, 2, :staff)
+  expect book.price(2) == 200
+}
+
+test "a bidder can withdraw only while the price is below the seller's minimum" {
+  var book = book_of(1)
+  book.list_lot(1, 100, 500)
+  book.bid(ann, 1, 300)
+  book.bid(bob, 1, 500)
+  for paddle in [ann, bob] { expect book.withdraw(paddle, 1, :owner) fails :binding }
+
+  expect book.withdraw(cy, 1, :owner) fails :no_bid
+  book.withdraw(bob, 1, :staff)
+  book.withdraw(ann, 1, :owner)
+  expect book.list_lot(1, 100, 100) fails :has_bids
+
+  book.close()
+  expect book.withdraw(ann, 2, :staff) fails :closed
+}
+
+test "a withdrawn lead lets its owner's next choice in, and a withdrawn waiting bid doesn't" {
+  var book = book_with_group()
+  book.withdraw(ann, 2, :owner)
+  expect book.positions(ann) == [:leading, :no_bid, :waiting, :no_bid]
+  book.withdraw(ann, 1, :staff)
+  expect book.positions(ann) == [:no_bid, :no_bid, :leading, :no_bid]
+
+  book.bid(ann, 1, 100)
+  expect book.positions(ann) == [:waiting, :no_bid, :leading, :no_bid]
+}
+
+test "an outbid bid whose owner has moved on waits again, but only if it would have led" {
+  var book = book_with_group()
+  book.bid(bob, 1, 400)
+  book.bid(cy, 1, 900)
+  book.withdraw(cy, 1, :staff)
+  expect book.positions(ann) == [:outbid, :leading, :waiting, :no_bid] and book.price(1) == 320
+
+  book.withdraw(bob, 1, :staff)
+  expect book.positions(ann) == [:waiting, :leading, :waiting, :no_bid] and book.price(1) is none
+}
+
+test "a withdrawal can come back to its own lot, where a bid that waits again has kept its place" {
+  var book = book_with_group()
+  book.link(bob, [1, 2])
+  book.bid(cy, 1, 300)
+  book.bid(bob, 1, 900)
+  book.bid(bob, 2, 900)
+  book.withdraw(bob, 1, :staff)
+  expect book.positions(bob) == [:no_bid, :leading, :no_bid, :no_bid]
+  expect book.positions(ann) == [:leading, :outbid, :waiting, :no_bid] and book.price(1) == 300
+}

@@ -4,8 +4,10 @@ import ./ladder { Amount, step_above }
 
 pub type LotNumber = Int where 1 <= it <= 9_999
 
+pub const max_paddle = 9_999
+
 // A bidder is known by the number of their paddle.
-pub type Paddle = Int where 1 <= it <= 9_999
+pub type Paddle = Int where 1 <= it <= max_paddle
 
 // A bidder's maximum. One that was accepted earlier has a lower `order`.
 pub data Offer { paddle: Paddle, maximum: Amount, order: Int }
@@ -20,7 +22,7 @@ pub type Lot {
   pub readonly opening: Amount,  // The lowest first bid.
   pub readonly reserve: Amount,  // The seller's hidden minimum.
   pub readonly lead: Lead? = none,
-  pub readonly has_bids: Bool = false,  // This counts a linked bid that's still waiting.
+  pub readonly has_bids: Bool = false,  // This counts a bid that's waiting, or was withdrawn.
 }
   // **Nobody is committed beyond their maximum.**
   claim if @lead is some(lead) { @opening <= lead.price <= lead.offer.maximum }
@@ -87,6 +89,23 @@ pub fn Lot.compete(edit self, offer: Offer) -> Paddle? {
   @lead = lead_at(winner, max(lead.price, enough), @reserve)
   loser.paddle
 }
+
+// Works the price out afresh after a withdrawal, from the leader and the highest outbid maximum.
+pub fn Lot.reprice(edit self, leader: Offer, outbid: Amount?) {
+  require @lead is some(was) and @opening <= leader.maximum <= was.offer.maximum
+  require if outbid is some(maximum) { maximum >= @opening }
+
+  lead = @lead else panic("the lot has a price")
+  enough: Amount = if outbid is some(maximum) {
+    min(step_above(maximum), leader.maximum)
+  } else {
+    @opening
+  }
+
+  @lead = lead_at(leader, min(enough, lead.price), @reserve)
+}
+
+pub fn Lot.clear_lead(edit self) { @lead = none }
 
 // A maximum that covers the seller's minimum takes the price straight to it.
 fn lead_at(offer: Offer, price: Amount, reserve: Amount) -> Lead {

@@ -9,3 +9,5 @@ pub type Refusal =
   | closed         // The bidding has ended.
   | still_open     // The bidding hasn't ended, so the maximums are still secret.
   | token_used     // The token is the staff's, or another paddle holds it.
+  | no_bid         // That paddle has no bid on the lot.
+  | binding        // The price meets the seller's minimum, so only staff can withdraw a bid.
