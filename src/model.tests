@@ -1,14 +1,15 @@
-// Compares the book with a slow clerk who keeps every bid, and works the rest out again each time.
+// Compares the book with a slow clerk who keeps the bids on slips, and sorts them again each time.
 // The clerk is written from SPEC.md and README.md, and calls none of the server's code.
 import random
-import ./book { Book, Group }
+import ./book { Book, Group, Withdrawer }
 import ./refusal { Refusal }
 
 data Slip { who: Int, lot: Int, maximum: Int, accepted: Int }
 
 data Clerk {
-  entered: List<Slip> = [],  // in the order that they joined the bidding
+  entered: List<Slip> = [],
   waiting: List<Slip> = [],
+  prices: Map<Int, Int> = Map(),  // by lot
   links: List<(Int, List<Int>)> = [],
   accepted: Int = 0,
 }
@@ -24,28 +25,39 @@ fn one_step_up(amount: Int) -> Int {
   amount + if amount < 200 { 10 } else { 20 }
 }
 
-fn best(slips: [Slip]) -> Slip? {
-  slips.sorted_by(slip => (-slip.maximum, slip.accepted)).first()
+// The leader's slip comes first.
+fn Clerk.ranking(self, lot: Int) -> List<Slip> {
+  @entered.filter(slip => slip.lot == lot).sorted_by(slip => (-slip.maximum, slip.accepted))
 }
 
-fn Clerk.leads(self, who: Int, lot: Int) -> Bool {
-  best(@entered.filter(slip => slip.lot == lot))?.who == who
+fn Clerk.leads(self, who: Int, lot: Int) -> Bool { @ranking(lot).first()?.who == who }
+
+fn Clerk.price(self, lot: Int) -> Int? { @prices.get(lot) }
+
+fn Clerk.is_reserve_met(self, lot: Int) -> Bool {
+  @price(lot) is some(price) and price >= reserve_of(lot)
 }
 
-fn Clerk.price(self, lot: Int) -> Int? {
-  slips = @entered.filter(slip => slip.lot == lot)
-  var price: Int? = none
-  for i, slip in slips {
-    top = best(slips[..i + 1]) else panic("there's at least one")
-    var now = price else opening
-    if best(slips[..i]) is some(leader) and leader.who != slip.who {
-      now = max(now, min(top.maximum, one_step_up(min(leader.maximum, slip.maximum))))
-    }
+fn with_reserve(price: Int, top: Slip) -> Int {
+  if top.maximum >= reserve_of(top.lot) { max(price, reserve_of(top.lot)) } else { price }
+}
 
-    price = if top.maximum >= reserve_of(lot) { max(now, reserve_of(lot)) } else { now }
+fn Clerk.enter(edit self, slip: Slip) {
+  leader = @ranking(slip.lot).first()
+  @tear_up(slip.who, slip.lot)
+  @entered.push(slip)
+  top = @ranking(slip.lot)[0]
+  var price = @price(slip.lot) else opening
+  if leader is some(rival) and rival.who != slip.who {
+    price = max(price, min(top.maximum, one_step_up(min(rival.maximum, slip.maximum))))
   }
 
-  price
+  @prices[slip.lot] = with_reserve(price, top)
+}
+
+fn Clerk.tear_up(edit self, who: Int, lot: Int) {
+  @entered.retain(slip => slip.who != who or slip.lot != lot)
+  @waiting.retain(slip => slip.who != who or slip.lot != lot)
 }
 
 fn Clerk.group(self, who: Int, lot: Int) -> List<Int> {
@@ -70,21 +82,59 @@ fn Clerk.position(self, who: Int, lot: Int) -> Str {
   if @own_maximum(who, lot) is none { "no_bid" } else { "outbid" }
 }
 
-fn Clerk.may_enter(self, slip: Slip) -> Bool {
-  @leads(slip.who, slip.lot) or not @group(slip.who, slip.lot).any(lot => @leads(slip.who, lot))
+fn Clerk.leads_on_linked_lot(self, slip: Slip) -> Bool {
+  @group(slip.who, slip.lot).any(lot => lot != slip.lot and @leads(slip.who, lot))
 }
 
 fn Clerk.bid(edit self, who: Int, lot: Int, maximum: Int) -> Refusal? {
   if maximum < @next(who, lot) { return :too_low }
   @accepted += 1
-  @waiting.retain(slip => slip.who != who or slip.lot != lot)
-  @waiting.push(Slip { who, lot, maximum, accepted: @accepted })
-  loop {
-    ready = @waiting.filter(slip => @may_enter(slip))
-    chosen = ready.min_by(slip => @group(slip.who, slip.lot).find(slip.lot) else 0) else return none
-    @waiting.retain(slip => slip != chosen)
-    @entered.push(chosen)
+  slip = Slip { who, lot, maximum, accepted: @accepted }
+  if @leads(who, lot) {
+    @enter(slip)
+  } else {
+    @tear_up(who, lot)
+    @waiting.push(slip)
+    @enter_waiting_slips()
   }
+
+  none
+}
+
+fn Clerk.enter_waiting_slips(edit self) {
+  loop {
+    ready = @waiting.filter(slip => not @leads_on_linked_lot(slip))
+    chosen = ready.min_by(slip => @group(slip.who, slip.lot).find(slip.lot) else 0) else return
+    @enter(chosen)
+  }
+}
+
+fn Clerk.withdraw(edit self, who: Int, lot: Int, by_staff: Bool) -> Refusal? {
+  maximum = @own_maximum(who, lot) else return :no_bid
+  if not by_staff and @is_reserve_met(lot) { return :binding }
+
+  led = @leads(who, lot)
+  @tear_up(who, lot)
+  before = @price(lot) else return none
+  if one_step_up(maximum) < before { return none }
+
+  if led {
+    for slip in @ranking(lot) {
+      if not @leads_on_linked_lot(slip) { break }
+      @tear_up(slip.who, lot)
+      @waiting.push(slip)
+    }
+  }
+
+  match @ranking(lot)[..] {
+    [] => _ = @prices.swap_remove(lot)
+    [top] => @prices[lot] = min(before, with_reserve(opening, top))
+    [top, second, ..] =>
+      @prices[lot] = min(before, with_reserve(min(one_step_up(second.maximum), top.maximum), top))
+  }
+
+  @enter_waiting_slips()
+  none
 }
 
 fn Clerk.link(edit self, who: Int, lots: [Int]) -> Refusal? {
@@ -101,24 +151,36 @@ fn refusal_of(attempt: fn() fails Refusal) -> Refusal? {
 
 // Few bidders, lots and amounts, so that ties and chains are common.
 test "the book agrees with a clerk who works everything out from the slips" (seed: u64) {
+  compare_with_clerk(seed, bidders: 3, withdrawals_in_ten: 0)
+}
+
+test "the book agrees with the clerk when bids are withdrawn too" (seed: u64) {
+  compare_with_clerk(seed, bidders: 4, withdrawals_in_ten: 3)
+}
+
+fn compare_with_clerk(seed: u64, bidders: Int, withdrawals_in_ten: Int) {
   var rng = random.new(seed), book = Book.new(), clerk = Clerk {}
   for lot in 1..=4 { book.list_lot(lot, opening, reserve_of(lot)) }
 
   for turn in 0..60 {
-    who = 1 + rng.below(3)
+    who = 1 + rng.below(bidders)
     if turn < 3 or rng.below(10) == 0 {
       var lots: List<Int> = [1, 2, 3, 4]
       rng.shuffle(edit lots)
       lots.truncate(2 + rng.below(3))
       group: Group = lots.map(lot => lot)
       expect refusal_of(() => book.link(who, group)) == clerk.link(who, lots)
+    } else if rng.below(10) < withdrawals_in_ten {
+      lot = 1 + rng.below(4)
+      by: Withdrawer = if rng.below(3) == 0 { :owner } else { :staff }
+      expect refusal_of(() => book.withdraw(who, lot, by)) == clerk.withdraw(who, lot, by is :staff)
     } else {
       lot = 1 + rng.below(4)
       maximum = opening + 5 * (turn / 4 + rng.below(16))
       expect refusal_of(() => book.bid(who, lot, maximum)) == clerk.bid(who, lot, maximum)
     }
 
-    for paddle in 1..=3 {
+    for paddle in 1..=bidders {
       for lot in 1..=4 { expect_same_standing(book, clerk, paddle, lot) }
     }
   }
@@ -130,5 +192,5 @@ fn expect_same_standing(book: Book, clerk: Clerk, who: Int, lot: Int) {
   expect standing.price == clerk.price(lot)
   expect standing.next == clerk.next(who, lot)
   expect standing.own_maximum == clerk.own_maximum(who, lot)
-  expect standing.is_reserve_met == (clerk.price(lot) is some(price) and price >= reserve_of(lot))
+  expect standing.is_reserve_met == clerk.is_reserve_met(lot)
 }
