@@ -80,6 +80,20 @@ pub spec fn Book.link_refusal(self, paddle: Paddle, group: Group) -> Refusal? {
   if has_room { none } else { :too_many }
 }
 
+// **Which withdrawals are accepted.** The sale is open, the bid is there, and either staff are
+// asking or the price doesn't meet the seller's minimum.
+pub spec fn Book.withdrawal_refusal(
+  self,
+  paddle: Paddle,
+  number: LotNumber,
+  withdrawer: Withdrawer,
+) -> Refusal? {
+  if @is_closed { return :closed }
+  if @lots.row(number) is none { return :no_lot }
+  if @bids.row((paddle, number)) is none { return :no_bid }
+  if withdrawer is not :staff and @price_meets_reserve(number) { :binding } else { none }
+}
+
 pub spec fn Book.listing_refusal(self, number: LotNumber) -> Refusal? {
   if @is_closed { :closed } else if @lots.row(number)?.has_bids == true { :has_bids } else { none }
 }

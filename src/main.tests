@@ -733,3 +733,138 @@ test "a sale comes through skipped numbers, repeated packets and tokens that are
     restart_with_the_wrong_staff_token()
   })
 }
+
+// ## One sale, in which bids are withdrawn
+
+const dee = 14
+
+// Sends commands under their caller's next numbers, starting at `first`. Each has to get `ok`.
+fn bidder_sends(paddle: Int, first: Int, commands: [Str]) {
+  for i, command in commands {
+    expect bidder(paddle, "{first + i} {command}").starts_with("ok last={first + i}\n")
+  }
+}
+
+fn staff_withdraw(number: Int, paddle: Int, lot: Int) {
+  expect staff("{number} WITHDRAW {paddle} {lot}") == "ok last={number}"
+}
+
+// The rest of the lot's line, in the reply to this bidder's ASK.
+fn sees(paddle: Int, lot: Int) -> Text? {
+  reply = bidder(paddle, "1 ASK {lot}")
+  copy try reply.lines().filter_map(line => line.strip_prefix("lot={lot} ")).first()
+}
+
+fn correct_a_mistyped_bid() {
+  bidder_sends(bob, 1, ["BID 1 400"])
+  bidder_sends(cy, 1, ["BID 1 280"])
+  bidder_sends(ann, 1, ["BID 1 3000"])
+  expect bidder(ann, "2 WITHDRAW 1")
+    == "binding last=2\nlot=1 you=leading price=420 next=3200 reserve=met max=3000"
+  staff_withdraw(13, ann, 1)
+  expect sees(bob, 1) == "you=leading price=300 next=420 reserve=met max=400"
+  expect sees(ann, 1) == "you=no_bid price=300 next=320 reserve=met max=none"
+  expect bidder(ann, "3 BID 1 350")
+    == "ok last=3\nlot=1 you=outbid price=370 next=390 reserve=met max=350"
+}
+
+fn send_copies_after_a_crash() {
+  kill()
+  start([])
+  staff_withdraw(13, ann, 1)
+  expect bidder(ann, "1 BID 1 3000")
+    == "stale last=3\nlot=1 you=outbid price=370 next=390 reserve=met max=350"
+}
+
+fn withdraw_every_bid_on_a_lot() {
+  staff_withdraw(14, ann, 1)
+  expect sees(bob, 1) == "you=leading price=300 next=420 reserve=met max=400"
+  staff_withdraw(15, cy, 1)
+  expect sees(bob, 1) == "you=leading price=250 next=420 reserve=met max=400"
+  staff_withdraw(16, bob, 1)
+  expect sees(bob, 1) == "you=no_bid price=none next=100 reserve=unmet max=none"
+  expect staff("17 LOT 1 100 100") == "has_bids last=17"
+}
+
+fn leave_a_lot_that_may_not_sell() {
+  bidder_sends(ann, 4, ["LINK 2 3", "BID 2 300", "BID 3 150"])
+  bidder_sends(bob, 2, ["BID 2 200"])
+  expect sees(ann, 2) == "you=leading price=220 next=320 reserve=unmet max=300"
+  expect bidder(ann, "7 WITHDRAW 2") == """
+    ok last=7
+    lot=2 you=no_bid price=100 next=110 reserve=unmet max=none
+    lot=3 you=leading price=100 next=160 reserve=met max=150
+    """
+  expect sees(bob, 2) == "you=leading price=100 next=220 reserve=unmet max=200"
+}
+
+fn pass_over_a_bidder_who_has_moved_on() {
+  bidder_sends(cy, 2, ["LINK 4 5", "BID 4 300", "BID 5 200"])
+  bidder_sends(dee, 1, ["BID 4 200"])
+  bidder_sends(bob, 3, ["BID 4 900"])
+  staff_withdraw(18, bob, 4)
+  expect sees(dee, 4) == "you=leading price=100 next=220 reserve=met max=200"
+  expect sees(cy, 4) == "you=waiting price=100 next=320 reserve=met max=300"
+  expect sees(cy, 5) == "you=leading price=100 next=220 reserve=met max=200"
+  bidder_sends(bob, 4, ["BID 5 250"])
+  expect sees(cy, 4) == "you=leading price=220 next=320 reserve=met max=300"
+}
+
+fn keep_the_price_of_a_tie() {
+  bidder_sends(ann, 8, ["BID 6 200"])
+  bidder_sends(bob, 5, ["BID 6 200"])
+  bidder_sends(cy, 5, ["BID 6 900"])
+  staff_withdraw(19, cy, 6)
+  expect sees(ann, 6) == "you=leading price=200 next=220 reserve=met max=200"
+  bidder_sends(ann, 9, ["BID 6 500"])
+  bidder_sends(cy, 6, ["LINK 4 5 6", "BID 6 600"])
+  expect sees(cy, 6) == "you=waiting price=200 next=650 reserve=met max=600"
+  staff_withdraw(20, cy, 6)
+  expect sees(ann, 6) == "you=leading price=200 next=550 reserve=met max=500"
+}
+
+fn withdraw_a_waiting_bid_that_had_set_the_price() {
+  bidder_sends(bob, 6, ["BID 7 150"])
+  bidder_sends(dee, 2, ["LINK 7 8", "BID 7 300", "BID 8 100"])
+  bidder_sends(ann, 10, ["BID 7 400"])
+  bidder_sends(dee, 5, ["BID 7 600"])
+  expect sees(dee, 7) == "you=waiting price=320 next=650 reserve=met max=600"
+  staff_withdraw(21, bob, 7)
+  expect sees(ann, 7) == "you=leading price=320 next=420 reserve=met max=400"
+  staff_withdraw(22, dee, 7)
+  expect sees(ann, 7) == "you=leading price=100 next=420 reserve=met max=400"
+}
+
+fn refuse_withdrawals() {
+  expect bidder(bob, "7 WITHDRAW 7")
+    == "no_bid last=7\nlot=7 you=no_bid price=100 next=110 reserve=met max=none"
+  expect staff("23 WITHDRAW 99 7") == "no_bid last=23"
+  expect staff("24 WITHDRAW {ann} 9") == "no_lot last=24"
+  expect bidder(bob, "8 WITHDRAW {ann} 7") == "bad"
+  expect staff("25 WITHDRAW 7") == "bad"
+
+  expect staff("25 CLOSE") == "ok last=25"
+  expect bidder(bob, "8 WITHDRAW 2")
+    == "closed last=8\nlot=2 you=leading price=100 next=none reserve=unmet max=200"
+  expect staff("26 WITHDRAW {ann} 7") == "closed last=26"
+  expect staff("1 SHEET 1") == "ok last=26\nlot=1 leader=none price=none reserve=unmet max=none"
+  expect staff("2 SHEET 4") == "ok last=26\nlot=4 leader=13 price=220 reserve=met max=300"
+}
+
+test "a sale comes through mistyped bids, and withdrawals of leading, outbid and waiting ones" {
+  with_server(() => {
+    var commands: List<Text> = ["LOT 1 100 250", "LOT 2 100 500"]
+    for lot in 3..=8 { commands.push("LOT {lot} 100 100") }
+    for paddle in [ann, bob, cy, dee] { commands.push("BIDDER {paddle} {token_of(paddle)}") }
+    for i, command in commands { expect staff("{i + 1} {command}") == "ok last={i + 1}" }
+
+    correct_a_mistyped_bid()
+    send_copies_after_a_crash()
+    withdraw_every_bid_on_a_lot()
+    leave_a_lot_that_may_not_sell()
+    pass_over_a_bidder_who_has_moved_on()
+    keep_the_price_of_a_tie()
+    withdraw_a_waiting_bid_that_had_set_the_price()
+    refuse_withdrawals()
+  })
+}

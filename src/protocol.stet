@@ -53,6 +53,8 @@ fn parse_staff_action(words: [Str]) -> Action? {
     }
     ["BIDDER", paddle, token] =>
       :command(:register(try parse_paddle(paddle), try tokens.hash(token)))
+    ["WITHDRAW", paddle, lot] =>
+      :command(:staff_withdraw(try parse_paddle(paddle), try parse_lot(lot)))
     ["CLOSE"] => :command(:close)
     ["SHEET", lot] => :query(:sheet(try parse_lot(lot)))
     else => none
@@ -63,6 +65,7 @@ fn parse_bidder_action(paddle: Paddle, words: [Str]) -> Action? {
   match words {
     ["BID", lot, maximum] => :command(:bid(paddle, try parse_lot(lot), try parse_amount(maximum)))
     ["LINK", _, _, ..] => :command(:link(paddle, try parse_group(words[1..])))
+    ["WITHDRAW", lot] => :command(:withdraw(paddle, try parse_lot(lot)))
     ["ASK", lot] => :query(:ask(paddle, try parse_lot(lot)))
     else => none
   }

@@ -27,6 +27,12 @@ test "a lot, a question and a close read back as they were written" (
   expect parse("{paddle} 1 ASK {lot}")?.action == Action.query(:ask(paddle, lot))
 }
 
+test "both kinds of withdrawal read back as they were written" (paddle: Paddle, lot: LotNumber) {
+  expect parse("{paddle} 1 WITHDRAW {lot}")?.action == Action.command(:withdraw(paddle, lot))
+  expect parse("staff 1 WITHDRAW {paddle} {lot}")?.action
+    == Action.command(:staff_withdraw(paddle, lot))
+}
+
 test "a link keeps its order of choice, and is read only if it has two or more different lots" (
   paddle: Paddle,
   group: Group,
@@ -71,6 +77,12 @@ test "a line with a number that's out of range, or the wrong words, isn't a requ
     "1 1 LOT 1 1 1",
     "staff 1 BID 1 100",
     "staff 1 BIDDER 1 short",
+    "1 1 WITHDRAW",
+    "1 1 WITHDRAW 0",
+    "1 1 WITHDRAW 1 1",
+    "staff 1 WITHDRAW 1",
+    "staff 1 WITHDRAW 10000 1",
+    "staff 1 WITHDRAW 1 1 1",
   )
   expect parse(line) is none
 }

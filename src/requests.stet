@@ -25,6 +25,8 @@ pub type Command =
   | close
   | bid(paddle: Paddle, lot: LotNumber, maximum: Amount)
   | link(paddle: Paddle, group: Group)
+  | withdraw(paddle: Paddle, lot: LotNumber)
+  | staff_withdraw(paddle: Paddle, lot: LotNumber)
 
 pub type Query = ask(paddle: Paddle, lot: LotNumber) | sheet(lot: LotNumber)
 
@@ -33,8 +35,8 @@ pub type Action = command(Command) | query(Query)
 // Whose token has to come with the command.
 pub fn Command.caller(self) -> Caller {
   match self {
-    :list_lot(_, _, _) | :register(_, _) | :close => :staff
-    :bid(paddle, _, _) | :link(paddle, _) => :bidder(paddle)
+    :list_lot(_, _, _) | :register(_, _) | :close | :staff_withdraw(_, _) => :staff
+    :bid(paddle, _, _) | :link(paddle, _) | :withdraw(paddle, _) => :bidder(paddle)
   }
 }
 

@@ -129,7 +129,8 @@ pub fn State.handle(
   // Only the caller's own token gets a verdict, or changes anything.
   claim (result is not none) == (old self).recognizes(sender, credentials)
   claim result is none or match command {
-    :bid(paddle, _, _) | :link(paddle, _) => (old @bidders).row(paddle)?.token == credentials.given
+    :bid(paddle, _, _) | :link(paddle, _) | :withdraw(paddle, _) =>
+      (old @bidders).row(paddle)?.token == credentials.given
     else => credentials.given == credentials.staff
   }
 
@@ -318,6 +319,8 @@ pub spec fn State.refusal(self, command: Command, staff_token: TokenHash) -> Ref
     :close => none
     :bid(paddle, number, maximum) => @book.bid_refusal(paddle, number, maximum)
     :link(paddle, group) => @book.link_refusal(paddle, group)
+    :withdraw(paddle, number) => @book.withdrawal_refusal(paddle, number, :owner)
+    :staff_withdraw(paddle, number) => @book.withdrawal_refusal(paddle, number, :staff)
   }
 }
 
@@ -328,6 +331,8 @@ fn State.run(edit self, command: Command, staff_token: TokenHash) {
     :close => @book.close()
     :bid(paddle, number, maximum) => @book.bid(paddle, number, maximum)
     :link(paddle, group) => @book.link(paddle, group)
+    :withdraw(paddle, number) => @book.withdraw(paddle, number, :owner)
+    :staff_withdraw(paddle, number) => @book.withdraw(paddle, number, :staff)
   }
 }
 
