@@ -572,6 +572,98 @@ test "no reply to a rival, to staff or to a stranger depends on a maximum or a m
   })
 }
 
+test "nobody can withdraw a bid without its owner's token or the staff's" {
+  with_sale(() => {
+    _ = bidder(ann, "1 BID 3 200")
+    expect send("thief", token_of(bob), "{ann} 2 WITHDRAW 3") == "denied"
+    expect send("thief", token_of(bob), "staff 7 WITHDRAW {ann} 3") == "denied"
+    expect bidder(bob, "1 WITHDRAW 3").starts_with("no_bid last=1")
+    expect sees(ann, 3) == "you=leading price=100 next=220 reserve=unmet max=200"
+  })
+}
+
+test "staff get the same reply whether the withdrawn bid led, was outbid or waited" {
+  (paddle, lot) = each((bob, 1), (cy, 1), (bob, 2))
+  with_sale(() => {
+    bidder_sends(cy, 1, ["BID 1 200"])
+    bidder_sends(bob, 1, ["LINK 1 2", "BID 1 300", "BID 2 300"])
+    expect staff("7 WITHDRAW {paddle} {lot}") == "ok last=7"
+    expect staff("8 WITHDRAW {paddle} {lot}") == "no_bid last=8"
+  })
+}
+
+test "a copy doesn't bring a withdrawn bid back, or withdraw the one that replaced it" {
+  with_sale(() => {
+    _ = bidder(ann, "1 BID 3 3000")
+    staff_withdraw(7, ann, 3)
+    expect bidder(ann, "1 BID 3 3000")
+      == "ok last=1\nlot=3 you=no_bid price=none next=100 reserve=unmet max=none"
+
+    bidder_sends(ann, 2, ["BID 3 240", "WITHDRAW 3", "BID 3 200"])
+    staff_withdraw(7, ann, 3)
+    expect bidder(ann, "3 WITHDRAW 3")
+      == "stale last=4\nlot=3 you=leading price=100 next=220 reserve=unmet max=200"
+  })
+}
+
+test "a withdrawal that races with a rival's bid runs only if the minimum isn't met yet" {
+  with_sale(() => {
+    _ = bidder(ann, "1 BID 3 240")
+    racers = [(ann, "2 WITHDRAW 3"), (bob, "1 BID 3 900")]
+    replies =
+      simulate(only: [], () => tasks.map(racers, ((paddle, request)) => bidder(paddle, request)))
+
+    if replies[0].starts_with("ok") {
+      expect sees(ann, 3) == "you=no_bid price=250 next=270 reserve=met max=none"
+    } else {
+      expect replies[0] == "binding last=2\nlot=3 you=outbid price=260 next=280 reserve=met max=240"
+      expect sees(bob, 3) == "you=leading price=260 next=950 reserve=met max=900"
+    }
+  })
+}
+
+test "of a bidder and staff who withdraw one bid at once, exactly one does" {
+  with_sale(() => {
+    _ = bidder(ann, "1 BID 3 200")
+    (own, desk) = simulate(only: [], () => {
+      tasks.all(() => bidder(ann, "2 WITHDRAW 3"), () => staff("7 WITHDRAW {ann} 3"))
+    })
+
+    gone = "last=2\nlot=3 you=no_bid price=none next=100 reserve=unmet max=none"
+    expect (own == "ok {gone}" and desk == "no_bid last=7")
+      or (own == "no_bid {gone}" and desk == "ok last=7")
+  })
+}
+
+test "whatever fails, a withdrawal and the moves that it causes are kept together" {
+  with_sale(() => {
+    bidder_sends(bob, 1, ["BID 1 200"])
+    bidder_sends(ann, 1, ["LINK 1 2", "BID 1 3000", "BID 2 300"])
+
+    reply = simulate(() => staff("7 WITHDRAW {ann} 1"))
+
+    power_loss()
+    start([])
+    before = """
+      ok last=3
+      lot=1 you=leading price=220 next=3200 reserve=met max=3000
+      lot=2 you=waiting price=none next=320 reserve=unmet max=300
+      """
+    after = """
+      ok last=3
+      lot=1 you=no_bid price=100 next=110 reserve=met max=none
+      lot=2 you=leading price=100 next=320 reserve=met max=300
+      """
+    seen = bidder(ann, "4 ASK 1")
+    expect seen == after or (seen == before and not reply.starts_with("ok"))
+
+    // The first desk may still hold a copy of the earlier reply.
+    expect send("another-desk", staff_token, "staff 7 WITHDRAW {ann} 1") == "ok last=7"
+    expect bidder(ann, "5 ASK 1") == after
+    expect sees(bob, 1) == "you=leading price=100 next=220 reserve=met max=200"
+  })
+}
+
 // Sends a request from 150 terminals at once, and returns how many were told to retry.
 fn flood(token: Str, line: Str) -> Int {
   tasks.map_index(150, i => send("flood-{i}", token, line)).count(reply => reply == "retry")
