@@ -1,7 +1,8 @@
 #!/usr/bin/env python3
 # Runs the built server on real sockets, through a network that loses and repeats datagrams. The
 # sale has as many lots, links, bidders and early commands as are allowed, and one bid sets nearly
-# every link going. The test runner sets PROGRAM and PORT.
+# every link going. In a second sale, a withdrawal does that from a lot on which every paddle has
+# bid. The test runner sets PROGRAM and PORT.
 import itertools
 import os
 import random
@@ -35,9 +36,9 @@ def next_line(caller, request):
     return f"{caller} {last_numbers[caller]} {request}"
 
 
-def start_server():
+def start_server(data="sale"):
     server = subprocess.Popen(
-        [os.environ["PROGRAM"], "--listen", "%s:%d" % ADDRESS, "--data", "sale"],
+        [os.environ["PROGRAM"], "--listen", "%s:%d" % ADDRESS, "--data", data],
         env={**os.environ, "STAFF_TOKEN": token("staff")},
         stdout=subprocess.PIPE,
     )
@@ -88,12 +89,16 @@ def expect(caller, request, part):
     assert part in reply, f"{request} gave {reply}"
 
 
-def fill_sale():
-    """Each group in the chain leads on its home lot. Its next eight choices would lose to the
-    blocker, and its last would take the next group's home. The other groups have no bids."""
+def list_lots_and_bidders():
     lots = [f"LOT {lot} 100 100" for lot in range(1, LOTS + 1)]
     bidders = [f"BIDDER {paddle} {token(paddle)}" for paddle in range(1, PADDLES + 1)]
     run_all_ok({"staff": lots + bidders})
+
+
+def fill_sale():
+    """Each group in the chain leads on its home lot. Its next eight choices would lose to the
+    blocker, and its last would take the next group's home. The other groups have no bids."""
+    list_lots_and_bidders()
     run_all_ok({BLOCKER: [f"BID {lot} 1000000" for lot in range(1, FIRST_HOME)]})
 
     requests = {paddle: [] for paddle in range(1, BIDDERS + 1)}
@@ -116,6 +121,36 @@ def fill_early_commands():
     replies = run({paddle: [EARLY_BID] * MAX_EARLY for paddle in paddles})
     assert all(reply.startswith("early") for reply in replies), "a bid wasn't answered early"
     last_numbers.update({paddle: before.get(paddle, 0) for paddle in paddles})
+
+
+def crowd_one_lot():
+    """Every paddle bids on lot 1, and paddle 1 leads. Paddles 2 to 9 have the lowest bids there. Each
+    of the others leads on the lot with its own number, and is in a chain like the first sale's."""
+    list_lots_and_bidders()
+    for paddle in range(2, PADDLES + 1):
+        run_all_ok({paddle: [f"BID 1 {100_000 * paddle}"]})
+
+    blocked = range(2, 9)
+    requests = {
+        1: ["LINK 1 10", f"BID 1 {10**12}", "BID 10 2000"],
+        2: [f"BID {lot} 1000000" for lot in blocked],
+    }
+    run_all_ok(requests)
+
+    def chain(home):
+        after = home + 1 if home < LOTS else 9
+        link = "LINK " + " ".join(map(str, [*blocked, home, after, 1]))
+        return [link, f"BID {home} 1000", *(f"BID {lot} 200" for lot in blocked), f"BID {after} 5000"]
+
+    run_all_ok({paddle: chain(paddle) for paddle in range(10, PADDLES + 1)})
+
+
+def withdraw_within_a_second(paddle):
+    began = time.monotonic()
+    expect("staff", f"WITHDRAW {paddle} 1", "ok")
+    took = time.monotonic() - began
+    print(f"withdrawing paddle {paddle}'s bid: {took:.3f} s")
+    assert took < 1, "the withdrawal took more than a second"
 
 
 def timed(what, work):
@@ -147,5 +182,19 @@ try:
 
     server.terminate()
     assert server.wait(20) == 0, "the server didn't stop cleanly"
+
+    last_numbers.clear()
+    server = start_server("crowded-sale")
+    timed("crowding one lot", crowd_one_lot)
+    withdraw_within_a_second(1)
+
+    server.kill()
+    server.wait()
+    server = start_server("crowded-sale")
+    expect(9, "ASK 1", "you=leading price=810000")
+    expect(PADDLES, "ASK 1", "lot=1 you=waiting")
+    expect(PADDLES, "ASK 1", "lot=9 you=leading")
+    withdraw_within_a_second(8)
+    expect(9, "ASK 1", "you=leading price=710000")
 finally:
     server.kill()
