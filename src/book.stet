@@ -1,6 +1,6 @@
 // The auctioneer's book, which has the lots of one sale and the bids on them. A method that refuses
 // leaves the book as it was.
-part book_rules, change_rules
+part book_rules, change_rules, withdrawal_rules
 
 import server/store
 import ./ladder { Amount, step_above }
@@ -379,6 +379,17 @@ fn Book.enter(edit self, number: LotNumber, offer: Offer) -> Paddle? {
 pub type Withdrawer = staff | owner
 
 pub fn Book.withdraw(edit self, paddle: Paddle, number: LotNumber, withdrawer: Withdrawer) {
+  claim if (old self).is_valid() { @is_valid() }
+  claim if (old self).is_valid() and succeeds { @follows_withdrawal(old self, paddle, number) }
+  claim if (old self).is_valid() and succeeds { @spares_the_rest(old self, paddle, number) }
+  claim if succeeds { @removes_only(old self, paddle, number) }
+  claim if fails { identical(self, old self) }
+  claim if (old self).withdrawal_refusal(paddle, number, withdrawer) is some(reason) {
+    fails Refusal(given) and given == reason
+  } else {
+    succeeds
+  }
+
   if @is_closed { fail Refusal.closed }
   lot = @lots.get(number) else fail Refusal.no_lot
   if not @bids.has((paddle, number)) { fail Refusal.no_bid }
@@ -390,6 +401,14 @@ pub fn Book.withdraw(edit self, paddle: Paddle, number: LotNumber, withdrawer: W
 
 // Removes a bid, and puts its lot's lead and price right. No other lot changes.
 fn Book.take_out(edit self, paddle: Paddle, number: LotNumber) {
+  claim @removes_only(old self, paddle, number)
+  claim if (old self).is_valid() { @takes_out(old self, paddle, number) }
+  claim if (old self).is_valid() {
+    @is_valid_but_for(paddle, number) and ((old self).is_leader(paddle, number) or @is_valid())
+  } by {
+    taking_out_keeps_rules(old self, self, paddle, number)
+  }
+
   var lot = @lots.get(number) else panic("every bid is on a listed lot")
   bid = @bids.get((paddle, number)) else panic("there's a bid to withdraw")
   @bids.remove((paddle, number))
@@ -410,23 +429,51 @@ fn Book.take_out(edit self, paddle: Paddle, number: LotNumber) {
 // to waiting.
 fn Book.pass_lead(edit self, number: LotNumber) -> Offer? {
   heir = @best_offer(number, paddle => not @leads_in_group(paddle, number))
-  for paddle in 1..=max_paddle {
+  @send_back(number, heir)
+  heir
+}
+
+// Has each bid that beats the new leader's go back to waiting, or every bid if there's no leader.
+fn Book.send_back(edit self, number: LotNumber, leader: Offer?) {
+  claim @has_sent_back(old self, number, leader, max_paddle)
+
+  for paddle in 1..max_paddle + 1 {
+    invariant @has_sent_back(old self, number, leader, paddle - 1)
+
     offer = @entered_offer(paddle, number) else continue
-    if heir is some(leader) and not offer.beats(leader) { continue }
+    if leader is some(other) and not offer.beats(other) { continue }
     @bids.put((paddle, number), Bid {
       maximum: offer.maximum,
       order: offer.order,
       is_waiting: true,
     })
   }
-
-  heir
 }
 
 // This tries every paddle, since an index of the bids by lot would slow down each BID.
 fn Book.best_offer(self, number: LotNumber, is_eligible: fn(Paddle) -> Bool) -> Offer? {
+  claim if result is some(best) {
+    @entered_offer(best.paddle, number) == best and is_eligible(best.paddle)
+  }
+
+  claim every rival: Paddle {
+    if @entered_offer(rival, number) is some(offer) and is_eligible(rival) {
+      result is some(best) and not offer.beats(best)
+    }
+  }
+
   var best: Offer? = none
-  for paddle in 1..=max_paddle {
+  for paddle in 1..max_paddle + 1 {
+    invariant if best is some(top) {
+      @entered_offer(top.paddle, number) == top and is_eligible(top.paddle)
+    }
+
+    invariant every rival: Paddle {
+      if rival < paddle and @entered_offer(rival, number) is some(offer) and is_eligible(rival) {
+        best is some(top) and not offer.beats(top)
+      }
+    }
+
     offer = @entered_offer(paddle, number) else continue
     if best is some(other) and not offer.beats(other) { continue }
     if is_eligible(paddle) { best = offer }

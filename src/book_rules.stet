@@ -20,6 +20,20 @@ pub spec fn Book.prices_are_within_maximums(self) -> Bool {
   }
 }
 
+// **A withdrawn bid never costs anyone anything.** A price is the opening bid, the seller's
+// minimum, or at most a step above a rival's maximum that's still on the lot.
+pub spec fn Book.prices_rest_on_rivals(self) -> Bool {
+  every number: LotNumber {
+    if @lots.row(number) is some(lot) and lot.lead is some(lead) {
+      lead.price == lot.opening or lead.price == lot.reserve or any rival: Paddle {
+        rival != lead.offer.paddle
+          and @bids.row((rival, number)) is some(bid)
+          and lead.price <= step_above(bid.maximum)
+      }
+    }
+  }
+}
+
 // **Nobody is committed to more than one lot in a linked group.**
 pub spec fn Book.nobody_leads_twice_in_a_group(self) -> Bool {
   every paddle: Paddle, a: LotNumber, b: LotNumber {
@@ -101,7 +115,11 @@ pub spec fn Book.listing_refusal(self, number: LotNumber) -> Refusal? {
 // ## What the rules rest on
 
 spec fn Book.is_consistent(self) -> Bool {
-  @prices_are_within_maximums() and @best_bids_lead() and @bids_fit_their_lots() and @groups_agree()
+  @prices_are_within_maximums()
+    and @prices_rest_on_rivals()
+    and @best_bids_lead()
+    and @bids_fit_their_lots()
+    and @groups_agree()
 }
 
 spec fn Book.bids_fit_their_lots(self) -> Bool {
@@ -139,6 +157,10 @@ pub spec fn Book.is_leader(self, paddle: Paddle, number: LotNumber) -> Bool {
 
 pub spec fn Book.is_waiting(self, paddle: Paddle, number: LotNumber) -> Bool {
   @bids.row((paddle, number)) is some(bid) and bid.is_waiting
+}
+
+spec fn Book.is_outbid(self, paddle: Paddle, number: LotNumber) -> Bool {
+  @bids.row((paddle, number)) is some(bid) and not bid.is_waiting and not @is_leader(paddle, number)
 }
 
 spec fn Book.waiting_count(self) -> Int {
@@ -206,4 +228,18 @@ pub fn bid_runs_to_its_end(edit book: Book, paddle: Paddle, number: LotNumber, m
   claim terminates
 
   book.bid(paddle, number, maximum)
+}
+
+// The same goes for a withdrawal.
+pub fn withdrawal_runs_to_its_end(
+  edit book: Book,
+  paddle: Paddle,
+  number: LotNumber,
+  withdrawer: Withdrawer,
+) {
+  proved require book.is_valid()
+  claim never panics
+  claim terminates
+
+  book.withdraw(paddle, number, withdrawer)
 }

@@ -2,6 +2,7 @@
 // and call none of its code.
 part of book
 
+// This is the rule for every change but a withdrawal, which has its own in withdrawal_rules.stet.
 pub spec fn Book.may_follow(self, before: Book) -> Bool {
   @stays_closed(before)
     and @keeps_terms(before)
@@ -18,11 +19,11 @@ spec fn Book.stays_closed(self, before: Book) -> Bool {
   if before.is_closed or @is_closed { identical(self, Book { ..before, is_closed: true }) }
 }
 
-// **A lot's terms are fixed by its first bid,** even one that's still waiting.
+// **A lot's terms are fixed by its first bid,** even one that's waiting or has been withdrawn.
 spec fn Book.keeps_terms(self, before: Book) -> Bool {
   every paddle: Paddle, number: LotNumber {
-    if before.bids.row((paddle, number)) is not none {
-      @terms_of(number) == before.terms_of(number)
+    if before.bids.row((paddle, number)) is not none or before.lots.row(number)?.has_bids == true {
+      @terms_of(number) == before.terms_of(number) and @lots.row(number)?.has_bids == true
     }
   }
 }
@@ -144,17 +145,23 @@ spec fn Book.has_lost(self, before: Book, paddle: Paddle, number: LotNumber) -> 
     and (before.is_leader(paddle, number) or @has_entered(before, paddle, number))
 }
 
+// Nothing has changed but bids, leaders and prices.
+spec fn Book.differs_only_in_bidding(self, before: Book) -> Bool {
+  identical(self, Book { ..before, lots: @lots, bids: @bids }) and every number: LotNumber {
+    @terms_of(number) == before.terms_of(number)
+      and @lots.row(number)?.has_bids == before.lots.row(number)?.has_bids
+  }
+}
+
 // Some waiting bids have been entered, and that's all. No maximum, link or lot's terms has changed.
 spec fn Book.only_enters_bids_of(self, before: Book) -> Bool {
-  identical(self, Book { ..before, lots: @lots, bids: @bids })
-    and every number: LotNumber { @terms_of(number) == before.terms_of(number) }
-    and every paddle: Paddle, number: LotNumber {
-      @offer_of(paddle, number) == before.offer_of(paddle, number)
-        and (if @is_waiting(paddle, number) { before.is_waiting(paddle, number) })
-        and (if @is_leader(paddle, number) {
-          before.is_leader(paddle, number) or before.is_waiting(paddle, number)
-        })
-    }
+  @differs_only_in_bidding(before) and every paddle: Paddle, number: LotNumber {
+    @offer_of(paddle, number) == before.offer_of(paddle, number)
+      and (if @is_waiting(paddle, number) { before.is_waiting(paddle, number) })
+      and (if @is_leader(paddle, number) {
+        before.is_leader(paddle, number) or before.is_waiting(paddle, number)
+      })
+  }
 }
 
 // ## Lemmas

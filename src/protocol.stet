@@ -31,6 +31,24 @@ pub fn parse(line: Str) -> Request? {
       and maximum == value_of_digits(written[4], 10)
   }
 
+  // **A withdrawal is of the bid that was written,** and a bidder's can't name another paddle.
+  claim if result is some(request) and request.action is :command(:withdraw(paddle, lot)) {
+    written = line.word_list()
+    written.size == 4
+      and written[2] == "WITHDRAW"
+      and paddle == value_of_digits(written[0], 10)
+      and lot == value_of_digits(written[3], 10)
+  }
+
+  claim if result is some(request) and request.action is :command(:staff_withdraw(paddle, lot)) {
+    written = line.word_list()
+    written.size == 5
+      and written[0] == "staff"
+      and written[2] == "WITHDRAW"
+      and paddle == value_of_digits(written[3], 10)
+      and lot == value_of_digits(written[4], 10)
+  }
+
   // The whole line decides what counts as a copy, so one command never gets another's verdict.
   claim if result is some(request) { request.stamp.fingerprint == sha256.sha256(line) }
 

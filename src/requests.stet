@@ -40,6 +40,10 @@ pub fn Command.caller(self) -> Caller {
   }
 }
 
+pub spec fn Command.bid_to_withdraw(self) -> (Paddle, LotNumber)? {
+  if self is :withdraw(paddle, lot) | :staff_withdraw(paddle, lot) { (paddle, lot) } else { none }
+}
+
 pub fn Action.caller(self) -> Caller {
   match self {
     :command(command) => command.caller()

@@ -18,6 +18,14 @@ spec fn look_alike(a: State, b: State, caller: Caller) -> Bool {
   }
 }
 
+// Staff's WITHDRAW also tells them whether that one paddle had a bid on that lot.
+spec fn look_alike_for(a: State, b: State, command: Command) -> Bool {
+  look_alike(a, b, command.caller())
+    and if command is :staff_withdraw(paddle, lot) {
+      (a.book.offer_of(paddle, lot) is none) == (b.book.offer_of(paddle, lot) is none)
+    }
+}
+
 // **Until the close, staff learn only which lots are listed, and which have bids.** After it they
 // may see each lot's leading offer, but still no losing one.
 spec fn look_alike_to_staff(a: Book, b: Book) -> Bool {
@@ -68,7 +76,7 @@ pub proof fn query_keeps_secrets(a: State, b: State, query: Query) {
 }
 
 // Whether a command is refused, and why, depends on no secret at all. So nobody can probe for a
-// maximum with a bid that doesn't commit them.
+// maximum with a bid that's refused.
 pub fn verdict_keeps_secrets(
   edit a: State,
   edit b: State,
@@ -76,15 +84,16 @@ pub fn verdict_keeps_secrets(
   stamp: Stamp,
   command: Command,
 ) -> Bool fails nothing {
-  proved require look_alike(a, b, command.caller())
+  proved require look_alike_for(a, b, command)
   claim result
 
   proof refusal_keeps_secrets(a, b, command, credentials.staff)
   a.handle(credentials, stamp, command) == b.handle(credentials, stamp, command)
 }
 
-// A bid meets the secrets, and may turn out differently in the two sales. The reply to it differs
-// only if the bidding then looks different. Any other command's reply is always the same.
+// A bid or a withdrawal meets the secrets, and may turn out differently in the two sales. A
+// bidder's reply to it differs only if the bidding then looks different. Any other reply is always
+// the same.
 pub fn command_keeps_secrets(
   edit a: State,
   edit b: State,
@@ -92,7 +101,7 @@ pub fn command_keeps_secrets(
   stamp: Stamp,
   command: Command,
 ) -> ProofOnly<Bool> fails nothing {
-  proved require look_alike(a, b, command.caller())
+  proved require look_alike_for(a, b, command)
   claim result
 
   proof refusal_keeps_secrets(a, b, command, credentials.staff)
@@ -107,14 +116,15 @@ pub fn command_keeps_secrets(
   proof if verdict is some(given) { wording_keeps_secrets(a, b, command, given) }
   proof_only(
     reply_a == reply_b
-      or (command is :bid(paddle, _, _) and not bidding_looks_alike(a.book, b.book, paddle))
+      or (command is :bid(paddle, _, _) | :withdraw(paddle, _)
+        and not bidding_looks_alike(a.book, b.book, paddle))
   )
 }
 
 // ## Lemmas
 
 proof fn refusal_keeps_secrets(a: State, b: State, command: Command, staff_token: TokenHash) {
-  require look_alike(a, b, command.caller())
+  require look_alike_for(a, b, command)
 
   claim a.refusal(command, staff_token) == b.refusal(command, staff_token)
 }

@@ -40,7 +40,10 @@ pub State is saved_state.Stored {
   fn rules(before: State, after: State, edit _tx: saved_state.Tx) {
     // Whatever code makes a change, it keeps the rules in book_rules.stet and change_rules.stet.
     proved require if before.book.is_valid() { after.book.is_valid() }
-    proved require if before.book.is_valid() { after.book.may_follow(before.book) }
+    proved require if before.book.is_valid() {
+      after.book.may_follow(before.book)
+        or any paddle: Paddle, lot: LotNumber { after.is_withdrawal(before, paddle, lot) }
+    }
 
     // **Nobody's numbers can be used up.** A change takes one at most, and gives none back.
     proved require every caller: Caller {
@@ -59,6 +62,16 @@ pub State is saved_state.Stored {
       }
     }
   }
+}
+
+// **Only staff or its owner can withdraw a bid, and only staff while the price meets the seller's
+// minimum.** It takes one of their numbers, and keeps the rules in withdrawal_rules.stet.
+spec fn State.is_withdrawal(self, before: State, paddle: Paddle, lot: LotNumber) -> Bool {
+  spec by_staff = @last_number(:staff) > before.last_number(:staff)
+  spec by_owner = @last_number(:bidder(paddle)) > before.last_number(:bidder(paddle))
+  (by_staff or (by_owner and not before.book.price_meets_reserve(lot)))
+    and @book.follows_withdrawal(before.book, paddle, lot)
+    and @book.spares_the_rest(before.book, paddle, lot)
 }
 
 pub proof fn new_state_is_valid() { claim State {}.book.is_valid() }
@@ -123,6 +136,8 @@ pub fn State.handle(
   spec turn = (old self).last_number(sender) + 1
   spec were_early = (old self).early_stamps(sender)
   spec is_new = stamp.number == turn and not were_early.has(stamp)
+  spec is_confirmed = (old self).verdict_on(credentials, stamp, command) == Verdict.ok
+  spec withdrawn = if is_new and is_confirmed { command.bid_to_withdraw() } else { none }
 
   claim result == (old self).verdict_on(credentials, stamp, command)
 
@@ -227,8 +242,19 @@ pub fn State.handle(
     identical(@book.lots, old @book.lots) and identical(@book.bids, old @book.bids)
   }
 
-  // No leader or price changes except by a bid that's confirmed.
-  claim if (old @book).is_valid() and (command is not :bid(_, _, _) or result != Verdict.ok) {
+  // **Apart from a withdrawal, no price falls, no maximum is lowered and no lead is given up.**
+  claim if (old @book).is_valid() {
+    if withdrawn is some((paddle, lot)) {
+      @is_withdrawal(old self, paddle, lot)
+    } else {
+      @book.may_follow(old @book)
+    }
+  }
+
+  // No leader or price changes except by a bid or a withdrawal that's confirmed.
+  claim if (old @book).is_valid()
+      and withdrawn is none
+      and (command is not :bid(_, _, _) or result != Verdict.ok) {
     every lot: LotNumber { @book.lead_of(lot) == (old @book).lead_of(lot) }
   }
 
@@ -236,12 +262,27 @@ pub fn State.handle(
   claim @book.is_closed
     == (old @book.is_closed or (command is :close and result is not none and is_new))
 
-  // Nothing but a bidder's own bid sets or changes their maximum, and nothing undoes their link.
+  // Nothing but a bidder's own bid sets or changes their maximum, nothing but its withdrawal
+  // removes it, and nothing undoes their link.
   claim every paddle: Paddle, lot: LotNumber {
-    @book.offer_of(paddle, lot) == (old @book).offer_of(paddle, lot)
-      or (@book.offer_of(paddle, lot) is some(offer)
-        and command == Command.bid(paddle, lot, offer.maximum)
-        and sender == Caller.bidder(paddle))
+    if withdrawn == (paddle, lot) {
+      @book.offer_of(paddle, lot) is none
+    } else {
+      @book.offer_of(paddle, lot) == (old @book).offer_of(paddle, lot)
+        or (@book.offer_of(paddle, lot) is some(offer)
+          and command == Command.bid(paddle, lot, offer.maximum)
+          and sender == Caller.bidder(paddle))
+    }
+  }
+
+  // **A bid goes only with the staff's token, or with its owner's while the price is below the
+  // seller's minimum.**
+  claim every paddle: Paddle, lot: LotNumber {
+    if (old @book).offer_of(paddle, lot) is not none and @book.offer_of(paddle, lot) is none {
+      credentials.given == credentials.staff
+        or ((old self).token_of(paddle) == credentials.given
+          and not (old @book).price_meets_reserve(lot))
+    }
   }
 
   claim every paddle: Paddle, a: LotNumber, b: LotNumber {
