@@ -150,8 +150,8 @@ pub fn Book.leads(self, paddle: Paddle, number: LotNumber) -> Bool {
   @lots.get(number) is some(lot) and lot.is_led_by(paddle)
 }
 
-fn Book.leads_in_group(self, paddle: Paddle, number: LotNumber) -> Bool {
-  @group(paddle, number).any(other => @leads(paddle, other))
+fn Book.leads_any(self, paddle: Paddle, group: Group) -> Bool {
+  group.any(number => @leads(paddle, number))
 }
 
 // From now on, the bidder leads on at most one of these lots. A group can be reordered, extended
@@ -344,9 +344,9 @@ fn Book.next_choice(self, paddle: Paddle, number: LotNumber) -> LotNumber? {
     }
   }
 
-  if @leads_in_group(paddle, number) { return none }
-  @group(paddle, number)
-    .first_where(other => @bids.get((paddle, other)) is some(bid) and bid.is_waiting)
+  group = @group(paddle, number)
+  if @leads_any(paddle, group) { return none }
+  group.first_where(other => @bids.get((paddle, other)) is some(bid) and bid.is_waiting)
 }
 
 // Puts an offer into the bidding. Returns whoever lost, if anyone did.
@@ -428,7 +428,7 @@ fn Book.take_out(edit self, paddle: Paddle, number: LotNumber) {
 // Returns the best outbid offer whose owner doesn't lead on a linked lot. Any better ones go back
 // to waiting.
 fn Book.pass_lead(edit self, number: LotNumber) -> Offer? {
-  heir = @best_offer(number, paddle => not @leads_in_group(paddle, number))
+  heir = @best_offer(number, paddle => not @leads_any(paddle, @group(paddle, number)))
   @send_back(number, heir)
   heir
 }
