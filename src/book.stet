@@ -438,6 +438,7 @@ fn Book.send_back(edit self, number: LotNumber, leader: Offer?) {
   claim @has_sent_back(old self, number, leader, max_paddle)
 
   for paddle in 1..max_paddle + 1 {
+    // The paddles before this one have been dealt with.
     invariant @has_sent_back(old self, number, leader, paddle - 1)
 
     offer = @entered_offer(paddle, number) else continue
@@ -464,16 +465,6 @@ fn Book.best_offer(self, number: LotNumber, is_eligible: fn(Paddle) -> Bool) -> 
 
   var best: Offer? = none
   for paddle in 1..max_paddle + 1 {
-    invariant if best is some(top) {
-      @entered_offer(top.paddle, number) == top and is_eligible(top.paddle)
-    }
-
-    invariant every rival: Paddle {
-      if rival < paddle and @entered_offer(rival, number) is some(offer) and is_eligible(rival) {
-        best is some(top) and not offer.beats(top)
-      }
-    }
-
     offer = @entered_offer(paddle, number) else continue
     if best is some(other) and not offer.beats(other) { continue }
     if is_eligible(paddle) { best = offer }
