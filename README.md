@@ -28,6 +28,13 @@ Bob has outbid Ann on lot 1, so the server has moved her to lot 2. The last repl
     lot=1 you=outbid price=320 next=340 reserve=met max=300
     lot=2 you=leading price=100 next=160 reserve=met max=150
 
+**To correct a mistyped bid,** have it withdrawn, and then bid again. Here Ann types 5000 for 500. The price meets the seller's minimum, so her own WITHDRAW gets `binding`, and she has to ask staff:
+
+    say $ann 11 4 BID 2 5000
+    say $ann 11 5 WITHDRAW 2
+    say $STAFF_TOKEN staff 5 WITHDRAW 11 2
+    say $ann 11 6 BID 2 500
+
 A data folder holds one sale. Make new tokens for each sale, the staff's too, or a packet from the last one could run in this one. If a paddle holds STAFF_TOKEN, the server won't start, and exits with status 2. SIGTERM stops the server.
 
 ## The protocol
@@ -35,11 +42,13 @@ A request is one datagram of ASCII, of at most 512 bytes: `TOKEN WHO NUMBER ACTI
 
 | Who | Action | What it does |
 |-|-|-|
-| bidder | `BID lot maximum` | Leaves or raises a maximum. It can't be lowered or withdrawn |
+| bidder | `BID lot maximum` | Leaves or raises a maximum. To lower one, withdraw it and bid again |
+| bidder | `WITHDRAW lot` | Withdraws their own bid, but only while the lot shows `reserve=unmet` |
 | bidder | `LINK lot lot …` | Links 2 to 10 lots, first choice first. Send it before bidding on them |
 | bidder | `ASK lot` | Only asks how things stand |
-| staff | `LOT lot opening minimum` | Lists a lot, or corrects one that has no bids |
+| staff | `LOT lot opening minimum` | Lists a lot, or corrects one that nobody has ever bid on |
 | staff | `BIDDER paddle token` | Registers a bidder, or replaces their token |
+| staff | `WITHDRAW paddle lot` | Withdraws any bid. The reply has no line for the lot |
 | staff | `CLOSE` | Ends the bidding on every lot, for good |
 | staff | `SHEET lot` | After CLOSE, shows the lot's leader, price and leading maximum |
 
@@ -53,6 +62,7 @@ A reply's first line repeats the request, without the caller's token. The second
 |-|-|
 | `ok` | It's done, and on disk |
 | `too_low`, `no_lot`, `closed` | The bid is under `next`, there's no such lot, or the bidding has ended |
+| `no_bid`, `binding` | That paddle has no bid there to withdraw, or the price meets the seller's minimum, so only staff can. WITHDRAW is checked for `closed` and `no_lot` first |
 | `leads_several`, `splits_group`, `too_many` | They already lead on two of the link's lots, it leaves out part of an earlier link, or too many lots are linked |
 | `has_bids`, `still_open` | It's too late for LOT, or too early for SHEET |
 | `token_used` | BIDDER's token is the staff's, or another paddle holds it now. One that has been replaced is free again |
@@ -81,14 +91,26 @@ The first bidder leads at the opening bid. After that the highest maximum leads,
 
 While a bidder leads on a linked lot, their bids on the others wait, and affect nobody. When they're outbid, the server enters the waiting bids in order of choice until one leads.
 
+## Withdrawing a bid
+**Bidders: being outbid doesn't release you.** If a higher bid is withdrawn, yours can lead again, without any notice, and you're committed to it as before. Keep asking until the close, or have your bid withdrawn if you no longer want the lot.
+
+A withdrawn bid goes altogether, whether it was leading, outbid or waiting. Its owner may bid again as a newcomer would. Their links stay, and the lot's terms stay fixed. If a step above its maximum is less than the price, nothing else changes. Otherwise:
+
+1. **The lead.** If the bid led, the lead passes to the best outbid bid whose owner doesn't lead on a linked lot. Better ones go back to waiting, and keep their places in the order of acceptance. If none can take it, they all wait, and the lot has no leader or price.
+2. **The price** is worked out afresh, without the waiting bids. It's a step above the highest outbid maximum, or the leader's maximum if that's less, or the opening bid if nobody is outbid. A leader's maximum that covers the seller's minimum takes it at least that far, but it's never more than it was. The lot can go back to `reserve=unmet`.
+3. **Linked bids.** If the bid led, its owner's waiting bids are entered as if they'd been outbid. That can raise prices on any lot, this one included.
+
 ## What's proved
 **Of every change that the server saves,** whichever command makes it:
 - A leader's price is never more than their maximum.
 - Nobody leads on two lots that they've linked, and a bid waits only while its owner leads on one.
 - Of the bids that aren't waiting, the highest maximum leads, and of equal ones, the first accepted.
-- A price starts at the opening bid, and never falls. Each rival who loses takes it a step above their maximum, or as near as the leader's allows. Nothing else raises it, except meeting the seller's minimum.
-- Waiting bids are entered in their owner's order of choice, and only until one leads. A lead is never given up.
-- A maximum is never lowered or withdrawn, and a lot's terms are fixed by its first bid.
+- A price is the opening bid, the seller's minimum, or at most a step above a rival's maximum that's still on the lot.
+- Apart from a withdrawal, no price falls, no maximum is lowered or removed, and no lead is given up.
+- A price starts at the opening bid. Each rival who loses takes it a step above their maximum, or as near as the leader's allows. Nothing else raises it, except meeting the seller's minimum.
+- Waiting bids are entered in their owner's order of choice, and only until one leads.
+- A withdrawal removes one bid, and follows the three steps above. It changes no other maximum, lowers no other lot's price, and makes nobody else give up a lead.
+- A lot's terms are fixed by its first bid, even if that's withdrawn.
 - A closed sale stays closed, with the same lots, leaders, prices and bids.
 - It never gives two paddles the same token.
 - It uses at most one of a caller's numbers, so no command can leave them without a next one.
@@ -100,28 +122,30 @@ While a bidder leads on a linked lot, their bids on the others wait, and affect 
 - A command runs only if it has its caller's next number, so a packet changes nothing once another command has used that number. A copy of the latest one gets the same verdict.
 - A command that skips a number gets `early` and is remembered, unless 20 others are. Then it gets `retry`, and changes nothing.
 - A new bid is accepted exactly when it's at least `next`. That's the least amount that meets the opening bid and is a step above both the price and the bidder's own maximum, and after CLOSE it's `none`.
-- A new LINK, LOT or BIDDER is refused only for the reasons that the protocol gives. No refused command changes a lot, a bid, a link or a token.
+- A new LINK, WITHDRAW, LOT or BIDDER is refused only for the reasons that the protocol gives. No refused command changes a lot, a bid, a link or a token.
 - No command gives a paddle the staff's token, and the server answers nothing if a paddle holds that token when it starts.
-- A bid is for the paddle, lot and maximum in the request's line. Only a bidder's own bid changes their maximum, and a confirmed link is never undone. Only LOT sets a lot's terms, only BIDDER sets a token, and only CLOSE ends the bidding.
+- A bid is removed only by a confirmed WITHDRAW that names it. That needs the staff's token, or its owner's while the price doesn't meet the seller's minimum.
+- A bid or a withdrawal is for the paddle and lot in the request's line, and a bid for its maximum. Only a bidder's own bid sets or raises their maximum, and a confirmed link is never undone. Only LOT sets a lot's terms, only BIDDER sets a token, and only CLOSE ends the bidding.
 - A leader's raise leaves the price alone, unless it's their first maximum to cover the seller's minimum.
 - A bidder's standing on a lot has their true position and maximum, the price, and whether it meets the minimum.
-- A chain of linked bids always ends, and no bid panics, in a sale of fewer than 2^63 - 1 bids.
+- A chain of linked bids always ends, and no bid or withdrawal panics, in a sale of fewer than 2^63 - 1 bids.
 - A command gets its verdict only once the store says that it's saved. A reply goes only to the address that the request came from.
 
 **Of secrets,** in the whole text of a reply:
 - A bidder's reply depends on other maximums and on sellers' minimums only through the prices, whether they meet those minimums, and where that bidder leads or waits. Whether a command is refused, and why, depends only on how those stood before it.
-- Until CLOSE, a reply to staff depends on no maximum, price or leader, though LOT shows whether a lot has bids, and BIDDER whether a token is in use. After it, a reply may show a lot's leading bid, but depends on the other maximums only through the price.
+- Until CLOSE, a reply to staff depends on no maximum, price or leader, though LOT shows whether a lot has had bids, WITHDRAW whether that paddle had one there, and BIDDER whether a token is in use. After it, a reply may show a lot's leading bid, but depends on the other maximums only through the price.
 
 **Where the proofs stop**
 - They take the store's word for its tables and for what's on disk, and assume that nothing else has edited the data folder.
 - A command that skips a number and has never been answered `early` counts as new when its number comes up. So does one that got `early` from a build that didn't yet remember them.
 - Secrecy is about the words of a reply. It leaves out how long one takes, whether it's `retry`, the log, and anyone who can read the network or the data folder.
+- A price can show a rival's maximum, and below the seller's minimum, a bidder can make it do so and then withdraw.
 - Whoever has a bidder's token is that bidder. If an older build gave two paddles one token, each can act as the other until staff replace one. Staff hand out the tokens and can replace them, so **staff could bid or ASK in a bidder's name.**
 - They use the code's own ladder, limits on links and hashing of tokens.
 
-**Only tested:** the ladder's figures and the limits; receiving a datagram, and reading its token and any request other than BID; that a well-formed request isn't `bad`; that a reply lists the right lots, and words them and `last` correctly; the rate limit; the exit status and error for a bad STAFF_TOKEN; that other requests don't panic; and that confirmed bids, early commands and the close survive a power failure, and the first two a disk fault too. Prices, positions and the numbering of commands are also compared with slow models, and test/run.py runs a sale with the most lots, links, bidders and early commands allowed.
+**Only tested:** the ladder's figures and the limits; receiving a datagram, and reading its token and any request other than BID or WITHDRAW; that a well-formed request isn't `bad`; that a reply lists the right lots, and words them and `last` correctly; the rate limit; the exit status and error for a bad STAFF_TOKEN; that other requests don't panic; that a withdrawal takes less than a second; and that confirmed bids, withdrawals, early commands and the close survive a power failure, and the first three a disk fault too. Prices, positions and the numbering of commands are also compared with slow models, and test/run.py runs a sale with the most lots, links, bidders and early commands allowed, and another with 9,999 bids on one lot.
 
 ## The code
 In src/, main.stet runs the socket, and talk.stet answers each datagram with protocol.stet and replies.stet. state.stet checks tokens and numbers, and remembers early commands. book.stet has the bids and links, and lot.stet and ladder.stet the price of one lot.
 
-Four files are only for proofs. book_rules.stet says what's true of the book between commands, change_rules.stet how a command may change it, delays.stet what an overtaken or repeated packet may do, and secrecy.stet what each caller may know.
+Five files are only for proofs. book_rules.stet says what's true of the book between commands, change_rules.stet how a command may change it, withdrawal_rules.stet how a withdrawal may, delays.stet what an overtaken or repeated packet may do, and secrecy.stet what each caller may know.
