@@ -1,8 +1,7 @@
 # Notes
 
 ## Open questions
-1. **Should a withdrawal restore a price that was less than a full step above the rival?** Ann and Bob both bid 200, and Ann leads at 200. She raises to 500, which leaves the price alone. Cy bids 300, and staff withdraw it. Worked out afresh, Ann's price is 220, though without Cy it would still be 200. The server follows the ticket's steps, and takes the second sentence of rule 13 as what "costs me nothing" means. Going back to 200 would need a history of each lot's bids.
-2. **Is it acceptable that bids below the seller's minimum can be used to probe?** A bidder can outbid the leader, read their maximum from the price, and withdraw at no cost, as often as they like. They're bound only if the price meets the minimum. The server allows it, since they learn only what the price shows (rule 5).
+None.
 
 ## Rules that must always hold
 A bid that has been withdrawn no longer counts in any of these.
@@ -19,7 +18,7 @@ A bid that has been withdrawn no longer counts in any of these.
 10. No reply to staff shows a maximum before the close. WITHDRAW tells them nothing of the bidding, except whether that paddle had a bid there.
 11. No command can leave a bidder, or staff, without a number for their next one.
 12. No command gives two callers the same token.
-13. A withdrawn bid never costs me anything. My price is always the opening bid, the seller's minimum, or at most a step above a rival's maximum that's still on the lot.
+13. Even after a withdrawal, my price is always the opening bid, the seller's minimum, or at most a step above a rival's maximum that's still on the lot.
 14. Only I or staff can withdraw my bid, and only staff can while the lot's price meets the seller's minimum.
 15. Apart from a withdrawal, no price falls, no maximum is lowered and no lead is given up.
 
@@ -37,6 +36,8 @@ A bid that has been withdrawn no longer counts in any of these.
 - A raised maximum counts as accepted when it was raised. It replaces the old one, so a withdrawal takes both, and while it waits, neither counts in a price that's worked out afresh.
 - A withdrawal takes whatever bid that paddle has on the lot when it arrives. One by staff doesn't use a number of the bidder's, so a copy of the withdrawn BID can still get `ok`, with `you=no_bid`.
 - A withdrawal doesn't undo what the bid did on other lots. A bidder whom it moved to a linked lot stays there.
+- A price that's worked out afresh is what the leader would pay had they left their present maximum at first. Say Ann leads at 200 in a tie, and raises to 500. If a later bid of 300 is withdrawn, she pays 220, and not 200 again.
+- Below the seller's minimum, a bidder may outbid the leader, read their maximum from the price, and withdraw, as often as they like. README.md has to warn of it.
 - A withdrawal is answered within a second on a lot with 9,999 bids.
 - A refused command uses up its number. One that gets `bad` or `denied` doesn't, and nor does one that gets `early` before its turn. A new token carries on with the same numbers, and the same early commands.
 - A copy is a datagram with the very same line after its token. Different early commands with one number each count toward the 20.

@@ -155,7 +155,7 @@ test "without the rival who set it, the price is a step above the best one that'
   expect without(cy, [(ann, 200), (cy, 200), (ann, 900)]) == (ann, 100)
   expect without(cy, [(bob, 195), (cy, 200), (ann, 900)]) == (ann, 205)
 
-  // This is the first of the open questions in NOTES.md.
+  // Ann's price was 200 before Cy's bid, but 220 is what she'd pay had she left 500 at first.
   expect without(cy, [(ann, 200), (bob, 200), (ann, 500), (cy, 300)]) == (ann, 220)
 }
 

@@ -20,8 +20,8 @@ pub spec fn Book.prices_are_within_maximums(self) -> Bool {
   }
 }
 
-// **A withdrawn bid never costs anyone anything.** A price is the opening bid, the seller's
-// minimum, or at most a step above a rival's maximum that's still on the lot.
+// **No price rests on a withdrawn bid.** A price is the opening bid, the seller's minimum, or at
+// most a step above a rival's maximum that's still on the lot.
 pub spec fn Book.prices_rest_on_rivals(self) -> Bool {
   every number: LotNumber {
     if @lots.row(number) is some(lot) and lot.lead is some(lead) {
