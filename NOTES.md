@@ -1,7 +1,7 @@
 # Notes
 
 ## Open questions
-None.
+1. **What should become of a bid that's still waiting when its lot closes?** Ann links lots 1, 2 and 3, leads on 1, and has bids waiting on 2 and 3. Staff close lot 2, and then she's outbid on lot 1. Entering her bid on lot 2 would change a sheet that the auctioneer already has, so the server passes over it and goes on to lot 3. Her line for lot 2 keeps `you=waiting`, with `next=none`, even if she then leads nowhere. `outbid` or `no_bid` would be untrue, and a new word could confuse the terminals.
 
 ## Rules that must always hold
 A bid that has been withdrawn no longer counts in any of these.
@@ -9,22 +9,23 @@ A bid that has been withdrawn no longer counts in any of these.
 1. I never have to pay more than my maximum.
 2. I never lead on more than one of the lots that I've linked.
 3. The highest maximum leads, and of equal ones, the one that was accepted first.
-4. Once a command has had any answer but `retry` or `denied`, no copy of it changes a lot, a bid, a link or a token, or closes the sale, whatever numbers my terminal used. So a repeated packet can't raise my price. Nor can one that arrives after a later command of mine has run, from any terminal, unless it skipped a number and was never answered `early`.
+4. Once a command has had any answer but `retry` or `denied`, no copy of it changes a lot, a bid, a link or a token, or closes a lot or the sale, whatever numbers my terminal used. So a repeated packet can't raise my price. Nor can one that arrives after a later command of mine has run, from any terminal, unless it skipped a number and was never answered `early`.
 5. Nobody else can bid in my name, and no other bidder learns more of my maximum, or of the seller's minimum, than the price shows.
 6. A bid or a withdrawal that the server has confirmed isn't lost, even if the power fails. A withdrawal and all that follows from it are saved together.
 7. My price rises from the opening bid no further than it takes to beat a rival by a step, or to meet the seller's minimum.
-8. My waiting bids are entered in my order of choice, and only until one leads.
-9. A lot's terms don't change once anyone has bid on it, even if every bid is withdrawn, and no leader or price changes after the close.
-10. No reply to staff shows a maximum before the close. WITHDRAW tells them nothing of the bidding, except whether that paddle had a bid there.
+8. My waiting bids are entered in my order of choice, and only until one leads. One on a closed lot is passed over.
+9. A lot's terms don't change once anyone has bid on it, even if every bid is withdrawn. Once a lot has closed, alone or with the sale, its terms, leader, price and bids never change.
+10. No reply to staff shows a lot's leader, price or maximum before that lot closes. WITHDRAW tells them nothing of the bidding, except whether that paddle had a bid there.
 11. No command can leave a bidder, or staff, without a number for their next one.
 12. No command gives two callers the same token.
 13. Even after a withdrawal, my price is always the opening bid, the seller's minimum, or at most a step above a rival's maximum that's still on the lot.
 14. Only I or staff can withdraw my bid, and only staff can while the lot's price meets the seller's minimum.
 15. Apart from a withdrawal, no price falls, no maximum is lowered and no lead is given up.
+16. Only staff can close a lot. Once that's confirmed, it stays closed, even if the power fails.
 
 ## Other rules
 - Terminals number their commands without gaps. With gaps, a delayed packet from one terminal could outrank a later command from another.
-- A lead below the seller's minimum is a lead. The bidder's other linked bids wait behind it, though that lot may not sell, unless they withdraw it.
+- A lead below the seller's minimum is a lead. The bidder's other linked bids wait behind it, though that lot may not sell, unless they withdraw it. Once the lot closes they can't, so those bids wait for good.
 - A waiting bid is accepted when it's confirmed. So it can later take the lead from an equal maximum that was left after it.
 - A leader's own raise moves the price only if it's their first maximum to cover the seller's minimum. The price then goes to that minimum.
 - Bids don't expire. One that's late, but that no later command of the bidder's has overtaken, counts from when it arrives, and that includes meeting the seller's minimum.
@@ -49,7 +50,8 @@ A bid that has been withdrawn no longer counts in any of these.
 - A bidder may link 200 lots, and a sale 100,000 in all.
 - A bidder may send 100 requests at once, and 20 a second after that. Staff have no limit, and share one series of numbers.
 - A lot with no leader shows `reserve=unmet`, even if its minimum is no more than its opening bid.
-- While the disk is full, staff's commands get `retry` too, so the sale can't be closed until there's room.
+- While the disk is full, staff's commands get `retry` too, so neither a lot nor the sale can be closed until there's room.
 - Giving a paddle the token that it already holds is `ok`, unless it shares it.
 - Saved data in which two paddles share a token still opens, and both work until staff replace one. Until then, rule 5 doesn't hold between those two.
-- After CLOSE, bidders can still ASK, and staff can still register bidders and replace tokens.
+- Closing a lot enters no waiting bid, there or anywhere else. Closing every lot in turn doesn't close the sale.
+- After a plain CLOSE, bidders can still ASK, and staff can still register bidders and replace tokens.
