@@ -37,19 +37,31 @@ pub fn Book.new() -> Book { Book {} }
 
 // ## Closing
 
-// Ends the bidding for good. A link can join any lots, so they all close together.
+// Ends the bidding on every lot, for good.
 pub fn Book.close(edit self) {
   claim identical(self, Book { ..old self, is_closed: true })
 
   @is_closed = true
 }
 
-// Returns a lot with its leader's maximum, which staff can't ask for while the bidding is open.
+// Ends the bidding on one lot, for good. Any bids that are waiting there will never be entered.
+pub fn Book.close_lot(edit self, number: LotNumber) {
+  var lot = @lots.get(number) else fail Refusal.no_lot
+  if @is_closed or lot.is_closed { return }
+  lot.close()
+  @lots.put(number, lot)
+}
+
+fn Book.has_closed(self, number: LotNumber) -> Bool {
+  @is_closed or @lots.get(number)?.is_closed == true
+}
+
+// Returns a lot with its leader's maximum, which staff can't ask for while that lot is open.
 pub fn Book.sheet(self, number: LotNumber) -> Lot {
   claim succeeds == (@is_closed and @lots.row(number) is not none)
   claim if succeeds { @lots.row(number) == result }
 
-  if not @is_closed { fail Refusal.still_open }
+  if not @has_closed(number) { fail Refusal.still_open }
   @lots.get(number) else fail Refusal.no_lot
 }
 
@@ -72,7 +84,7 @@ pub fn Book.list_lot(edit self, number: LotNumber, opening: Amount, reserve: Amo
 
   claim @lots.differs_only_at(old @lots, number)
 
-  if @is_closed { fail Refusal.closed }
+  if @has_closed(number) { fail Refusal.closed }
   if @lots.get(number) is some(lot) and lot.has_bids { fail Refusal.has_bids }
   @lots.put(number, Lot(opening, reserve))
 }
@@ -127,7 +139,7 @@ pub fn Book.standing(self, paddle: Paddle, number: LotNumber) -> Standing? {
   Standing {
     position,
     price: lot.lead?.price,
-    next: if @is_closed { none } else { Amount.of(next_acceptable(lot, own)) },
+    next: if @is_closed or lot.is_closed { none } else { Amount.of(next_acceptable(lot, own)) },
     is_reserve_met: lot.is_reserve_met(),
     own_maximum: own?.maximum,
   }
@@ -273,6 +285,7 @@ pub fn Book.bid(edit self, paddle: Paddle, number: LotNumber, maximum: Amount) {
 
   if @is_closed { fail Refusal.closed }
   var lot = @lots.get(number) else fail Refusal.no_lot
+  if lot.is_closed { fail Refusal.closed }
   if maximum < next_acceptable(lot, @bids.get((paddle, number))) { fail Refusal.too_low }
 
   lot.note_bid()
@@ -328,7 +341,8 @@ fn Book.settle(edit self, first_paddle: Paddle, first_number: LotNumber) {
   }
 }
 
-// The lot to bid on next in this lot's group. There's none while the bidder leads on one of them.
+// The open lot to bid on next in this lot's group. There's none while the bidder leads on one of
+// the group's lots, even a closed one.
 fn Book.next_choice(self, paddle: Paddle, number: LotNumber) -> LotNumber? {
   claim if result is some(choice) { @is_waiting(paddle, choice) }
   claim if @is_valid_but_for(paddle, number) {
@@ -346,7 +360,9 @@ fn Book.next_choice(self, paddle: Paddle, number: LotNumber) -> LotNumber? {
 
   group = @group(paddle, number)
   if @leads_any(paddle, group) { return none }
-  group.first_where(other => @bids.get((paddle, other)) is some(bid) and bid.is_waiting)
+  group.first_where(other => {
+    @bids.get((paddle, other)) is some(bid) and bid.is_waiting and not @has_closed(other)
+  })
 }
 
 // Puts an offer into the bidding. Returns whoever lost, if anyone did.
@@ -390,7 +406,7 @@ pub fn Book.withdraw(edit self, paddle: Paddle, number: LotNumber, withdrawer: W
     succeeds
   }
 
-  if @is_closed { fail Refusal.closed }
+  if @has_closed(number) { fail Refusal.closed }
   lot = @lots.get(number) else fail Refusal.no_lot
   if not @bids.has((paddle, number)) { fail Refusal.no_bid }
   if withdrawer is :owner and lot.is_reserve_met() { fail Refusal.binding }

@@ -216,3 +216,69 @@ test "a withdrawal can come back to its own lot, where a bid that waits again ha
   expect book.positions(bob) == [:no_bid, :leading, :no_bid, :no_bid]
   expect book.positions(ann) == [:leading, :outbid, :waiting, :no_bid] and book.price(1) == 300
 }
+
+// ## Closing one lot
+
+test "a closed lot takes no bid, withdrawal or new terms, and the others still do" {
+  var book = book_of(2)
+  book.bid(ann, 1, 300)
+  book.close_lot(1)
+  expect book.bid(bob, 1, 1) fails :closed
+  expect book.bid(ann, 1, 900) fails :closed
+  expect book.withdraw(each(ann, bob), 1, each(Withdrawer.all)) fails :closed
+  expect book.list_lot(1, 100, 100) fails :closed
+  expect book.standing(bob, 1)?.next is none
+
+  book.list_lot(3, 100, 100)
+  for number in [2, 3] { book.bid(ann, number, 300) }
+
+  expect book.positions(ann) == [:leading, :leading, :leading]
+}
+
+test "only a closed lot has a sheet, and only a listed lot can be closed" {
+  var book = book_with_group()
+  book.close_lot(1)
+  expect book.close_lot(5) fails :no_lot
+  expect book.sheet(1).lead?.offer.maximum == 300
+  for number in [2, 4, 5] { expect book.sheet(number) fails :still_open }
+
+  book.close()
+  for number in [1, 2] { book.close_lot(number) }
+
+  expect book.close_lot(5) fails :no_lot
+  expect book.sheet(5) fails :no_lot
+}
+
+test "a bid that waits on a closed lot is passed over, however its owner loses their lead" {
+  var book = book_with_group()
+  book.bid(bob, 2, 150)
+  book.close_lot(2)
+  sheet = book.sheet(2)
+  if each(false, true) { book.withdraw(ann, 1, :staff) } else { book.bid(cy, 1, 400) }
+  expect book.positions(ann)[1..] == [:waiting, :leading, :no_bid] and book.sheet(2) == sheet
+
+  book.bid(cy, 3, 400)
+  expect book.positions(ann)[1..] == [:waiting, :outbid, :no_bid] and book.sheet(2) == sheet
+}
+
+test "a bid that waits on a closed lot doesn't hold up its owner's later bids" {
+  var book = book_with_group()
+  for number in [2, 3] { book.close_lot(number) }
+
+  book.bid(bob, 1, 400)
+  book.link(ann, [3, 2, 4, 1])
+  book.bid(ann, 4, 300)
+  expect book.positions(ann) == [:outbid, :waiting, :waiting, :leading]
+  expect book.price(2) is none and book.price(3) is none
+}
+
+test "a lead on a closed lot still counts, in a link and when another lot's lead is passed on" {
+  var book = book_with_group()
+  book.bid(bob, 1, 400)
+  book.close_lot(2)
+  book.withdraw(bob, 1, :staff)
+  expect book.positions(ann) == [:waiting, :leading, :waiting, :no_bid] and book.price(1) is none
+
+  book.bid(ann, 4, 300)
+  expect book.link(ann, [1, 2, 3, 4]) fails :leads_several
+}

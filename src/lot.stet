@@ -22,7 +22,8 @@ pub type Lot {
   pub readonly opening: Amount,  // The lowest first bid.
   pub readonly reserve: Amount,  // The seller's hidden minimum.
   pub readonly lead: Lead? = none,
-  pub readonly has_bids: Bool = false,  // This counts a bid that's waiting, or was withdrawn.
+  pub readonly has_bids: Bool = false,   // This counts a bid that's waiting, or was withdrawn.
+  pub readonly is_closed: Bool = false,  // Closing the whole sale doesn't set this.
 }
   // **Nobody is committed beyond their maximum.**
   claim if @lead is some(lead) { @opening <= lead.price <= lead.offer.maximum }
@@ -41,6 +42,8 @@ pub fn Lot.is_led_by(self, paddle: Paddle) -> Bool {
 pub fn Lot.is_reserve_met(self) -> Bool { @lead is some(lead) and lead.price >= @reserve }
 
 pub fn Lot.note_bid(edit self) { @has_bids = true }
+
+pub fn Lot.close(edit self) { @is_closed = true }
 
 // Bids for the offer's owner against the leader. Returns whichever of the two lost, or none if
 // there was no rival.
