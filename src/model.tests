@@ -12,6 +12,7 @@ data Clerk {
   prices: Map<Int, Int> = Map(),  // by lot
   links: List<(Int, List<Int>)> = [],
   accepted: Int = 0,
+  closed: Set<Int> = Set(),
 }
 
 const opening = 100
@@ -71,7 +72,8 @@ fn Clerk.own_maximum(self, who: Int, lot: Int) -> Int? {
     .max()
 }
 
-fn Clerk.next(self, who: Int, lot: Int) -> Int {
+fn Clerk.next(self, who: Int, lot: Int) -> Int? {
+  if @closed.has(lot) { return none }
   highest = [@price(lot), @own_maximum(who, lot)].filter_map(amount => amount).max()
   one_step_up(highest else return opening)
 }
@@ -87,7 +89,8 @@ fn Clerk.leads_on_linked_lot(self, slip: Slip) -> Bool {
 }
 
 fn Clerk.bid(edit self, who: Int, lot: Int, maximum: Int) -> Refusal? {
-  if maximum < @next(who, lot) { return :too_low }
+  next = @next(who, lot) else return :closed
+  if maximum < next { return :too_low }
   @accepted += 1
   slip = Slip { who, lot, maximum, accepted: @accepted }
   if @leads(who, lot) {
@@ -103,13 +106,14 @@ fn Clerk.bid(edit self, who: Int, lot: Int, maximum: Int) -> Refusal? {
 
 fn Clerk.enter_waiting_slips(edit self) {
   loop {
-    ready = @waiting.filter(slip => not @leads_on_linked_lot(slip))
+    ready = @waiting.filter(slip => not @closed.has(slip.lot) and not @leads_on_linked_lot(slip))
     chosen = ready.min_by(slip => @group(slip.who, slip.lot).find(slip.lot) else 0) else return
     @enter(chosen)
   }
 }
 
 fn Clerk.withdraw(edit self, who: Int, lot: Int, by_staff: Bool) -> Refusal? {
+  if @closed.has(lot) { return :closed }
   maximum = @own_maximum(who, lot) else return :no_bid
   if not by_staff and @is_reserve_met(lot) { return :binding }
 
@@ -158,13 +162,22 @@ test "the book agrees with the clerk when bids are withdrawn too" (seed: u64) {
   compare_with_clerk(seed, bidders: 4, withdrawals_in_ten: 3)
 }
 
-fn compare_with_clerk(seed: u64, bidders: Int, withdrawals_in_ten: Int) {
+// The lots close from the 20th turn on, when there are often bids waiting on them.
+test "the book agrees with the clerk when lots close one at a time" (seed: u64) {
+  compare_with_clerk(seed, bidders: 4, withdrawals_in_ten: 2, closing_turns: [20, 32, 44])
+}
+
+fn compare_with_clerk(seed: u64, bidders: Int, withdrawals_in_ten: Int, closing_turns: [Int] = []) {
   var rng = random.new(seed), book = Book.new(), clerk = Clerk {}
   for lot in 1..=4 { book.list_lot(lot, opening, reserve_of(lot)) }
 
   for turn in 0..60 {
     who = 1 + rng.below(bidders)
-    if turn < 3 or rng.below(10) == 0 {
+    if closing_turns.has(turn) {
+      lot = 1 + rng.below(4)
+      book.close_lot(lot)
+      clerk.closed.add(lot)
+    } else if turn < 3 or rng.below(10) == 0 {
       var lots: List<Int> = [1, 2, 3, 4]
       rng.shuffle(edit lots)
       lots.truncate(2 + rng.below(3))
@@ -183,6 +196,8 @@ fn compare_with_clerk(seed: u64, bidders: Int, withdrawals_in_ten: Int) {
     for paddle in 1..=bidders {
       for lot in 1..=4 { expect_same_standing(book, clerk, paddle, lot) }
     }
+
+    for lot in 1..=4 { expect_same_sheet(book, clerk, lot) }
   }
 }
 
@@ -193,4 +208,13 @@ fn expect_same_standing(book: Book, clerk: Clerk, who: Int, lot: Int) {
   expect standing.next == clerk.next(who, lot)
   expect standing.own_maximum == clerk.own_maximum(who, lot)
   expect standing.is_reserve_met == clerk.is_reserve_met(lot)
+}
+
+fn expect_same_sheet(book: Book, clerk: Clerk, lot: Int) {
+  if clerk.closed.has(lot) {
+    expect book.sheet(lot).lead.map(lead => (lead.offer.paddle, lead.offer.maximum))
+      == clerk.ranking(lot).first().map(slip => (slip.who, slip.maximum))
+  } else {
+    expect book.sheet(lot) fails :still_open
+  }
 }
