@@ -960,3 +960,109 @@ test "a sale comes through mistyped bids, and withdrawals of leading, outbid and
     refuse_withdrawals()
   })
 }
+
+// ## One sale, in which the lots close one at a time
+
+fn staff_close(number: Int, lot: Int) { expect staff("{number} CLOSE {lot}") == "ok last={number}" }
+
+// The rest of the lot's line on its sheet, or else the whole reply.
+fn sheet(lot: Int) -> Text {
+  reply = staff("1 SHEET {lot}")
+  if reply.cut_text("\nlot={lot} ") is (verdict, some(line)) and verdict.starts_with("ok last=") {
+    return line
+  }
+
+  reply
+}
+
+fn close_the_first_lot() {
+  bidder_sends(bob, 1, ["BID 1 200"])
+  bidder_sends(ann, 1, ["BID 1 300"])
+  expect sheet(1) == "still_open last=9"
+  staff_close(10, 1)
+  expect sheet(1) == "leader=11 price=250 reserve=met max=300"
+  for lot in [2, 9] { expect sheet(lot) == "still_open last=10" }
+}
+
+fn come_too_late_for_a_lot() {
+  expect bidder(bob, "2 BID 1 400")
+    == "closed last=2\nlot=1 you=outbid price=250 next=none reserve=met max=200"
+  expect bidder(ann, "2 WITHDRAW 1")
+    == "closed last=2\nlot=1 you=leading price=250 next=none reserve=met max=300"
+  expect staff("11 WITHDRAW {ann} 1") == "closed last=11"
+  expect staff("12 WITHDRAW {cy} 1") == "closed last=12"
+  expect staff("13 LOT 1 100 100") == "closed last=13"
+  expect bidder(bob, "3 BID 2 200")
+    == "ok last=3\nlot=2 you=leading price=100 next=220 reserve=unmet max=200"
+}
+
+fn wait_behind_a_closed_lot_that_did_not_sell() {
+  staff_close(14, 2)
+  expect bidder(bob, "4 WITHDRAW 2").starts_with("closed last=4\n")
+  bidder_sends(bob, 5, ["LINK 2 3"])
+  expect bidder(bob, "6 BID 3 150") == """
+    ok last=6
+    lot=2 you=leading price=100 next=none reserve=unmet max=200
+    lot=3 you=waiting price=none next=160 reserve=unmet max=150
+    """
+}
+
+fn keep_bidding_on_a_linked_lot() {
+  bidder_sends(cy, 1, ["LINK 4 5", "BID 4 200", "BID 5 200"])
+  bidder_sends(ann, 3, ["BID 4 400"])
+  staff_close(15, 4)
+  bidder_sends(ann, 4, ["BID 5 150"])
+  expect bidder(cy, "1 ASK 4") == """
+    ok last=3
+    lot=4 you=outbid price=220 next=none reserve=met max=200
+    lot=5 you=leading price=160 next=220 reserve=met max=200
+    """
+}
+
+fn stay_closed_after_a_crash() {
+  kill()
+  start([])
+  staff_close(15, 4)
+  expect sheet(4) == "leader=11 price=220 reserve=met max=400"
+  expect sheet(5) == "still_open last=15"
+  expect bidder(cy, "4 BID 4 900").starts_with("closed last=4\n")
+}
+
+fn close_an_empty_lot_and_list_another() {
+  for number in [16, 17] { staff_close(number, 6) }
+  expect sheet(6) == "leader=none price=none reserve=unmet max=none"
+  expect staff("18 LOT 6 50 50") == "closed last=18"
+  expect staff("19 CLOSE 7") == "no_lot last=19"
+  expect staff("20 LOT 7 100 100") == "ok last=20"
+  expect bidder(ann, "5 BID 7 100")
+    == "ok last=5\nlot=7 you=leading price=100 next=110 reserve=met max=100"
+
+  for lots in ["0", "5 7"] { expect staff("21 CLOSE {lots}") == "bad" }
+  expect bidder(ann, "6 CLOSE 7") == "bad"
+}
+
+fn close_the_rest() {
+  expect staff("21 CLOSE") == "ok last=21"
+  expect bidder(bob, "7 BID 7 200").starts_with("closed last=7\n")
+  staff_close(22, 7)
+  expect staff("23 CLOSE 9") == "no_lot last=23"
+  expect sheet(3) == "leader=none price=none reserve=unmet max=none"
+  expect sheet(5) == "leader=13 price=160 reserve=met max=200"
+}
+
+test "a sale comes through lots that close one at a time, while the bidding goes on" {
+  with_server(() => {
+    var commands: List<Text> = ["LOT 1 100 250", "LOT 2 100 500"]
+    for lot in 3..=6 { commands.push("LOT {lot} 100 100") }
+    for paddle in [ann, bob, cy] { commands.push("BIDDER {paddle} {token_of(paddle)}") }
+    for i, command in commands { expect staff("{i + 1} {command}") == "ok last={i + 1}" }
+
+    close_the_first_lot()
+    come_too_late_for_a_lot()
+    wait_behind_a_closed_lot_that_did_not_sell()
+    keep_bidding_on_a_linked_lot()
+    stay_closed_after_a_crash()
+    close_an_empty_lot_and_list_another()
+    close_the_rest()
+  })
+}

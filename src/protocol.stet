@@ -74,6 +74,7 @@ fn parse_staff_action(words: [Str]) -> Action? {
     ["WITHDRAW", paddle, lot] =>
       :command(:staff_withdraw(try parse_paddle(paddle), try parse_lot(lot)))
     ["CLOSE"] => :command(:close)
+    ["CLOSE", lot] => :command(:close_lot(try parse_lot(lot)))
     ["SHEET", lot] => :query(:sheet(try parse_lot(lot)))
     else => none
   }

@@ -23,6 +23,7 @@ test "a lot, a question and a close read back as they were written" (
   expect parse("staff 1 LOT {lot} {opening} {reserve}")?.action
     == Action.command(:list_lot(lot, opening, reserve))
   expect parse("staff 1 CLOSE")?.action == Action.command(:close)
+  expect parse("staff 1 CLOSE {lot}")?.action == Action.command(:close_lot(lot))
   expect parse("staff 1 SHEET {lot}")?.action == Action.query(:sheet(lot))
   expect parse("{paddle} 1 ASK {lot}")?.action == Action.query(:ask(paddle, lot))
 }
@@ -74,6 +75,11 @@ test "a line with a number that's out of range, or the wrong words, isn't a requ
     "1 1 BID 1 1.5",
     "1 1 BID 1 5 5",
     "1 1 CLOSE",
+    "1 1 CLOSE 1",
+    "staff 1 CLOSE 0",
+    "staff 1 CLOSE 10000",
+    "staff 1 CLOSE one",
+    "staff 1 CLOSE 1 2",
     "1 1 LOT 1 1 1",
     "staff 1 BID 1 100",
     "staff 1 BIDDER 1 short",

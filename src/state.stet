@@ -358,6 +358,7 @@ pub spec fn State.refusal(self, command: Command, staff_token: TokenHash) -> Ref
       if is_held or token == staff_token { :token_used } else { none }
     }
     :close => none
+    :close_lot(number) => if @book.lots.row(number) is none { :no_lot } else { none }
     :bid(paddle, number, maximum) => @book.bid_refusal(paddle, number, maximum)
     :link(paddle, group) => @book.link_refusal(paddle, group)
     :withdraw(paddle, number) => @book.withdrawal_refusal(paddle, number, :owner)
@@ -370,6 +371,7 @@ fn State.run(edit self, command: Command, staff_token: TokenHash) {
     :list_lot(number, opening, reserve) => @book.list_lot(number, opening, reserve)
     :register(paddle, token) => @register(paddle, token, staff_token)
     :close => @book.close()
+    :close_lot(number) => @book.close_lot(number)
     :bid(paddle, number, maximum) => @book.bid(paddle, number, maximum)
     :link(paddle, group) => @book.link(paddle, group)
     :withdraw(paddle, number) => @book.withdraw(paddle, number, :owner)
