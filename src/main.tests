@@ -664,6 +664,91 @@ test "whatever fails, a withdrawal and the moves that it causes are kept togethe
   })
 }
 
+test "a lot isn't closed by a thief, by a copy of a refused or early CLOSE, or on a full disk" {
+  with_sale(() => {
+    expect send("thief", token_of(bob), "staff 7 CLOSE 1") == "denied"
+    expect staff("8 CLOSE 1") == "early last=6"
+    expect staff("7 CLOSE 4") == "no_lot last=7"
+    expect staff("8 CLOSE 1") == "early last=8"
+    expect staff("9 LOT 4 100 100") == "ok last=9"
+    expect staff("7 CLOSE 4") == "stale last=9"
+
+    set_disk_fault(:full)
+    expect staff("10 CLOSE 1") == "retry"
+    for lot in [1, 4] { expect sheet(lot) == "still_open last=9" }
+  })
+}
+
+test "whatever fails, a lot stays closed once that's confirmed or its sheet has been shown" {
+  with_sale(() => {
+    _ = bidder(ann, "1 BID 1 300")
+    (reply, shown) = simulate(
+      () => tasks.all(
+        () => send("rostrum", staff_token, "staff 7 CLOSE 1"),
+        () => send("office", staff_token, "staff 2 SHEET 1"),
+      )
+    )
+
+    power_loss()
+    start([])
+    sold = "leader=11 price=100 reserve=met max=300"
+    was_told = reply.starts_with("ok") or shown.starts_with("ok")
+    expect sheet(1) == sold or (sheet(1) == "still_open last=6" and not was_told)
+
+    staff_close(7, 1)
+    expect bidder(bob, "1 BID 1 900").starts_with("closed last=1\n")
+    expect sheet(1) == sold and sheet(2) == "still_open last=7"
+  })
+}
+
+test "a linked bid that races with its lot's close gets there first, or goes to the next choice" {
+  with_sale(() => {
+    bidder_sends(ann, 1, ["LINK 1 2 3", "BID 1 300", "BID 2 300", "BID 3 300"])
+    (reply, shown) = simulate(
+      only: [],
+      () => tasks.all(
+        () => bidder(bob, "1 BID 1 400"),
+        () => {
+          staff_close(7, 2)
+          sheet(2)
+        },
+      ),
+    )
+
+    expect reply.starts_with("ok last=1\n") and sheet(2) == shown
+    if shown == "leader=11 price=100 reserve=met max=300" {
+      expect sees(ann, 3) == "you=waiting price=none next=320 reserve=unmet max=300"
+    } else {
+      expect shown == "leader=none price=none reserve=unmet max=none"
+      expect sees(ann, 2) == "you=waiting price=none next=none reserve=unmet max=300"
+      expect sees(ann, 3) == "you=leading price=250 next=320 reserve=met max=300"
+    }
+  })
+}
+
+test "a bid and a withdrawal that race with their lot's close count just if they're confirmed" {
+  with_sale(() => {
+    _ = bidder(ann, "1 BID 3 200")
+    (bid, withdrawal, closing) = simulate(
+      only: [],
+      () => tasks.all(
+        () => bidder(bob, "1 BID 3 240"),
+        () => bidder(ann, "2 WITHDRAW 3"),
+        () => staff("7 CLOSE 3"),
+      ),
+    )
+
+    expect closing == "ok last=7"
+    expect sheet(3) == match (bid.cut(' ').0, withdrawal.cut(' ').0) {
+      ("ok", "ok") => "leader=12 price=100 reserve=unmet max=240"
+      ("ok", "closed") => "leader=12 price=220 reserve=unmet max=240"
+      ("closed", "ok") => "leader=none price=none reserve=unmet max=none"
+      ("closed", "closed") => "leader=11 price=100 reserve=unmet max=200"
+      else => panic("each is confirmed or too late")
+    }
+  })
+}
+
 // Sends a request from 150 terminals at once, and returns how many were told to retry.
 fn flood(token: Str, line: Str) -> Int {
   tasks.map_index(150, i => send("flood-{i}", token, line)).count(reply => reply == "retry")
