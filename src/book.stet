@@ -332,8 +332,8 @@ fn Book.settle(edit self, first_paddle: Paddle, first_number: LotNumber) {
     invariant if was_valid { @stops_at_first_lead(old self) }
     invariant @only_enters_bids_of(old self)
 
-    number = @next_choice(paddle, number) else return
-    bid = @bids.get((paddle, number)) else panic("the next choice has a bid")
+    (choice, bid) = @next_choice(paddle, number) else return
+    number = choice
     spec was = self
     loser = @enter(number, Offer { paddle, maximum: bid.maximum, order: bid.order })
     proof if was_valid { fair_moves_add_up(old self, was, self) }
@@ -341,18 +341,18 @@ fn Book.settle(edit self, first_paddle: Paddle, first_number: LotNumber) {
   }
 }
 
-// The open lot to bid on next in this lot's group. There's none while the bidder leads on one of
-// the group's lots, even a closed one.
-fn Book.next_choice(self, paddle: Paddle, number: LotNumber) -> LotNumber? {
-  claim if result is some(choice) { @is_waiting(paddle, choice) }
+// The open lot to bid on next in this lot's group, and the bid that waits there. There's none while
+// the bidder leads on one of the group's lots, even a closed one.
+fn Book.next_choice(self, paddle: Paddle, number: LotNumber) -> (LotNumber, Bid)? {
+  claim if result is some((choice, bid)) { @bids.row((paddle, choice)) == bid and bid.is_waiting }
   claim if @is_valid_but_for(paddle, number) {
     match result {
       none => @is_valid()
-      some(choice) => @is_valid_but_for(paddle, choice) and @is_stuck(paddle, choice)
+      some((choice, _)) => @is_valid_but_for(paddle, choice) and @is_stuck(paddle, choice)
     }
   }
 
-  claim if result is some(choice) and @groups_agree() {
+  claim if result is some((choice, _)) and @groups_agree() {
     every better: LotNumber {
       if @prefers(paddle, better, choice) { not @is_waiting(paddle, better) }
     }
@@ -360,9 +360,12 @@ fn Book.next_choice(self, paddle: Paddle, number: LotNumber) -> LotNumber? {
 
   group = @group(paddle, number)
   if @leads_any(paddle, group) { return none }
-  group.first_where(other => {
-    @bids.get((paddle, other)) is some(bid) and bid.is_waiting and not @has_closed(other)
-  })
+  for other in group {
+    bid = @bids.get((paddle, other)) else continue
+    if bid.is_waiting and not @has_closed(other) { return (other, bid) }
+  }
+
+  none
 }
 
 // Puts an offer into the bidding. Returns whoever lost, if anyone did.
