@@ -2,7 +2,7 @@
 # Runs the built server on real sockets, through a network that loses and repeats datagrams. The
 # sale has as many lots, links, bidders and early commands as are allowed, and one bid sets nearly
 # every link going. In a second sale, a withdrawal does that from a lot on which every paddle has
-# bid. The test runner sets PROGRAM and PORT.
+# bid, and then the lots close one at a time. The test runner sets PROGRAM and PORT.
 import itertools
 import os
 import random
@@ -153,6 +153,11 @@ def withdraw_within_a_second(paddle):
     assert took < 1, "the withdrawal took more than a second"
 
 
+def close_lots_in_turn():
+    """Closes all but the last lot."""
+    run_all_ok({"staff": [f"CLOSE {lot}" for lot in range(1, LOTS)]})
+
+
 def timed(what, work):
     began = time.monotonic()
     result = work()
@@ -196,5 +201,17 @@ try:
     expect(PADDLES, "ASK 1", "lot=9 you=leading")
     withdraw_within_a_second(8)
     expect(9, "ASK 1", "you=leading price=710000")
+    timed("closing the lots in turn", close_lots_in_turn)
+
+    server.kill()
+    server.wait()
+    server = start_server("crowded-sale")
+    expect("staff", f"SHEET {LOTS}", "still_open")
+    run_all_ok({"staff": [f"SHEET {lot}" for lot in range(1, LOTS)]})
+
+    # This outbids a paddle whose far higher bid is waiting on lot 1.
+    expect(2, f"BID {LOTS} 9000", "you=leading")
+    expect(LOTS - 1, "ASK 1", "lot=1 you=waiting price=710000 next=none")
+    expect("staff", "SHEET 1", "leader=9 price=710000 reserve=met max=900000")
 finally:
     server.kill()
