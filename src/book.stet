@@ -46,6 +46,18 @@ pub fn Book.close(edit self) {
 
 // Ends the bidding on one lot, for good. Any bids that are waiting there will never be entered.
 pub fn Book.close_lot(edit self, number: LotNumber) {
+  claim if (old self).is_valid() { @is_valid() and @may_follow(old self) }
+  claim if (old @lots).row(number) is none { fails Refusal(:no_lot) } else { succeeds }
+  claim if fails { identical(self, old self) }
+
+  // It closes that lot and no other, and changes nothing else.
+  claim identical(self, Book { ..old self, lots: @lots })
+  claim every other: LotNumber {
+    @has_ended(other) == ((old self).has_ended(other) or (succeeds and other == number))
+      and @terms_of(other) == (old self).terms_of(other)
+      and @lead_of(other) == (old self).lead_of(other)
+  }
+
   var lot = @lots.get(number) else fail Refusal.no_lot
   if @is_closed or lot.is_closed { return }
   lot.close()
@@ -58,7 +70,7 @@ fn Book.has_closed(self, number: LotNumber) -> Bool {
 
 // Returns a lot with its leader's maximum, which staff can't ask for while that lot is open.
 pub fn Book.sheet(self, number: LotNumber) -> Lot {
-  claim succeeds == (@is_closed and @lots.row(number) is not none)
+  claim succeeds == (@has_ended(number) and @lots.row(number) is not none)
   claim if succeeds { @lots.row(number) == result }
 
   if not @has_closed(number) { fail Refusal.still_open }
@@ -126,7 +138,7 @@ pub fn Book.standing(self, paddle: Paddle, number: LotNumber) -> Standing? {
     }
   }
 
-  claim if @is_closed { result?.next is none }
+  claim if @has_ended(number) { result?.next is none }
 
   lot = try @lots.get(number)
   own = @bids.get((paddle, number))
@@ -255,6 +267,7 @@ pub fn Book.bid(edit self, paddle: Paddle, number: LotNumber, maximum: Amount) {
   claim if fails { identical(self, old self) }
   claim identical(@links, old @links)
   claim every other: LotNumber { @terms_of(other) == (old self).terms_of(other) }
+  claim every other: LotNumber { @has_ended(other) == (old self).has_ended(other) }
 
   // A bid is accepted exactly when the rules allow it, which is when it's at least `next`.
   claim succeeds == (old self).is_acceptable(paddle, number, maximum)
@@ -319,6 +332,7 @@ fn Book.settle(edit self, first_paddle: Paddle, first_number: LotNumber) {
   claim if was_valid { @moves_prices_fairly(old self) }
   claim if was_valid { @follows_order_of_choice(old self) }
   claim @only_enters_bids_of(old self)
+  claim @keeps_closed_lots(old self)
 
   // **A chain of linked bids ends,** since each round enters a bid that was waiting.
   claim terminates
@@ -331,6 +345,7 @@ fn Book.settle(edit self, first_paddle: Paddle, first_number: LotNumber) {
     invariant if was_valid { @passes_over_no_choice(old self) }
     invariant if was_valid { @stops_at_first_lead(old self) }
     invariant @only_enters_bids_of(old self)
+    invariant @keeps_closed_lots(old self)
 
     (choice, bid) = @next_choice(paddle, number) else return
     number = choice
@@ -344,7 +359,13 @@ fn Book.settle(edit self, first_paddle: Paddle, first_number: LotNumber) {
 // The open lot to bid on next in this lot's group, and the bid that waits there. There's none while
 // the bidder leads on one of the group's lots, even a closed one.
 fn Book.next_choice(self, paddle: Paddle, number: LotNumber) -> (LotNumber, Bid)? {
-  claim if result is some((choice, bid)) { @bids.row((paddle, choice)) == bid and bid.is_waiting }
+  claim if result is some((choice, bid)) {
+    @bids.row((paddle, choice)) == bid
+      and bid.is_waiting
+      and not @is_leader(paddle, choice)
+      and not @has_ended(choice)
+  }
+
   claim if @is_valid_but_for(paddle, number) {
     match result {
       none => @is_valid()
@@ -354,7 +375,7 @@ fn Book.next_choice(self, paddle: Paddle, number: LotNumber) -> (LotNumber, Bid)
 
   claim if result is some((choice, _)) and @groups_agree() {
     every better: LotNumber {
-      if @prefers(paddle, better, choice) { not @is_waiting(paddle, better) }
+      if @prefers(paddle, better, choice) { not @is_waiting(paddle, better) or @has_ended(better) }
     }
   }
 
@@ -401,6 +422,7 @@ pub fn Book.withdraw(edit self, paddle: Paddle, number: LotNumber, withdrawer: W
   claim if (old self).is_valid() { @is_valid() }
   claim if (old self).is_valid() and succeeds { @follows_withdrawal(old self, paddle, number) }
   claim if (old self).is_valid() and succeeds { @spares_the_rest(old self, paddle, number) }
+  claim if (old self).is_valid() { @keeps_closed_lots(old self) }
   claim if succeeds { @removes_only(old self, paddle, number) }
   claim if fails { identical(self, old self) }
   claim if (old self).withdrawal_refusal(paddle, number, withdrawer) is some(reason) {

@@ -56,15 +56,15 @@ pub spec fn Book.best_bids_lead(self) -> Bool {
   }
 }
 
-// A bid waits only while its owner leads on a lot that's linked to it.
+// A bid on an open lot waits only while its owner leads on a lot that's linked to it.
 pub spec fn Book.bids_wait_only_behind_a_lead(self) -> Bool {
   every paddle: Paddle, number: LotNumber { not @is_stuck(paddle, number) }
 }
 
-// **Which bids are accepted.** The sale is open, and the maximum is at least the opening bid, a
+// **Which bids are accepted.** The lot is open, and the maximum is at least the opening bid, a
 // step above any price, and a step above any earlier maximum of the bidder's.
 pub spec fn Book.is_acceptable(self, paddle: Paddle, number: LotNumber, maximum: Amount) -> Bool {
-  not @is_closed
+  not @has_ended(number)
     and @lots.row(number) is some(lot)
     and maximum >= lot.opening
     and (if lot.lead is some(lead) { maximum >= step_above(lead.price) })
@@ -74,7 +74,7 @@ pub spec fn Book.is_acceptable(self, paddle: Paddle, number: LotNumber, maximum:
 // Why a bid is refused, or none if it isn't.
 pub spec fn Book.bid_refusal(self, paddle: Paddle, number: LotNumber, maximum: Amount) -> Refusal? {
   if @is_acceptable(paddle, number, maximum) { return none }
-  if @is_closed { :closed } else if @lots.row(number) is none { :no_lot } else { :too_low }
+  if @has_ended(number) { :closed } else if @lots.row(number) is none { :no_lot } else { :too_low }
 }
 
 // **Which links are accepted.** The sale is open, the lots are listed, no earlier link is split,
@@ -94,7 +94,7 @@ pub spec fn Book.link_refusal(self, paddle: Paddle, group: Group) -> Refusal? {
   if has_room { none } else { :too_many }
 }
 
-// **Which withdrawals are accepted.** The sale is open, the bid is there, and either staff are
+// **Which withdrawals are accepted.** The lot is open, the bid is there, and either staff are
 // asking or the price doesn't meet the seller's minimum.
 pub spec fn Book.withdrawal_refusal(
   self,
@@ -102,14 +102,15 @@ pub spec fn Book.withdrawal_refusal(
   number: LotNumber,
   withdrawer: Withdrawer,
 ) -> Refusal? {
-  if @is_closed { return :closed }
+  if @has_ended(number) { return :closed }
   if @lots.row(number) is none { return :no_lot }
   if @bids.row((paddle, number)) is none { return :no_bid }
   if withdrawer is not :staff and @price_meets_reserve(number) { :binding } else { none }
 }
 
 pub spec fn Book.listing_refusal(self, number: LotNumber) -> Refusal? {
-  if @is_closed { :closed } else if @lots.row(number)?.has_bids == true { :has_bids } else { none }
+  if @has_ended(number) { return :closed }
+  if @lots.row(number)?.has_bids == true { :has_bids } else { none }
 }
 
 // ## What the rules rest on
@@ -143,6 +144,11 @@ spec fn Book.groups_agree(self) -> Bool {
 }
 
 // ## Terms
+
+// The lot has closed, alone or with the sale.
+pub spec fn Book.has_ended(self, number: LotNumber) -> Bool {
+  @is_closed or (@lots.row(number) is some(lot) and lot.is_closed)
+}
 
 // The opening bid and the seller's minimum.
 pub spec fn Book.terms_of(self, number: LotNumber) -> (Amount, Amount)? {
@@ -187,7 +193,7 @@ pub spec fn Book.offer_of(self, paddle: Paddle, number: LotNumber) -> Offer? {
 }
 
 spec fn Book.is_stuck(self, paddle: Paddle, number: LotNumber) -> Bool {
-  @bids.row((paddle, number)) is some(bid) and bid.is_waiting and not any other: LotNumber {
+  @is_waiting(paddle, number) and not @has_ended(number) and not any other: LotNumber {
     @are_linked(paddle, number, other) and @is_leader(paddle, other)
   }
 }
@@ -206,7 +212,7 @@ spec fn Book.is_valid_but_for(self, paddle: Paddle, number: LotNumber) -> Bool {
 // What a bidder sees doesn't depend on anyone else's maximum, or on the seller's minimum, except
 // through the price and whether it meets that minimum.
 pub proof fn standing_keeps_secrets(a: Book, b: Book, paddle: Paddle, number: LotNumber) {
-  require a.is_closed == b.is_closed
+  require a.has_ended(number) == b.has_ended(number)
   require a.bids.row((paddle, number)) == b.bids.row((paddle, number))
   require a.is_leader(paddle, number) == b.is_leader(paddle, number)
   require a.lots.row(number) is some(x)

@@ -5,6 +5,7 @@ part of book
 // This is the rule for every change but a withdrawal, which has its own in withdrawal_rules.stet.
 pub spec fn Book.may_follow(self, before: Book) -> Bool {
   @stays_closed(before)
+    and @keeps_closed_lots(before)
     and @keeps_terms(before)
     and @keeps_maximums(before)
     and @moves_prices_fairly(before)
@@ -17,6 +18,19 @@ pub spec fn Book.may_follow(self, before: Book) -> Bool {
 // changes none of those either.
 spec fn Book.stays_closed(self, before: Book) -> Bool {
   if before.is_closed or @is_closed { identical(self, Book { ..before, is_closed: true }) }
+}
+
+// **A closed lot stays closed,** with the same terms, leader, price and bids, whatever happens on
+// the lots that are linked to it. Closing it changes none of those either.
+pub spec fn Book.keeps_closed_lots(self, before: Book) -> Bool {
+  every paddle: Paddle, number: LotNumber {
+    if before.has_ended(number) or @has_ended(number) {
+      @has_ended(number)
+        and @terms_of(number) == before.terms_of(number)
+        and @lead_of(number) == before.lead_of(number)
+        and @bids.row((paddle, number)) == before.bids.row((paddle, number))
+    }
+  }
 }
 
 // **A lot's terms are fixed by its first bid,** even one that's waiting or has been withdrawn.
@@ -100,11 +114,12 @@ spec fn Book.gives_up_no_lead(self, before: Book) -> Bool {
   }
 }
 
-// **No bid is entered while a better choice is left waiting,** unless it's a leader's raise.
+// **No bid is entered while a better choice is left waiting on an open lot,** unless it's a
+// leader's raise.
 spec fn Book.passes_over_no_choice(self, before: Book) -> Bool {
   every paddle: Paddle, better: LotNumber, tried: LotNumber {
     if @prefers(paddle, better, tried) and @has_entered(before, paddle, tried) {
-      before.is_leader(paddle, tried) or not @is_waiting(paddle, better)
+      before.is_leader(paddle, tried) or not @is_waiting(paddle, better) or @has_ended(better)
     }
   }
 }
@@ -150,6 +165,7 @@ spec fn Book.differs_only_in_bidding(self, before: Book) -> Bool {
   identical(self, Book { ..before, lots: @lots, bids: @bids }) and every number: LotNumber {
     @terms_of(number) == before.terms_of(number)
       and @lots.row(number)?.has_bids == before.lots.row(number)?.has_bids
+      and @has_ended(number) == before.has_ended(number)
   }
 }
 

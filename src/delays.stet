@@ -37,8 +37,8 @@ pub fn overtaken_packet_changes_nothing(
 }
 
 // **Once a command has had any answer but `retry` or `denied`, no copy of it changes a lot, a bid,
-// a link or a token, or closes the sale.** Any packets at all may come between the two, including
-// other copies, and the copy may come with any token.
+// a link or a token, or closes a lot or the sale.** Any packets at all may come between the two,
+// including other copies, and the copy may come with any token.
 pub fn answered_command_never_runs_again(
   edit state: State,
   packet: Packet,

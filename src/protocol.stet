@@ -49,6 +49,20 @@ pub fn parse(line: Str) -> Request? {
       and lot == value_of_digits(written[4], 10)
   }
 
+  // **A CLOSE that names a lot is for that lot,** and never for the whole sale.
+  claim if result is some(request) and request.action is :command(:close_lot(lot)) {
+    written = line.word_list()
+    written.size == 4
+      and written[0] == "staff"
+      and written[2] == "CLOSE"
+      and lot == value_of_digits(written[3], 10)
+  }
+
+  claim if result is some(request) and request.action is :command(:close) {
+    written = line.word_list()
+    written.size == 3 and written[0] == "staff" and written[2] == "CLOSE"
+  }
+
   // The whole line decides what counts as a copy, so one command never gets another's verdict.
   claim if result is some(request) { request.stamp.fingerprint == sha256.sha256(line) }
 

@@ -26,12 +26,13 @@ spec fn look_alike_for(a: State, b: State, command: Command) -> Bool {
     }
 }
 
-// **Until the close, staff learn only which lots are listed, and which have bids.** After it they
-// may see each lot's leading offer, but still no losing one.
+// **Of an open lot, staff learn only that it's listed, and whether it has had bids.** Once it has
+// closed, they may see its leading offer, but still no losing one.
 spec fn look_alike_to_staff(a: Book, b: Book) -> Bool {
   every number: LotNumber {
     a.lots.row(number)?.has_bids == b.lots.row(number)?.has_bids
-      and (if a.is_closed { a.lots.row(number) == b.lots.row(number) })
+      and a.has_ended(number) == b.has_ended(number)
+      and (if a.has_ended(number) { a.lots.row(number) == b.lots.row(number) })
   }
 }
 
@@ -41,7 +42,8 @@ spec fn have_same_tokens(a: State, b: State) -> Bool {
 }
 
 // **A bidder learns nobody else's maximum, and no seller's minimum.** They may know the opening
-// bids, their own maximums and links, how many lots are linked in all, and how the bidding stands.
+// bids, which lots have closed, their own maximums and links, how many lots are linked in all, and
+// how the bidding stands.
 spec fn look_alike_to_bidder(a: Book, b: Book, paddle: Paddle) -> Bool {
   lots_look_alike(a, b, paddle)
     and bidding_looks_alike(a, b, paddle)
@@ -52,6 +54,7 @@ spec fn look_alike_to_bidder(a: Book, b: Book, paddle: Paddle) -> Bool {
 spec fn lots_look_alike(a: Book, b: Book, paddle: Paddle) -> Bool {
   every number: LotNumber {
     a.lots.row(number)?.opening == b.lots.row(number)?.opening
+      and a.has_ended(number) == b.has_ended(number)
       and a.bids.row((paddle, number))?.maximum == b.bids.row((paddle, number))?.maximum
       and a.links.row((paddle, number)) == b.links.row((paddle, number))
   }

@@ -45,6 +45,13 @@ pub State is saved_state.Stored {
         or any paddle: Paddle, lot: LotNumber { after.is_withdrawal(before, paddle, lot) }
     }
 
+    // **A closed lot never changes,** even in a withdrawal, and only staff can close one.
+    proved require if before.book.is_valid() { after.book.keeps_closed_lots(before.book) }
+    proved require every lot: LotNumber {
+      after.book.has_ended(lot) == before.book.has_ended(lot)
+        or after.last_number(:staff) > before.last_number(:staff)
+    }
+
     // **Nobody's numbers can be used up.** A change takes one at most, and gives none back.
     proved require every caller: Caller {
       0 <= after.last_number(caller) - before.last_number(caller) <= 1
@@ -258,9 +265,24 @@ pub fn State.handle(
     every lot: LotNumber { @book.lead_of(lot) == (old @book).lead_of(lot) }
   }
 
-  // The bidding ends when staff send a new CLOSE, and at no other time.
+  // The sale closes when staff send a new plain CLOSE, and at no other time.
   claim @book.is_closed
     == (old @book.is_closed or (command is :close and result is not none and is_new))
+
+  // A lot closes with the sale, or when a new CLOSE that names it is confirmed.
+  claim every lot: LotNumber {
+    @book.has_ended(lot)
+      == ((old @book).has_ended(lot)
+        or @book.is_closed
+        or (command == Command.close_lot(lot) and is_new and is_confirmed))
+  }
+
+  // **No lot closes without the staff's token,** and nothing changes one that has closed.
+  claim every lot: LotNumber {
+    @book.has_ended(lot) == (old @book).has_ended(lot) or credentials.given == credentials.staff
+  }
+
+  claim if (old @book).is_valid() { @book.keeps_closed_lots(old @book) }
 
   // Nothing but a bidder's own bid sets or changes their maximum, nothing but its withdrawal
   // removes it, and nothing undoes their link.

@@ -5,7 +5,7 @@ part of book
 // First the bid is taken out. Then waiting bids are entered, by the same rules as after any bid.
 pub spec fn Book.follows_withdrawal(self, before: Book, paddle: Paddle, number: LotNumber) -> Bool {
   opaque
-  not before.is_closed and any middle: Book {
+  not before.has_ended(number) and any middle: Book {
     middle.takes_out(before, paddle, number)
       and @only_enters_bids_of(middle)
       and @moves_prices_fairly(middle)
