@@ -35,6 +35,17 @@ Bob has outbid Ann on lot 1, so the server has moved her to lot 2. The last repl
     say $STAFF_TOKEN staff 5 WITHDRAW 11 2
     say $ann 11 6 BID 2 500
 
+**To sell the lots in order,** close each one as it comes up, and ask for its sheet. The bidding goes on for the others:
+
+    say $STAFF_TOKEN staff 6 CLOSE 1
+    say $STAFF_TOKEN staff 7 SHEET 1
+
+The last reply is:
+
+    staff 7 SHEET 1
+    ok last=6
+    lot=1 leader=12 price=320 reserve=met max=400
+
 A data folder holds one sale. Make new tokens for each sale, the staff's too, or a packet from the last one could run in this one. If a paddle holds STAFF_TOKEN, the server won't start, and exits with status 2. SIGTERM stops the server.
 
 ## The protocol
@@ -49,19 +60,20 @@ A request is one datagram of ASCII, of at most 512 bytes: `TOKEN WHO NUMBER ACTI
 | staff | `LOT lot opening minimum` | Lists a lot, or corrects one that nobody has ever bid on |
 | staff | `BIDDER paddle token` | Registers a bidder, or replaces their token |
 | staff | `WITHDRAW paddle lot` | Withdraws any bid. The reply has no line for the lot |
+| staff | `CLOSE lot` | Ends the bidding on that lot alone, for good. It's `ok` for any listed lot, even one that's closed already |
 | staff | `CLOSE` | Ends the bidding on every lot, for good |
-| staff | `SHEET lot` | After CLOSE, shows the lot's leader, price and leading maximum |
+| staff | `SHEET lot` | Once the lot has closed, shows its leader, price and leading maximum |
 
 A reply's first line repeats the request, without the caller's token. The second has a verdict, and `last`, the number of the caller's latest command, or 0. Then a bidder gets a line for the lot, and for each that's linked to it, even if they were refused:
 
-- `you` is `leading`, `outbid`, `waiting` (they lead on a linked lot) or `no_bid`.
+- `you` is `leading`, `outbid`, `waiting` (they lead on a linked lot, or did when this one closed) or `no_bid`.
 - `price` is the visible price, and `reserve` says whether it has `met` the seller's minimum.
 - `next` is the least that this bidder may bid, and `max` is their own maximum. Like `price`, they can be `none`.
 
 | Verdict | Meaning |
 |-|-|
 | `ok` | It's done, and on disk |
-| `too_low`, `no_lot`, `closed` | The bid is under `next`, there's no such lot, or the bidding has ended |
+| `too_low`, `no_lot`, `closed` | The bid is under `next`, there's no such lot, or the bidding has ended, on that lot or on all of them |
 | `no_bid`, `binding` | That paddle has no bid there to withdraw, or the price meets the seller's minimum, so only staff can. WITHDRAW is checked for `closed` and `no_lot` first |
 | `leads_several`, `splits_group`, `too_many` | They already lead on two of the link's lots, it leaves out part of an earlier link, or too many lots are linked |
 | `has_bids`, `still_open` | It's too late for LOT, or too early for SHEET |
@@ -92,7 +104,7 @@ The first bidder leads at the opening bid. After that the highest maximum leads,
 While a bidder leads on a linked lot, their bids on the others wait, and affect nobody. When they're outbid, the server enters the waiting bids in order of choice until one leads.
 
 ## Withdrawing a bid
-**Bidders: being outbid doesn't release you.** If a higher bid is withdrawn, yours can lead again, without any notice, and you're committed to it as before. Keep asking until the close, or have your bid withdrawn if you no longer want the lot.
+**Bidders: being outbid doesn't release you.** If a higher bid is withdrawn, yours can lead again, without any notice, and you're committed to it as before. Keep asking until the lot closes, or have your bid withdrawn if you no longer want the lot.
 
 A withdrawn bid goes altogether, whether it was leading, outbid or waiting. Its owner may bid again as a newcomer would. Their links stay, and the lot's terms stay fixed. If a step above its maximum is less than the price, nothing else changes. Otherwise:
 
@@ -100,17 +112,27 @@ A withdrawn bid goes altogether, whether it was leading, outbid or waiting. Its 
 2. **The price** is worked out afresh, without the waiting bids. It's a step above the highest outbid maximum, or the leader's maximum if that's less, or the opening bid if nobody is outbid. A leader's maximum that covers the seller's minimum takes it at least that far, but it's never more than it was. The lot can go back to `reserve=unmet`.
 3. **Linked bids.** If the bid led, its owner's waiting bids are entered as if they'd been outbid. That can raise prices on any lot, this one included.
 
+## Closing one lot
+Nothing changes a closed lot, so its sheet is final. BID, LOT and WITHDRAW get `closed` for it, and its line shows `next=none`. Until a plain CLOSE, staff can still list new lots, and SHEET gets `still_open` for any other lot, listed or not.
+
+LINK may still name a closed lot. For a bidder who has linked one:
+- **A lead there is still a lead,** even below the seller's minimum. So their bids on the linked lots wait for good.
+- **A bid that's waiting there is never entered.** It goes on showing `you=waiting`, and if they lose their lead, the server moves on to their next open choice.
+
+Once a lot has been closed alone, a build from before `CLOSE lot` refuses the data folder.
+
 ## What's proved
 **Of every change that the server saves,** whichever command makes it:
 - A leader's price is never more than their maximum.
-- Nobody leads on two lots that they've linked, and a bid waits only while its owner leads on one.
+- Nobody leads on two lots that they've linked, and a bid on an open lot waits only while its owner leads on one.
 - Of the bids that aren't waiting, the highest maximum leads, and of equal ones, the first accepted.
 - A price is the opening bid, the seller's minimum, or at most a step above a rival's maximum that's still on the lot.
 - Apart from a withdrawal, no price falls, no maximum is lowered or removed, and no lead is given up.
 - A price starts at the opening bid. Each rival who loses takes it a step above their maximum, or as near as the leader's allows. Nothing else raises it, except meeting the seller's minimum.
-- Waiting bids are entered in their owner's order of choice, and only until one leads.
+- Waiting bids on open lots are entered in their owner's order of choice, and only until one leads.
 - A withdrawal removes one bid, and follows the three steps above. It changes no other maximum, lowers no other lot's price, and makes nobody else give up a lead.
 - A lot's terms are fixed by its first bid, even if that's withdrawn.
+- A closed lot stays closed, with the terms, leader, price and bids that it had just before, whatever happens on lots that are linked to it.
 - A closed sale stays closed, with the same lots, leaders, prices and bids.
 - It never gives two paddles the same token.
 - It uses at most one of a caller's numbers, so no command can leave them without a next one.
@@ -118,14 +140,15 @@ A withdrawn bid goes altogether, whether it was leading, outbid or waiting. Its 
 
 **Of each request:**
 - Without its caller's token, a request that can be parsed gets `denied` and changes nothing. That includes ASK and SHEET.
-- Once a command has had any answer but `retry` or `denied`, no copy of it changes a lot, a bid, a link or a token, or closes the sale, whatever numbers were used and whatever came between.
+- Once a command has had any answer but `retry` or `denied`, no copy of it changes a lot, a bid, a link or a token, or closes a lot or the sale, whatever numbers were used and whatever came between.
 - A command runs only if it has its caller's next number, so a packet changes nothing once another command has used that number. A copy of the latest one gets the same verdict.
 - A command that skips a number gets `early` and is remembered, unless 20 others are. Then it gets `retry`, and changes nothing.
-- A new bid is accepted exactly when it's at least `next`. That's the least amount that meets the opening bid and is a step above both the price and the bidder's own maximum, and after CLOSE it's `none`.
-- A new LINK, WITHDRAW, LOT or BIDDER is refused only for the reasons that the protocol gives. No refused command changes a lot, a bid, a link or a token.
+- A new bid is accepted exactly when it's at least `next`. That's the least amount that meets the opening bid and is a step above both the price and the bidder's own maximum, and once the lot has closed it's `none`.
+- A new LINK, WITHDRAW, LOT, BIDDER or CLOSE is refused only for the reasons that the protocol gives. No refused command changes a lot, a bid, a link or a token.
 - No command gives a paddle the staff's token, and the server answers nothing if a paddle holds that token when it starts.
 - A bid is removed only by a confirmed WITHDRAW that names it. That needs the staff's token, or its owner's while the price doesn't meet the seller's minimum.
-- A bid or a withdrawal is for the paddle and lot in the request's line, and a bid for its maximum. Only a bidder's own bid sets or raises their maximum, and a confirmed link is never undone. Only LOT sets a lot's terms, only BIDDER sets a token, and only CLOSE ends the bidding.
+- A bid or a withdrawal is for the paddle and lot in the request's line, and a bid for its maximum. Only a bidder's own bid sets or raises their maximum, and a confirmed link is never undone. Only LOT sets a lot's terms, and only BIDDER sets a token.
+- A lot closes just when a new CLOSE is confirmed that names it, or names no lot. That needs the staff's token, and changes no leader, price or maximum.
 - A leader's raise leaves the price alone, unless it's their first maximum to cover the seller's minimum.
 - A bidder's standing on a lot has their true position and maximum, the price, and whether it meets the minimum.
 - A chain of linked bids always ends, and no bid or withdrawal panics, in a sale of fewer than 2^63 - 1 bids.
@@ -133,17 +156,18 @@ A withdrawn bid goes altogether, whether it was leading, outbid or waiting. Its 
 
 **Of secrets,** in the whole text of a reply:
 - A bidder's reply depends on other maximums and on sellers' minimums only through the prices, whether they meet those minimums, and where that bidder leads or waits. Whether a command is refused, and why, depends only on how those stood before it.
-- Until CLOSE, a reply to staff depends on no maximum, price or leader, though LOT shows whether a lot has had bids, WITHDRAW whether that paddle had one there, and BIDDER whether a token is in use. After it, a reply may show a lot's leading bid, but depends on the other maximums only through the price.
+- A reply to staff depends on no maximum, price or leader of an open lot, though LOT shows whether a lot has had bids, WITHDRAW whether that paddle had one there, and BIDDER whether a token is in use. A reply may show a closed lot's leading bid, but depends on its other maximums only through the price.
 
 **Where the proofs stop**
 - They take the store's word for its tables and for what's on disk, and assume that nothing else has edited the data folder.
 - A command that skips a number and has never been answered `early` counts as new when its number comes up. So does one that got `early` from a build that didn't yet remember them.
 - Secrecy is about the words of a reply. It leaves out how long one takes, whether it's `retry`, the log, and anyone who can read the network or the data folder.
 - A price can show a rival's maximum, and below the seller's minimum, a bidder can make it do so and then withdraw.
+- A closed lot's sheet shows how its bidding ended, and links let other lots affect that. So staff who know a bidder's links may guess from it that they were outbid on a lot that's still open.
 - Whoever has a bidder's token is that bidder. If an older build gave two paddles one token, each can act as the other until staff replace one. Staff hand out the tokens and can replace them, so **staff could bid or ASK in a bidder's name.**
 - They use the code's own ladder, limits on links and hashing of tokens.
 
-**Only tested:** the ladder's figures and the limits; receiving a datagram, and reading its token and any request other than BID or WITHDRAW; that a well-formed request isn't `bad`; that a reply lists the right lots, and words them and `last` correctly; the rate limit; the exit status and error for a bad STAFF_TOKEN; that other requests don't panic; that a withdrawal takes less than a second; and that confirmed bids, withdrawals, early commands and the close survive a power failure, and the first three a disk fault too. Prices, positions and the numbering of commands are also compared with slow models, and test/run.py runs a sale with the most lots, links, bidders and early commands allowed, and another with 9,999 bids on one lot.
+**Only tested:** the ladder's figures and the limits; receiving a datagram, and reading its token and any request other than BID, WITHDRAW or CLOSE; that a well-formed request isn't `bad`; that a reply lists the right lots, and words them and `last` correctly; the rate limit; the exit status and error for a bad STAFF_TOKEN; that other requests don't panic; that a withdrawal takes less than a second; and that confirmed bids, withdrawals, early commands and closed lots survive a power failure or a disk fault, and a closed sale a power failure. Prices, positions, sheets and the numbering of commands are also compared with slow models, and test/run.py runs a sale with the most lots, links, bidders and early commands allowed, and another with 9,999 bids on one lot, whose lots then close in turn.
 
 ## The code
 In src/, main.stet runs the socket, and talk.stet answers each datagram with protocol.stet and replies.stet. state.stet checks tokens and numbers, and remembers early commands. book.stet has the bids and links, and lot.stet and ladder.stet the price of one lot.
