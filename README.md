@@ -127,19 +127,19 @@ Once a lot has been closed alone, a build from before `CLOSE lot` refuses the da
 - Nobody leads on two lots that they've linked, and a bid on an open lot waits only while its owner leads on one.
 - Of the bids that aren't waiting, the highest maximum leads, and of equal ones, the first accepted.
 - A price is the opening bid, the seller's minimum, or at most a step above a rival's maximum that's still on the lot.
-- Apart from a withdrawal, no price falls, no maximum is lowered or removed, and no lead is given up.
+- Apart from a withdrawal, no price falls, no maximum is lowered or removed, and a lead is lost only to a better bid.
 - A price starts at the opening bid. Each rival who loses takes it a step above their maximum, or as near as the leader's allows. Nothing else raises it, except meeting the seller's minimum.
 - Waiting bids on open lots are entered in their owner's order of choice, and only until one leads.
-- A withdrawal removes one bid, and follows the three steps above. It changes no other maximum, lowers no other lot's price, and makes nobody else give up a lead.
+- A withdrawal removes one bid, and follows the three steps above. It changes no other maximum, and lowers no other lot's price. Anyone else loses a lead only to a better bid, which may be a waiting one that step 3 enters.
 - A lot's terms are fixed by its first bid, even if that's withdrawn.
 - A closed lot stays closed, with the terms, leader, price and bids that it had just before, whatever happens on lots that are linked to it.
 - A closed sale stays closed, with the same lots, leaders, prices and bids.
-- It never gives two paddles the same token.
-- It uses at most one of a caller's numbers, so no command can leave them without a next one.
-- It forgets no command that was answered `early`, until that command's number has been used.
+- No command gives two paddles the same token.
+- A command uses at most one of its caller's numbers, so it can't leave them without a next one.
+- A command that was answered `early` is remembered until its number has been used.
 
-**Of each request:**
-- Without its caller's token, a request that can be parsed gets `denied` and changes nothing. That includes ASK and SHEET.
+**Of each request.** A *copy* has the very same line after its token. A command is *new* if it has its caller's next number, and has never been answered `early`. If the disk fails or a bidder sends too fast, `retry` can take the place of any verdict below but `denied`.
+- Without its caller's token, a request that isn't `bad` gets `denied` and changes nothing. That includes ASK and SHEET.
 - Once a command has had any answer but `retry` or `denied`, no copy of it changes a lot, a bid, a link or a token, or closes a lot or the sale, whatever numbers were used and whatever came between.
 - A command runs only if it has its caller's next number, so a packet changes nothing once another command has used that number. A copy of the latest one gets the same verdict.
 - A command that skips a number gets `early` and is remembered, unless 20 others are. Then it gets `retry`, and changes nothing.
@@ -147,27 +147,39 @@ Once a lot has been closed alone, a build from before `CLOSE lot` refuses the da
 - A new LINK, WITHDRAW, LOT, BIDDER or CLOSE is refused only for the reasons that the protocol gives. No refused command changes a lot, a bid, a link or a token.
 - No command gives a paddle the staff's token, and the server answers nothing if a paddle holds that token when it starts.
 - A bid is removed only by a confirmed WITHDRAW that names it. That needs the staff's token, or its owner's while the price doesn't meet the seller's minimum.
-- A bid or a withdrawal is for the paddle and lot in the request's line, and a bid for its maximum. Only a bidder's own bid sets or raises their maximum, and a confirmed link is never undone. Only LOT sets a lot's terms, and only BIDDER sets a token.
-- A lot closes just when a new CLOSE is confirmed that names it, or names no lot. That needs the staff's token, and changes no leader, price or maximum.
+- The server makes a bid or a withdrawal only for the paddle and lot that the request names, and a bid only for the maximum that it gives.
+- Only a bidder's own bid sets or raises their maximum, only LOT sets a lot's terms, and only BIDDER sets a token. A confirmed link is never undone.
+- A lot closes when staff's new CLOSE for it, or for the whole sale, is confirmed, and at no other time. That needs the staff's token, and changes no leader, price or maximum.
 - A leader's raise leaves the price alone, unless it's their first maximum to cover the seller's minimum.
-- A bidder's standing on a lot has their true position and maximum, the price, and whether it meets the minimum.
-- A chain of linked bids always ends, and no bid or withdrawal panics, in a sale of fewer than 2^63 - 1 bids.
+- The server works out the true `you`, `price`, `reserve` and `max` for a bidder's line.
+- Working out the leaders and prices after a bid or a withdrawal always ends, and never panics, in a sale of fewer than 2^63 - 1 bids.
 - A command gets its verdict only once the store says that it's saved. A reply goes only to the address that the request came from.
 
 **Of secrets,** in the whole text of a reply:
-- A bidder's reply depends on other maximums and on sellers' minimums only through the prices, whether they meet those minimums, and where that bidder leads or waits. Whether a command is refused, and why, depends only on how those stood before it.
-- A reply to staff depends on no maximum, price or leader of an open lot, though LOT shows whether a lot has had bids, WITHDRAW whether that paddle had one there, and BIDDER whether a token is in use. A reply may show a closed lot's leading bid, but depends on its other maximums only through the price.
+- A bidder's reply depends on other maximums and on sellers' minimums only through the prices, whether they meet those minimums, and where that bidder leads or waits. A refusal gives away nothing that they couldn't already see about those.
+- A reply to staff depends on no maximum, price or leader of an open lot. LOT does show whether a lot has had bids, WITHDRAW whether that paddle had one there, and BIDDER whether a token is in use.
+- Staff may be shown a closed lot's leading bid, but its other maximums show only through the price.
 
 **Where the proofs stop**
-- They take the store's word for its tables and for what's on disk, and assume that nothing else has edited the data folder.
-- A command that skips a number and has never been answered `early` counts as new when its number comes up. So does one that got `early` from a build that didn't yet remember them.
+- They're about a request as the server has read it. What it reads as a BID, WITHDRAW or CLOSE is proved to be one, with that paddle, lot and maximum. Most other reading is only tested, and so is the wording of replies, apart from their secrecy.
+- They take the store's word for its tables and for what's on disk, and assume that nothing else has edited the data folder. If a data file is cut short after a crash, the server can start without confirmed bids, or with a closed lot open again.
+- A late packet still runs if it's new when it arrives, and can take its owner's price to the seller's minimum. That includes one that skipped a number, unless it was answered `early` by a build that remembers those.
 - Secrecy is about the words of a reply. It leaves out how long one takes, whether it's `retry`, the log, and anyone who can read the network or the data folder.
 - A price can show a rival's maximum, and below the seller's minimum, a bidder can make it do so and then withdraw.
 - A closed lot's sheet shows how its bidding ended, and links let other lots affect that. So staff who know a bidder's links may guess from it that they were outbid on a lot that's still open.
 - Whoever has a bidder's token is that bidder. If an older build gave two paddles one token, each can act as the other until staff replace one. Staff hand out the tokens and can replace them, so **staff could bid or ASK in a bidder's name.**
 - They use the code's own ladder, limits on links and hashing of tokens.
 
-**Only tested:** the ladder's figures and the limits; receiving a datagram, and reading its token and any request other than BID, WITHDRAW or CLOSE; that a well-formed request isn't `bad`; that a reply lists the right lots, and words them and `last` correctly; the rate limit; the exit status and error for a bad STAFF_TOKEN; that other requests don't panic; that a withdrawal takes less than a second; and that confirmed bids, withdrawals, early commands and closed lots survive a power failure or a disk fault, and a closed sale a power failure. Prices, positions, sheets and the numbering of commands are also compared with slow models, and test/run.py runs a sale with the most lots, links, bidders and early commands allowed, and another with 9,999 bids on one lot, whose lots then close in turn.
+**Only tested**
+- Receiving a datagram, and reading its token and its NUMBER. Only a BID's NUMBER is proved to be read correctly.
+- That every well-formed request is read as the action that it names, and the reading of ASK, SHEET, LINK, LOT and BIDDER.
+- That a reply lists the right lots, and has the right words and figures for its verdict, `last`, each lot's line and a sheet.
+- The ladder's figures, the limits and the rate limit.
+- That nothing else panics, and that a withdrawal takes less than a second.
+- That confirmed bids, withdrawals, early commands and closed lots survive a power failure or a disk fault, and a closed sale a power failure.
+- The exit status and error for a bad STAFF_TOKEN.
+
+Prices, positions, sheets and the numbering of commands are also compared with slow models. test/run.py runs a sale with the most lots, links, bidders and early commands allowed, and another with 9,999 bids on one lot, whose lots then close in turn.
 
 ## The code
 In src/, main.stet runs the socket, and talk.stet answers each datagram with protocol.stet and replies.stet. state.stet checks tokens and numbers, and remembers early commands. book.stet has the bids and links, and lot.stet and ladder.stet the price of one lot.
