@@ -592,6 +592,16 @@ test "staff get the same reply whether the withdrawn bid led, was outbid or wait
   })
 }
 
+test "a raise that's waiting doesn't cost the seller the price that its outbid bid had set" {
+  with_sale(() => {
+    bidder_sends(ann, 1, ["BID 1 5000"])
+    bidder_sends(bob, 1, ["LINK 1 2", "BID 1 4000", "BID 2 100", "BID 1 4500"])
+    bidder_sends(cy, 1, ["BID 1 50000"])
+    staff_withdraw(7, cy, 1)
+    expect sees(ann, 1) == "you=leading price=4200 next=5500 reserve=met max=5000"
+  })
+}
+
 test "a copy doesn't bring a withdrawn bid back, or withdraw the one that replaced it" {
   with_sale(() => {
     _ = bidder(ann, "1 BID 3 3000")
