@@ -1,3 +1,5 @@
+import random
+
 const ann: Paddle = 1
 const bob: Paddle = 2
 const cy: Paddle = 3
@@ -281,4 +283,66 @@ test "a lead on a closed lot still counts, in a link and when another lot's lead
 
   book.bid(ann, 4, 300)
   expect book.link(ann, [1, 2, 3, 4]) fails :leads_several
+}
+
+// ## Raises that wait
+
+type Move = bid(Amount) | withdraw | close
+
+// A move that's refused does nothing.
+fn Book.after(self, paddle: Paddle, number: LotNumber, move: Move) -> Book {
+  var book = copy self
+  {
+    match move {
+      :bid(maximum) => book.bid(paddle, number, maximum)
+      :withdraw => book.withdraw(paddle, number, :staff)
+      :close => book.close_lot(number)
+    }
+  } catch _ {}
+
+  book
+}
+
+fn Book.is_entered(self, paddle: Paddle, number: LotNumber) -> Bool {
+  @standing(paddle, number)?.position is some(:leading | :outbid)
+}
+
+fn Book.leaders_and_prices(self) -> List<(Paddle, Amount)?> {
+  @lots.all().keys().map(number => @lots.get(number)?.lead.map(it => (it.offer.paddle, it.price)))
+}
+
+// Two books get the same moves, except that one never hears of a raise that would wait. Neither
+// gets a move that would end such a raise's wait, since the books may differ from then on.
+test "while a raise waits, every leader and price is what it would be without it" (seed: u64) {
+  var rng = random.new(seed), book = book_of(4), raises = Set<(Paddle, LotNumber)>()
+  book.list_lot(1, 100, 175)
+
+  // Five bidders want lot 1, and three of them have a second choice.
+  for paddle in [ann, bob, cy] { book.link(paddle, [1, 1 + paddle]) }
+
+  var unraised = copy book
+  for turn in 0..80 {
+    paddle: Paddle = 1 + rng.below(5)
+    number: LotNumber = if paddle <= cy and rng.below(2) == 0 { 1 + paddle } else { 1 }
+    has_bid = book.bids.has((paddle, number))
+    move: Move = if turn == 70 {
+      :close
+    } else if has_bid and rng.below(if book.leads(paddle, 1) { 2 } else { 6 }) == 0 {
+      :withdraw
+    } else {
+      :bid((book.standing(paddle, number)?.next else 100) + 10 * rng.below(5))
+    }
+
+    next = book.after(paddle, number, move)
+    if raises.any(((owner, lot)) => next.is_entered(owner, lot)) { continue }
+    if move is :bid(_) and has_bid and not next.is_entered(paddle, number) {
+      raises.add((paddle, number))
+    } else {
+      unraised = unraised.after(paddle, number, move)
+    }
+
+    book = next
+    raises.retain(raise => book.bids.has(raise))
+    expect book.leaders_and_prices() == unraised.leaders_and_prices()
+  }
 }

@@ -6,6 +6,8 @@ import ./refusal { Refusal }
 
 data Slip { who: Int, lot: Int, maximum: Int, accepted: Int }
 
+fn Slip.is_for(self, who: Int, lot: Int) -> Bool { @who == who and @lot == lot }
+
 data Clerk {
   entered: List<Slip> = [],
   waiting: List<Slip> = [],
@@ -57,8 +59,8 @@ fn Clerk.enter(edit self, slip: Slip) {
 }
 
 fn Clerk.tear_up(edit self, who: Int, lot: Int) {
-  @entered.retain(slip => slip.who != who or slip.lot != lot)
-  @waiting.retain(slip => slip.who != who or slip.lot != lot)
+  @entered.retain(slip => not slip.is_for(who, lot))
+  @waiting.retain(slip => not slip.is_for(who, lot))
 }
 
 fn Clerk.group(self, who: Int, lot: Int) -> List<Int> {
@@ -66,10 +68,7 @@ fn Clerk.group(self, who: Int, lot: Int) -> List<Int> {
 }
 
 fn Clerk.own_maximum(self, who: Int, lot: Int) -> Int? {
-  (@entered + @waiting)
-    .filter(slip => slip.who == who and slip.lot == lot)
-    .map(slip => slip.maximum)
-    .max()
+  (@entered + @waiting).filter(slip => slip.is_for(who, lot)).map(slip => slip.maximum).max()
 }
 
 fn Clerk.next(self, who: Int, lot: Int) -> Int? {
@@ -80,7 +79,7 @@ fn Clerk.next(self, who: Int, lot: Int) -> Int? {
 
 fn Clerk.position(self, who: Int, lot: Int) -> Str {
   if @leads(who, lot) { return "leading" }
-  if @waiting.any(slip => slip.who == who and slip.lot == lot) { return "waiting" }
+  if @waiting.any(slip => slip.is_for(who, lot)) { return "waiting" }
   if @own_maximum(who, lot) is none { "no_bid" } else { "outbid" }
 }
 
@@ -96,7 +95,8 @@ fn Clerk.bid(edit self, who: Int, lot: Int, maximum: Int) -> Refusal? {
   if @leads(who, lot) {
     @enter(slip)
   } else {
-    @tear_up(who, lot)
+    // An outbid slip stays where it is until its raise is entered.
+    @waiting.retain(other => not other.is_for(who, lot))
     @waiting.push(slip)
     @enter_waiting_slips()
   }
@@ -125,8 +125,9 @@ fn Clerk.withdraw(edit self, who: Int, lot: Int, by_staff: Bool) -> Refusal? {
   if led {
     for slip in @ranking(lot) {
       if not @leads_on_linked_lot(slip) { break }
+      raise = @waiting.first_where(other => other.is_for(slip.who, lot))
       @tear_up(slip.who, lot)
-      @waiting.push(slip)
+      @waiting.push(raise else slip)
     }
   }
 
