@@ -22,6 +22,7 @@ A bid that has been withdrawn no longer counts in any of these.
 14. Only I or staff can withdraw my bid, and only staff can while the lot's price meets the seller's minimum.
 15. Apart from a withdrawal, no price falls, no maximum is lowered and no lead is given up.
 16. Only staff can close a lot. Once that's confirmed, it stays closed, even if the power fails.
+17. While my raise waits, every leader and price is what it would be without it, even after a withdrawal. A raise that was already waiting in data from an older build may count for nothing, along with the maximum that it raised.
 
 ## Other rules
 - Terminals number their commands without gaps. With gaps, a delayed packet from one terminal could outrank a later command from another.
@@ -34,7 +35,7 @@ A bid that has been withdrawn no longer counts in any of these.
 - Staff are trusted, and rule 5 depends on that. They hand out the tokens and can replace them, so they could ASK or BID as a bidder. If they then put the old token back, an ASK leaves no sign.
 - Each sale needs new tokens, the staff's too.
 - A maximum needn't be a round figure, and a step is added to the amount as it is, so 105 is followed by 115.
-- A raised maximum counts as accepted when it was raised. It replaces the old one, so a withdrawal takes both, and while it waits, neither counts in a price that's worked out afresh.
+- A raised maximum counts as accepted when it was raised. Once it has been entered, it replaces the old one for good. So if it later goes back to waiting, neither counts in the price.
 - A withdrawal takes whatever bid that paddle has on the lot when it arrives. One by staff doesn't use a number of the bidder's, so a copy of the withdrawn BID can still get `ok`, with `you=no_bid`.
 - A withdrawal doesn't undo what the bid did on other lots. A bidder whom it moved to a linked lot stays there.
 - A price that's worked out afresh is what the leader would pay had they left their present maximum at first. Say Ann leads at 200 in a tie, and raises to 500. If a later bid of 300 is withdrawn, she pays 220, and not 200 again.

@@ -101,15 +101,15 @@ The first bidder leads at the opening bid. After that the highest maximum leads,
 |-|-|-|-|-|-|-|-|-|-|-|-|
 | Step | 5 | 10 | 20 | 50 | 100 | 200 | 500 | 1,000 | 2,000 | 5,000 | 10,000 |
 
-While a bidder leads on a linked lot, their bids on the others wait, and affect nobody. When they're outbid, the server enters the waiting bids in order of choice until one leads.
+While a bidder leads on a linked lot, their bids on the others wait, and affect nobody. When they're outbid, the server enters the waiting bids in order of choice until one leads. While the raise of an outbid bid waits, however often it's raised again, the maximum that was outbid still counts as before.
 
 ## Withdrawing a bid
 **Bidders: being outbid doesn't release you.** If a higher bid is withdrawn, yours can lead again, without any notice, and you're committed to it as before. Keep asking until the lot closes, or have your bid withdrawn if you no longer want the lot.
 
-A withdrawn bid goes altogether, whether it was leading, outbid or waiting. Its owner may bid again as a newcomer would. Their links stay, and the lot's terms stay fixed. If a step above its maximum is less than the price, nothing else changes. Otherwise:
+A withdrawn bid goes altogether, whether it was leading, outbid or waiting, and a waiting raise takes the outbid maximum with it. Its owner may bid again as a newcomer would. Their links stay, and the lot's terms stay fixed. If a step above its maximum is less than the price, nothing else changes. Otherwise:
 
-1. **The lead.** If the bid led, the lead passes to the best outbid bid whose owner doesn't lead on a linked lot. Better ones go back to waiting, and keep their places in the order of acceptance. If none can take it, they all wait, and the lot has no leader or price.
-2. **The price** is worked out afresh, without the waiting bids. It's a step above the highest outbid maximum, or the leader's maximum if that's less, or the opening bid if nobody is outbid. A leader's maximum that covers the seller's minimum takes it at least that far, but it's never more than it was. The lot can go back to `reserve=unmet`.
+1. **The lead.** If the bid led, the lead passes to the best outbid bid whose owner doesn't lead on a linked lot. Better ones go back to waiting, and keep their places in the order of acceptance. If none can take it, they all wait, and the lot has no leader or price. An outbid maximum whose raise is waiting stops counting for good just when it would have gone back to waiting.
+2. **The price** is worked out afresh, without the waiting bids. It's a step above the highest outbid maximum, even one whose raise is waiting, or the leader's maximum if that's less, or the opening bid if nobody is outbid. A leader's maximum that covers the seller's minimum takes it at least that far, but it's never more than it was. The lot can go back to `reserve=unmet`.
 3. **Linked bids.** If the bid led, its owner's waiting bids are entered as if they'd been outbid. That can raise prices on any lot, this one included.
 
 ## Closing one lot

@@ -15,7 +15,19 @@ const max_links = 100_000
 
 // A bidder's latest maximum on a lot. It's kept after it has been outbid, and may lead again if
 // another is withdrawn. While it's waiting, it has no effect on the lot.
-pub data Bid { maximum: Amount, order: Int, is_waiting: Bool }
+pub data Bid {
+  maximum: Amount,
+  order: Int,
+  is_waiting: Bool,
+  outbid: Entry? = none,  // While the raise of an outbid bid waits, this counts in its place.
+} where is_waiting or outbid is none
+
+// A maximum that's in the bidding, and its place in the order of acceptance.
+pub data Entry { maximum: Amount, order: Int }
+
+fn Bid.entry(self) -> Entry? {
+  if @is_waiting { @outbid } else { Entry { maximum: @maximum, order: @order } }
+}
 
 // Lots of which a bidder wants at most one, with their first choice first.
 pub type Group = List<LotNumber> where it.size <= max_group_size
@@ -285,6 +297,12 @@ pub fn Book.bid(edit self, paddle: Paddle, number: LotNumber, maximum: Amount) {
       or @offer_of(owner, other) == (old self).offer_of(owner, other)
   }
 
+  // **A bid that has to wait changes no leader or price.**
+  claim if (old self).leads_on_linked_lot(paddle, number)
+      and not (old self).is_leader(paddle, number) {
+    every other: LotNumber { @lead_of(other) == (old self).lead_of(other) }
+  }
+
   // **Nobody bids against themselves.** A leader's raise leaves them leading at the same price,
   // unless it's their first to cover the seller's minimum, and it touches no other lot.
   claim if (old @lots).row(number) is some(was)
@@ -299,7 +317,8 @@ pub fn Book.bid(edit self, paddle: Paddle, number: LotNumber, maximum: Amount) {
   if @is_closed { fail Refusal.closed }
   var lot = @lots.get(number) else fail Refusal.no_lot
   if lot.is_closed { fail Refusal.closed }
-  if maximum < next_acceptable(lot, @bids.get((paddle, number))) { fail Refusal.too_low }
+  own = @bids.get((paddle, number))
+  if maximum < next_acceptable(lot, own) { fail Refusal.too_low }
 
   lot.note_bid()
   @lots.put(number, lot)
@@ -312,7 +331,8 @@ pub fn Book.bid(edit self, paddle: Paddle, number: LotNumber, maximum: Amount) {
     prove if (old self).is_valid() { @moves_prices_fairly(old self) }
     prove if (old self).is_valid() { @follows_order_of_choice(old self) }
   } else {
-    @bids.put((paddle, number), Bid { maximum, order: offer.order, is_waiting: true })
+    outbid = own?.entry()
+    @bids.put((paddle, number), Bid { maximum, order: offer.order, is_waiting: true, outbid })
     spec placed = self
     prove if (old self).is_valid() { @is_valid_but_for(paddle, number) }
     @settle(paddle, number)
@@ -333,6 +353,8 @@ fn Book.settle(edit self, first_paddle: Paddle, first_number: LotNumber) {
   claim if was_valid { @follows_order_of_choice(old self) }
   claim @only_enters_bids_of(old self)
   claim @keeps_closed_lots(old self)
+  spec must_wait = (old self).leads_on_linked_lot(first_paddle, first_number)
+  claim if must_wait { identical(self, old self) }
 
   // **A chain of linked bids ends,** since each round enters a bid that was waiting.
   claim terminates
@@ -346,6 +368,9 @@ fn Book.settle(edit self, first_paddle: Paddle, first_number: LotNumber) {
     invariant if was_valid { @stops_at_first_lead(old self) }
     invariant @only_enters_bids_of(old self)
     invariant @keeps_closed_lots(old self)
+    invariant if must_wait {
+      identical(self, old self) and @leads_on_linked_lot(paddle, number)
+    }
 
     (choice, bid) = @next_choice(paddle, number) else return
     number = choice
@@ -366,6 +391,7 @@ fn Book.next_choice(self, paddle: Paddle, number: LotNumber) -> (LotNumber, Bid)
       and not @has_ended(choice)
   }
 
+  claim if @leads_on_linked_lot(paddle, number) { result is none }
   claim if @is_valid_but_for(paddle, number) {
     match result {
       none => @is_valid()
@@ -442,11 +468,15 @@ pub fn Book.withdraw(edit self, paddle: Paddle, number: LotNumber, withdrawer: W
 
 // Removes a bid, and puts its lot's lead and price right. No other lot changes.
 fn Book.take_out(edit self, paddle: Paddle, number: LotNumber) {
+  proved require not @has_ended(number)
   claim @removes_only(old self, paddle, number)
   claim if (old self).is_valid() { @takes_out(old self, paddle, number) }
   claim if (old self).is_valid() {
     @is_valid_but_for(paddle, number) and ((old self).is_leader(paddle, number) or @is_valid())
   } by {
+    prove if (old self).is_leader(paddle, number) { @passes_on_lead(old self, number) }
+    prove if not (old self).is_leader(paddle, number) { @leaves_lead(old self, paddle, number) }
+    prove if (old self).could_have_set_price(paddle, number) { @has_fresh_price(old self, number) }
     taking_out_keeps_rules(old self, self, paddle, number)
   }
 
@@ -466,8 +496,8 @@ fn Book.take_out(edit self, paddle: Paddle, number: LotNumber) {
   @lots.put(number, lot)
 }
 
-// Returns the best outbid offer whose owner doesn't lead on a linked lot. Any better ones go back
-// to waiting.
+// Returns the best outbid offer whose owner doesn't lead on a linked lot, as the owner of a waiting
+// raise always does. Any better ones go back to waiting.
 fn Book.pass_lead(edit self, number: LotNumber) -> Offer? {
   heir = @best_offer(number, paddle => not @leads_any(paddle, @group(paddle, number)))
   @send_back(number, heir)
@@ -475,6 +505,7 @@ fn Book.pass_lead(edit self, number: LotNumber) -> Offer? {
 }
 
 // Has each bid that beats the new leader's go back to waiting, or every bid if there's no leader.
+// If its raise is waiting already, only the raise is left.
 fn Book.send_back(edit self, number: LotNumber, leader: Offer?) {
   claim @has_sent_back(old self, number, leader, max_paddle)
 
@@ -484,11 +515,8 @@ fn Book.send_back(edit self, number: LotNumber, leader: Offer?) {
 
     offer = @entered_offer(paddle, number) else continue
     if leader is some(other) and not offer.beats(other) { continue }
-    @bids.put((paddle, number), Bid {
-      maximum: offer.maximum,
-      order: offer.order,
-      is_waiting: true,
-    })
+    bid = @bids.get((paddle, number)) else panic("an offer comes from a bid")
+    @bids.put((paddle, number), Bid { ..bid, is_waiting: true, outbid: none })
   }
 }
 
@@ -514,8 +542,8 @@ fn Book.best_offer(self, number: LotNumber, is_eligible: fn(Paddle) -> Bool) -> 
   best
 }
 
-// Returns none if the bidder has no bid on the lot, or it's waiting.
+// Returns none if no maximum of the bidder's is in the bidding on that lot.
 fn Book.entered_offer(self, paddle: Paddle, number: LotNumber) -> Offer? {
-  bid = try @bids.get((paddle, number))
-  if bid.is_waiting { none } else { Offer { paddle, maximum: bid.maximum, order: bid.order } }
+  entry = try @bids.get((paddle, number))?.entry()
+  Offer { paddle, maximum: entry.maximum, order: entry.order }
 }

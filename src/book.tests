@@ -287,6 +287,44 @@ test "a lead on a closed lot still counts, in a link and when another lot's lead
 
 // ## Raises that wait
 
+// On lot 1, Ann is outbid by Cy's 900. She leads on lot 2, so her two raises wait.
+fn book_with_raise(earlier_bids: [(Paddle, Amount)], later_bids: [(Paddle, Amount)]) -> Book {
+  var book = book_of(2)
+  book.link(ann, [1, 2])
+  for (paddle, maximum) in earlier_bids { book.bid(paddle, 1, maximum) }
+
+  book.bid(ann, 1, 300)
+  for (paddle, maximum) in later_bids { book.bid(paddle, 1, maximum) }
+
+  book.bid(cy, 1, 900)
+  book.bid(ann, 2, 100)
+  for maximum in [500, 600] { book.bid(ann, 1, maximum) }
+
+  book
+}
+
+test "the maximum behind a waiting raise keeps its place in a tie, and counts only if it lost" {
+  var lost = book_with_raise([(bob, 300)], []), won = book_with_raise([], [(bob, 300)])
+  lost.withdraw(cy, 1, :staff)
+  won.withdraw(cy, 1, :staff)
+  expect lost.leaders_and_prices()[0] == (bob, 300)
+  expect won.leaders_and_prices()[0] == (bob, 100)
+}
+
+test "withdrawing a waiting raise takes the outbid maximum too" {
+  var book = book_with_raise([(bob, 150)], [])
+  book.withdraw(ann, 1, :staff)
+  expect book.leaders_and_prices()[0] == (cy, 160)
+}
+
+test "a raise that has been entered leaves no earlier maximum, even if it waits again" {
+  var book = book_with_raise([], [(bob, 400)])
+  book.bid(dee, 2, 200)
+  book.bid(ann, 2, 300)
+  book.withdraw(cy, 1, :staff)
+  expect book.positions(ann) == [:waiting, :leading] and book.leaders_and_prices()[0] == (bob, 100)
+}
+
 type Move = bid(Amount) | withdraw | close
 
 // A move that's refused does nothing.

@@ -119,8 +119,20 @@ spec fn Book.is_consistent(self) -> Bool {
   @prices_are_within_maximums()
     and @prices_rest_on_rivals()
     and @best_bids_lead()
+    and @raises_were_outbid()
     and @bids_fit_their_lots()
     and @groups_agree()
+}
+
+// The maximum behind a waiting raise is less than the raise, and doesn't beat the leader's.
+spec fn Book.raises_were_outbid(self) -> Bool {
+  every paddle: Paddle, number: LotNumber {
+    if @bids.row((paddle, number)) is some(bid) and bid.outbid is some(earlier) {
+      @lots.row(number) is some(lot)
+        and lot.opening <= earlier.maximum < bid.maximum
+        and not would_beat(earlier, lot.lead?.offer)
+    }
+  }
 }
 
 spec fn Book.bids_fit_their_lots(self) -> Bool {
@@ -190,6 +202,19 @@ pub spec fn Book.are_linked(self, paddle: Paddle, a: LotNumber, b: LotNumber) ->
 // The bidder's maximum and its place in the order of acceptance, whether or not it's waiting.
 pub spec fn Book.offer_of(self, paddle: Paddle, number: LotNumber) -> Offer? {
   @bids.row((paddle, number)).map(bid => Offer { paddle, maximum: bid.maximum, order: bid.order })
+}
+
+// The bidder's maximum that counts in the price. If their bid is waiting, that's the outbid one
+// which it raised, if any.
+spec fn Book.entry_of(self, paddle: Paddle, number: LotNumber) -> Entry? {
+  bid = try @bids.row((paddle, number))
+  if bid.is_waiting { bid.outbid } else { Entry { maximum: bid.maximum, order: bid.order } }
+}
+
+spec fn would_beat(entry: Entry, leader: Offer?) -> Bool {
+  if leader is some(offer) {
+    entry.maximum > offer.maximum or (entry.maximum == offer.maximum and entry.order < offer.order)
+  }
 }
 
 spec fn Book.is_stuck(self, paddle: Paddle, number: LotNumber) -> Bool {

@@ -8,6 +8,7 @@ pub spec fn Book.may_follow(self, before: Book) -> Bool {
     and @keeps_closed_lots(before)
     and @keeps_terms(before)
     and @keeps_maximums(before)
+    and @keeps_entries(before)
     and @moves_prices_fairly(before)
     and @follows_order_of_choice(before)
 }
@@ -50,6 +51,14 @@ spec fn Book.keeps_maximums(self, before: Book) -> Bool {
       or (@bids.row((paddle, number)) is some(bid)
         and bid.maximum > (before.bids.row((paddle, number))?.maximum else 0)
         and bid.order > before.bids_accepted)
+  }
+}
+
+// **While a bid waits, what counts for its owner is what counted before,** so an outbid maximum
+// outlasts any number of raises that wait.
+spec fn Book.keeps_entries(self, before: Book) -> Bool {
+  every paddle: Paddle, number: LotNumber {
+    if @is_waiting(paddle, number) { @entry_of(paddle, number) == before.entry_of(paddle, number) }
   }
 }
 
@@ -173,7 +182,9 @@ spec fn Book.differs_only_in_bidding(self, before: Book) -> Bool {
 spec fn Book.only_enters_bids_of(self, before: Book) -> Bool {
   @differs_only_in_bidding(before) and every paddle: Paddle, number: LotNumber {
     @offer_of(paddle, number) == before.offer_of(paddle, number)
-      and (if @is_waiting(paddle, number) { before.is_waiting(paddle, number) })
+      and (if @is_waiting(paddle, number) {
+        @bids.row((paddle, number)) == before.bids.row((paddle, number))
+      })
       and (if @is_leader(paddle, number) {
         before.is_leader(paddle, number) or before.is_waiting(paddle, number)
       })

@@ -60,7 +60,8 @@ spec fn Book.changes_only_lot(self, before: Book, number: LotNumber) -> Bool {
 }
 
 // **The lead passes to the best outbid bid whose owner doesn't lead on a linked lot.** The outbid
-// bids that beat it go back to waiting, or all of them do if there's no such bid.
+// bids that beat it go back to waiting, or all of them do if there's no such bid. **The maximum
+// behind a waiting raise stops counting just when it would have been one of those.**
 spec fn Book.passes_on_lead(self, before: Book, number: LotNumber) -> Bool {
   spec heir = @lead_of(number)?.offer
   (if heir is some(offer) {
@@ -70,7 +71,10 @@ spec fn Book.passes_on_lead(self, before: Book, number: LotNumber) -> Bool {
   })
     and every rival: Paddle {
       if @bids.row((rival, number)) is some(bid) {
-        bid.is_waiting == (before.is_waiting(rival, number) or would_beat(bid, heir))
+        spec goes_back = before.entry_of(rival, number) is some(entry) and would_beat(entry, heir)
+        bid.is_waiting == (before.is_waiting(rival, number) or goes_back)
+          and bid.outbid
+            == (if goes_back { none } else { before.bids.row((rival, number))?.outbid })
           and (if before.is_outbid(rival, number) and bid.is_waiting {
             before.leads_on_linked_lot(rival, number)
           })
@@ -85,7 +89,8 @@ spec fn Book.leaves_lead(self, before: Book, paddle: Paddle, number: LotNumber) 
   }
 }
 
-// **The price is worked out afresh, without any waiting bid, and is never more than it was.**
+// **The price is worked out afresh, and is never more than it was.** No waiting maximum counts in
+// it, but an outbid one whose raise is waiting does.
 spec fn Book.has_fresh_price(self, before: Book, number: LotNumber) -> Bool {
   if @lots.row(number) is some(lot) and lot.lead is some(lead) {
     spec least = if lead.offer.maximum >= lot.reserve {
@@ -95,12 +100,12 @@ spec fn Book.has_fresh_price(self, before: Book, number: LotNumber) -> Bool {
     }
 
     before.lead_of(number) is some(was)
-      and if any rival: Paddle { @is_outbid(rival, number) } {
+      and if any rival: Paddle { @outbid_maximum(rival, number) is not none } {
         any rival: Paddle {
           @is_runner_up(rival, number)
-            and @bids.row((rival, number)) is some(bid)
+            and @outbid_maximum(rival, number) is some(maximum)
             and lead.price
-              == min(was.price, max(least, min(step_above(bid.maximum), lead.offer.maximum)))
+              == min(was.price, max(least, min(step_above(maximum), lead.offer.maximum)))
         }
       } else {
         lead.price == min(was.price, least)
@@ -123,23 +128,19 @@ spec fn Book.leads_on_linked_lot(self, paddle: Paddle, number: LotNumber) -> Boo
   }
 }
 
-spec fn would_beat(bid: Bid, leader: Offer?) -> Bool {
-  if leader is some(offer) {
-    bid.maximum > offer.maximum or (bid.maximum == offer.maximum and bid.order < offer.order)
-  }
+spec fn Book.outbid_maximum(self, paddle: Paddle, number: LotNumber) -> Amount? {
+  if @is_leader(paddle, number) { none } else { @entry_of(paddle, number)?.maximum }
 }
 
 // The bidder has the highest outbid maximum.
 spec fn Book.is_runner_up(self, paddle: Paddle, number: LotNumber) -> Bool {
-  @is_outbid(paddle, number) and @bids.row((paddle, number)) is some(own) and every rival: Paddle {
-    if @is_outbid(rival, number) and @bids.row((rival, number)) is some(bid) {
-      bid.maximum <= own.maximum
-    }
+  @outbid_maximum(paddle, number) is some(own) and every rival: Paddle {
+    if @outbid_maximum(rival, number) is some(maximum) { maximum <= own }
   }
 }
 
-// Of the paddles up to `last`, those whose bids beat the leader's now wait. Nothing else has
-// changed.
+// Of the paddles up to `last`, those whose entries beat the leader's now only wait. Nothing else
+// has changed.
 spec fn Book.has_sent_back(
   self,
   before: Book,
@@ -149,8 +150,11 @@ spec fn Book.has_sent_back(
 ) -> Bool {
   identical(self, Book { ..before, bids: @bids }) and every paddle: Paddle, other: LotNumber {
     @bids.row((paddle, other)) == match before.bids.row((paddle, other)) {
-      some(bid) if other == number and paddle <= last and would_beat(bid, leader) =>
-        some(Bid { ..bid, is_waiting: true })
+      some(bid)
+        if other == number
+          and paddle <= last
+          and before.entry_of(paddle, other) is some(entry)
+          and would_beat(entry, leader) => some(Bid { ..bid, is_waiting: true, outbid: none })
       unchanged => unchanged
     }
   }
@@ -169,6 +173,7 @@ proof fn taking_out_keeps_rules(before: Book, after: Book, paddle: Paddle, numbe
   prove after.bids_fit_their_lots()
   prove after.prices_are_within_maximums()
   prove after.best_bids_lead()
+  prove after.raises_were_outbid()
   prove after.prices_rest_on_rivals()
   prove after.nobody_leads_twice_in_a_group()
   prove every owner: Paddle, other: LotNumber {
