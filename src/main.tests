@@ -342,6 +342,13 @@ test "closing ends the bidding, and shows staff the leaders' maximums" {
   })
 }
 
+test "a CLOSE whose lot was left blank doesn't end the bidding" {
+  with_sale(() => {
+    expect exchange("desk", "{staff_token} staff 7 CLOSE ") == "staff 7 CLOSE\nbad\n"
+    expect bidder(ann, "1 BID 1 300").starts_with("ok last=1\n")
+  })
+}
+
 test "of equal maximums that come at once, each with a copy, one leads and is told so" {
   with_sale(() => {
     replies = simulate(only: [], () => tasks.map_index(4, i => {
