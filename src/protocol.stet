@@ -58,9 +58,10 @@ pub fn parse(line: Str) -> Request? {
       and lot == value_of_digits(written[3], 10)
   }
 
+  // **Only staff's `CLOSE ALL` closes the sale.**
   claim if result is some(request) and request.action is :command(:close) {
     written = line.word_list()
-    written.size == 3 and written[0] == "staff" and written[2] == "CLOSE"
+    written.size == 4 and written[0] == "staff" and written[2] == "CLOSE" and written[3] == "ALL"
   }
 
   // The whole line decides what counts as a copy, so one command never gets another's verdict.

@@ -46,6 +46,28 @@ test "a link keeps its order of choice, and is read only if it has two or more d
   }
 }
 
+// A longer LINK is left out, since without one of its lots it's a shorter link.
+test "a request with any of its fields left blank isn't read as another request" {
+  line = each(
+    "staff 1 LOT 2 300 400",
+    "staff 1 BIDDER 2 {"3".repeat(32)}",
+    "staff 1 WITHDRAW 2 3",
+    "staff 1 CLOSE 2",
+    "staff 1 SHEET 2",
+    "1 2 BID 3 400",
+    "1 2 LINK 3 4",
+    "1 2 WITHDRAW 3",
+    "1 2 ASK 3",
+  )
+  expect parse(line) is not none
+
+  fields = line.words().list()
+  for blanks in 1..1 << fields.size {
+    typed = List.filled_by(fields.size, i => if (blanks >> i) % 2 == 1 { "" } else { fields[i] })
+    expect parse(typed.join(" ")) is none
+  }
+}
+
 test "a token is 32 lower-case hex digits, and each of them counts" {
   token = "0123456789abcdef".repeat(2)
   hash = tokens.hash(token) else panic("it's a token")
