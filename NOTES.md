@@ -23,6 +23,7 @@ A bid that has been withdrawn no longer counts in any of these.
 15. Apart from a withdrawal, no price falls, no maximum is lowered and no lead is given up.
 16. Only staff can close a lot. Once that's confirmed, it stays closed, even if the power fails.
 17. While my raise waits, every leader and price is what it would be without it, even after a withdrawal. A raise that was already waiting in data from an older build may count for nothing, along with the maximum that it raised.
+18. Only staff's `CLOSE ALL` closes the sale.
 
 ## Other rules
 - Terminals number their commands without gaps. With gaps, a delayed packet from one terminal could outrank a later command from another.
@@ -55,4 +56,4 @@ A bid that has been withdrawn no longer counts in any of these.
 - Giving a paddle the token that it already holds is `ok`, unless it shares it.
 - Saved data in which two paddles share a token still opens, and both work until staff replace one. Until then, rule 5 doesn't hold between those two.
 - Closing a lot enters no waiting bid, there or anywhere else. Closing every lot in turn doesn't close the sale.
-- After a plain CLOSE, bidders can still ASK, and staff can still register bidders and replace tokens.
+- After `CLOSE ALL`, bidders can still ASK, and staff can still register bidders and replace tokens.

@@ -61,7 +61,7 @@ A request is one datagram of ASCII, of at most 512 bytes: `TOKEN WHO NUMBER ACTI
 | staff | `BIDDER paddle token` | Registers a bidder, or replaces their token |
 | staff | `WITHDRAW paddle lot` | Withdraws any bid. The reply has no line for the lot |
 | staff | `CLOSE lot` | Ends the bidding on that lot alone, for good. It's `ok` for any listed lot, even one that's closed already |
-| staff | `CLOSE` | Ends the bidding on every lot, for good |
+| staff | `CLOSE ALL` | Ends the bidding on every lot, for good. CLOSE with nothing after it is `bad` |
 | staff | `SHEET lot` | Once the lot has closed, shows its leader, price and leading maximum |
 
 A reply's first line repeats the request, without the caller's token. The second has a verdict, and `last`, the number of the caller's latest command, or 0. Then a bidder gets a line for the lot, and for each that's linked to it, even if they were refused:
@@ -113,7 +113,7 @@ A withdrawn bid goes altogether, whether it was leading, outbid or waiting, and 
 3. **Linked bids.** If the bid led, its owner's waiting bids are entered as if they'd been outbid. That can raise prices on any lot, this one included.
 
 ## Closing one lot
-Nothing changes a closed lot, so its sheet is final. BID, LOT and WITHDRAW get `closed` for it, and its line shows `next=none`. Until a plain CLOSE, staff can still list new lots, and SHEET gets `still_open` for any other lot, listed or not.
+Nothing changes a closed lot, so its sheet is final. BID, LOT and WITHDRAW get `closed` for it, and its line shows `next=none`. Until `CLOSE ALL`, staff can still list new lots, and SHEET gets `still_open` for any other lot, listed or not.
 
 LINK may still name a closed lot. For a bidder who has linked one:
 - **A lead there is still a lead,** even below the seller's minimum. So their bids on the linked lots wait for good.
@@ -149,7 +149,7 @@ Once a lot has been closed alone, a build from before `CLOSE lot` refuses the da
 - A bid is removed only by a confirmed WITHDRAW that names it. That needs the staff's token, or its owner's while the price doesn't meet the seller's minimum.
 - The server makes a bid or a withdrawal only for the paddle and lot that the request names, and a bid only for the maximum that it gives.
 - Only a bidder's own bid sets or raises their maximum, only LOT sets a lot's terms, and only BIDDER sets a token. A confirmed link is never undone.
-- A lot closes when staff's new CLOSE for it, or for the whole sale, is confirmed, and at no other time. That needs the staff's token, and changes no leader, price or maximum.
+- A lot closes when staff's new CLOSE for it, or their new `CLOSE ALL`, is confirmed, and at no other time. Only `CLOSE ALL` closes the sale. Either needs the staff's token, and changes no leader, price or maximum.
 - A leader's raise leaves the price alone, unless it's their first maximum to cover the seller's minimum.
 - The server works out the true `you`, `price`, `reserve` and `max` for a bidder's line.
 - Working out the leaders and prices after a bid or a withdrawal always ends, and never panics, in a sale of fewer than 2^63 - 1 bids.

@@ -103,9 +103,9 @@ test "a copy of a bid that was early doesn't raise its owner's price, even after
 
 test "a copy of a CLOSE that was early doesn't end the bidding" {
   with_sale(() => {
-    expect staff("8 CLOSE") == "early last=6"
+    expect staff("8 CLOSE ALL") == "early last=6"
     expect staff("7 LOT 4 100 100") == "ok last=7"
-    expect staff("8 CLOSE") == "early last=8"
+    expect staff("8 CLOSE ALL") == "early last=8"
     expect bidder(ann, "1 BID 4 100").starts_with("ok last=1")
   })
 }
@@ -150,9 +150,9 @@ test "whatever fails, a bid never runs once it or an overlapping copy has been a
 test "a command isn't answered early unless that can be saved" {
   with_sale(() => {
     set_disk_fault(:full)
-    expect staff("8 CLOSE") == "retry"
+    expect staff("8 CLOSE ALL") == "retry"
     set_disk_fault(:ok)
-    expect staff("8 CLOSE") == "early last=6"
+    expect staff("8 CLOSE ALL") == "early last=6"
   })
 }
 
@@ -263,7 +263,7 @@ test "a command with the highest number doesn't stop its bidder from bidding" {
 test "a command with the highest number doesn't stop staff from closing the sale" {
   with_sale(() => {
     _ = staff("{Int.max_value()} LOT 4 100 100")
-    expect staff("7 CLOSE") == "ok last=7"
+    expect staff("7 CLOSE ALL") == "ok last=7"
   })
 }
 
@@ -325,7 +325,7 @@ test "closing ends the bidding, and shows staff the leaders' maximums" {
     _ = bidder(ann, "1 BID 1 300")
     _ = bidder(ann, "2 BID 3 200")
     expect staff("7 SHEET 1") == "still_open last=6"
-    expect staff("7 CLOSE") == "ok last=7"
+    expect staff("7 CLOSE ALL") == "ok last=7"
 
     expect bidder(bob, "1 BID 1 900")
       == "closed last=1\nlot=1 you=no_bid price=100 next=none reserve=met max=none"
@@ -439,8 +439,10 @@ test "while a bid is on its way to the disk, neither a copy nor a question confi
 test "a bid that races with the close is on the sheet if it's confirmed, and the close lasts" {
   with_sale(() => {
     _ = bidder(ann, "1 BID 1 300")
-    (reply, closing) =
-      simulate(only: [], () => tasks.all(() => bidder(bob, "1 BID 1 400"), () => staff("7 CLOSE")))
+    (reply, closing) = simulate(
+      only: [],
+      () => tasks.all(() => bidder(bob, "1 BID 1 400"), () => staff("7 CLOSE ALL")),
+    )
     expect closing == "ok last=7"
     expect reply.starts_with("ok") or reply.starts_with("closed")
 
@@ -569,7 +571,7 @@ test "no reply to a rival, to staff or to a stranger depends on a maximum or a m
 
     expect staff("8 SHEET 1") == "still_open last=7"
     expect staff("8 LOT 2 100 400") == "has_bids last=8"
-    expect staff("9 CLOSE") == "ok last=9"
+    expect staff("9 CLOSE ALL") == "ok last=9"
     expect staff("10 SHEET 2") == "ok last=9\nlot=2 leader=none price=none reserve=unmet max=none"
     expect bidder(bob, "5 BID 2 345") == """
       closed last=5
@@ -866,9 +868,9 @@ fn use_a_skipped_number_for_another_bid() {
 }
 
 fn close_too_early() {
-  expect staff("6 CLOSE") == "early last=4"
+  expect staff("6 CLOSE ALL") == "early last=4"
   expect staff("5 LOT 3 100 100") == "ok last=5"
-  expect staff("6 CLOSE") == "early last=6"
+  expect staff("6 CLOSE ALL") == "early last=6"
   expect bidder(ann, "4 BID 3 100").starts_with("ok last=4\n")
 }
 
@@ -1037,7 +1039,7 @@ fn refuse_withdrawals() {
   expect bidder(bob, "8 WITHDRAW {ann} 7") == "bad"
   expect staff("25 WITHDRAW 7") == "bad"
 
-  expect staff("25 CLOSE") == "ok last=25"
+  expect staff("25 CLOSE ALL") == "ok last=25"
   expect bidder(bob, "8 WITHDRAW 2")
     == "closed last=8\nlot=2 you=leading price=100 next=none reserve=unmet max=200"
   expect staff("26 WITHDRAW {ann} 7") == "closed last=26"
@@ -1144,7 +1146,7 @@ fn close_an_empty_lot_and_list_another() {
 }
 
 fn close_the_rest() {
-  expect staff("21 CLOSE") == "ok last=21"
+  expect staff("21 CLOSE ALL") == "ok last=21"
   expect bidder(bob, "7 BID 7 200").starts_with("closed last=7\n")
   staff_close(22, 7)
   expect staff("23 CLOSE 9") == "no_lot last=23"

@@ -88,7 +88,7 @@ fn parse_staff_action(words: [Str]) -> Action? {
       :command(:register(try parse_paddle(paddle), try tokens.hash(token)))
     ["WITHDRAW", paddle, lot] =>
       :command(:staff_withdraw(try parse_paddle(paddle), try parse_lot(lot)))
-    ["CLOSE"] => :command(:close)
+    ["CLOSE", "ALL"] => :command(:close)
     ["CLOSE", lot] => :command(:close_lot(try parse_lot(lot)))
     ["SHEET", lot] => :query(:sheet(try parse_lot(lot)))
     else => none

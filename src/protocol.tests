@@ -22,7 +22,7 @@ test "a lot, a question and a close read back as they were written" (
 ) {
   expect parse("staff 1 LOT {lot} {opening} {reserve}")?.action
     == Action.command(:list_lot(lot, opening, reserve))
-  expect parse("staff 1 CLOSE")?.action == Action.command(:close)
+  expect parse("staff 1 CLOSE ALL")?.action == Action.command(:close)
   expect parse("staff 1 CLOSE {lot}")?.action == Action.command(:close_lot(lot))
   expect parse("staff 1 SHEET {lot}")?.action == Action.query(:sheet(lot))
   expect parse("{paddle} 1 ASK {lot}")?.action == Action.query(:ask(paddle, lot))
@@ -53,6 +53,7 @@ test "a request with any of its fields left blank isn't read as another request"
     "staff 1 BIDDER 2 {"3".repeat(32)}",
     "staff 1 WITHDRAW 2 3",
     "staff 1 CLOSE 2",
+    "staff 1 CLOSE ALL",
     "staff 1 SHEET 2",
     "1 2 BID 3 400",
     "1 2 LINK 3 4",
@@ -98,6 +99,9 @@ test "a line with a number that's out of range, or the wrong words, isn't a requ
     "1 1 BID 1 5 5",
     "1 1 CLOSE",
     "1 1 CLOSE 1",
+    "1 1 CLOSE ALL",
+    "staff 1 CLOSE all",
+    "staff 1 CLOSE ALL 1",
     "staff 1 CLOSE 0",
     "staff 1 CLOSE 10000",
     "staff 1 CLOSE one",

@@ -265,7 +265,7 @@ pub fn State.handle(
     every lot: LotNumber { @book.lead_of(lot) == (old @book).lead_of(lot) }
   }
 
-  // The sale closes when staff send a new plain CLOSE, and at no other time.
+  // The sale closes when staff send a new CLOSE ALL, and at no other time.
   claim @book.is_closed
     == (old @book.is_closed or (command is :close and result is not none and is_new))
 

@@ -182,7 +182,7 @@ try:
         expect(PADDLES, EARLY_BID, f"early last={2 + copy}")
     expect("staff", f"BIDDER 1 {token(PADDLES)}", "token_used")
     expect(BLOCKER, "ASK 1", "you=leading price=220")
-    expect("staff", "CLOSE", "ok")
+    expect("staff", "CLOSE ALL", "ok")
     expect("staff", f"SHEET {LOTS}", f"leader={1 + (CHAIN - 1) % BIDDERS} price=100 reserve=met max=5000")
 
     server.terminate()
