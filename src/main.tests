@@ -524,6 +524,16 @@ test "a token that staff paste twice doesn't let one bidder act as another" {
   })
 }
 
+test "a mistyped paddle doesn't give a bidder's account to a newcomer" {
+  with_sale(() => {
+    _ = bidder(ann, "1 BID 1 5000")
+    reply = staff("7 BIDDER {ann} {token_of(111)}")
+    expect send("newcomer", token_of(111), "{ann} 1 ASK 1") == "denied"
+    expect sees(ann, 1) == "you=leading price=100 next=5500 reserve=met max=5000"
+    expect reply == "paddle_used last=7"
+  })
+}
+
 test "a bidder can't be given the staff's token" {
   with_sale(() => {
     expect staff("7 BIDDER {bob} {staff_token}") == "token_used last=7"
