@@ -106,6 +106,29 @@ test "staff's commands run just when a plain model of the numbers says so" (seed
   }
 }
 
+type OneOfThree = Int where 1 <= it <= 3
+
+// Paddles 1 and 2 are registered from the start, and paddle 3 isn't.
+test "once a paddle is registered, only REPLACE for that paddle changes its token" (
+  steps: List<(Bool, OneOfThree, OneOfThree)>,
+) {
+  var state = small_sale()
+  for (replaces, named, digit) in steps {
+    verb = if replaces { "REPLACE" } else { "BIDDER" }
+    line = "staff {state.last_number(:staff) + 1} {verb} {named} {digit.hex(32)}"
+    if protocol.parse(line) is none { continue }
+
+    before = [1, 2, 3].map(paddle => (paddle, state.bidders.get(paddle)?.token))
+    reply = state.deliver(line)
+    for (paddle, token) in before {
+      if token is none { continue }
+      is_replaced = replaces and paddle == named and reply.starts_with("ok")
+      expected = if is_replaced { tokens.hash(digit.hex(32)) } else { token }
+      expect state.bidders.get(paddle)?.token == expected
+    }
+  }
+}
+
 test "two paddles that share a token in older data both work, until staff replace one" {
   var state = small_sale()
   text = "a".repeat(32)
