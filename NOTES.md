@@ -24,6 +24,7 @@ A bid that has been withdrawn no longer counts in any of these.
 16. Only staff can close a lot. Once that's confirmed, it stays closed, even if the power fails.
 17. While my raise waits, every leader and price is what it would be without it, even after a withdrawal. A raise that was already waiting in data from an older build may count for nothing, along with the maximum that it raised.
 18. Only staff's `CLOSE ALL` closes the sale.
+19. Once I'm registered, only staff's REPLACE for my paddle changes my token.
 
 ## Other rules
 - Terminals number their commands without gaps. With gaps, a delayed packet from one terminal could outrank a later command from another.
@@ -53,7 +54,7 @@ A bid that has been withdrawn no longer counts in any of these.
 - A bidder may send 100 requests at once, and 20 a second after that. Staff have no limit, and share one series of numbers.
 - A lot with no leader shows `reserve=unmet`, even if its minimum is no more than its opening bid.
 - While the disk is full, staff's commands get `retry` too, so neither a lot nor the sale can be closed until there's room.
-- Giving a paddle the token that it already holds is `ok`, unless it shares it.
+- Giving a paddle the token that it already holds, by BIDDER or REPLACE, is `ok`, unless it shares it.
 - Saved data in which two paddles share a token still opens, and both work until staff replace one. Until then, rule 5 doesn't hold between those two.
 - Closing a lot enters no waiting bid, there or anywhere else. Closing every lot in turn doesn't close the sale.
 - After `CLOSE ALL`, bidders can still ASK, and staff can still register bidders and replace tokens.

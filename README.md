@@ -46,6 +46,8 @@ The last reply is:
     ok last=6
     lot=1 leader=12 price=320 reserve=met max=400
 
+**Check the paddle before you send REPLACE.** A mistyped one can't be told from a meant one. It gets `ok`, locks that paddle's bidder out, and lets whoever has the new token read their maximums and bid as them.
+
 A data folder holds one sale. Make new tokens for each sale, the staff's too, or a packet from the last one could run in this one. If a paddle holds STAFF_TOKEN, the server won't start, and exits with status 2. SIGTERM stops the server.
 
 ## The protocol
@@ -58,7 +60,8 @@ A request is one datagram of ASCII, of at most 512 bytes: `TOKEN WHO NUMBER ACTI
 | bidder | `LINK lot lot …` | Links 2 to 10 lots, first choice first. Send it before bidding on them |
 | bidder | `ASK lot` | Only asks how things stand |
 | staff | `LOT lot opening minimum` | Lists a lot, or corrects one that nobody has ever bid on |
-| staff | `BIDDER paddle token` | Registers a bidder, or replaces their token |
+| staff | `BIDDER paddle token` | Registers a bidder. It never changes a token that the paddle already holds |
+| staff | `REPLACE paddle token` | Replaces a registered bidder's token |
 | staff | `WITHDRAW paddle lot` | Withdraws any bid. The reply has no line for the lot |
 | staff | `CLOSE lot` | Ends the bidding on that lot alone, for good. It's `ok` for any listed lot, even one that's closed already |
 | staff | `CLOSE ALL` | Ends the bidding on every lot, for good. CLOSE with nothing after it is `bad` |
@@ -77,7 +80,8 @@ A reply's first line repeats the request, without the caller's token. The second
 | `no_bid`, `binding` | That paddle has no bid there to withdraw, or the price meets the seller's minimum, so only staff can. WITHDRAW is checked for `closed` and `no_lot` first |
 | `leads_several`, `splits_group`, `too_many` | They already lead on two of the link's lots, it leaves out part of an earlier link, or too many lots are linked |
 | `has_bids`, `still_open` | It's too late for LOT, or too early for SHEET |
-| `token_used` | BIDDER's token is the staff's, or another paddle holds it now. One that has been replaced is free again |
+| `paddle_used`, `no_bidder` | BIDDER's paddle holds a different token, or REPLACE's isn't registered. Both come before `token_used` |
+| `token_used` | BIDDER's or REPLACE's token is the staff's, or another paddle holds it now. One that has been replaced is free again |
 | `stale` | That number has been used, so this datagram did nothing |
 | `early` | The command skipped a number, so it didn't run, and no copy of it ever will |
 | `retry` | The disk failed, the bidder is sending too fast, or the caller has too many early commands. Send the same datagram again |
@@ -144,11 +148,12 @@ Once a lot has been closed alone, a build from before `CLOSE lot` refuses the da
 - A command runs only if it has its caller's next number, so a packet changes nothing once another command has used that number. A copy of the latest one gets the same verdict.
 - A command that skips a number gets `early` and is remembered, unless 20 others are. Then it gets `retry`, and changes nothing.
 - A new bid is accepted exactly when it's at least `next`. That's the least amount that meets the opening bid and is a step above both the price and the bidder's own maximum, and once the lot has closed it's `none`.
-- A new LINK, WITHDRAW, LOT, BIDDER or CLOSE is refused only for the reasons that the protocol gives. No refused command changes a lot, a bid, a link or a token.
+- A new LINK, WITHDRAW, LOT, BIDDER, REPLACE or CLOSE is refused only for the reasons that the protocol gives. No refused command changes a lot, a bid, a link or a token.
 - No command gives a paddle the staff's token, and the server answers nothing if a paddle holds that token when it starts.
 - A bid is removed only by a confirmed WITHDRAW that names it. That needs the staff's token, or its owner's while the price doesn't meet the seller's minimum.
 - The server makes a bid or a withdrawal only for the paddle and lot that the request names, and a bid only for the maximum that it gives.
-- Only a bidder's own bid sets or raises their maximum, only LOT sets a lot's terms, and only BIDDER sets a token. A confirmed link is never undone.
+- Only a bidder's own bid sets or raises their maximum, only LOT sets a lot's terms, and only BIDDER or REPLACE sets a token. A confirmed link is never undone.
+- Once a bidder is registered, only staff's REPLACE for their paddle changes their token.
 - A lot closes when staff's new CLOSE for it, or their new `CLOSE ALL`, is confirmed, and at no other time. Only `CLOSE ALL` closes the sale. Either needs the staff's token, and changes no leader, price or maximum.
 - A leader's raise leaves the price alone, unless it's their first maximum to cover the seller's minimum.
 - The server works out the true `you`, `price`, `reserve` and `max` for a bidder's line.
@@ -157,11 +162,11 @@ Once a lot has been closed alone, a build from before `CLOSE lot` refuses the da
 
 **Of secrets,** in the whole text of a reply:
 - A bidder's reply depends on other maximums and on sellers' minimums only through the prices, whether they meet those minimums, and where that bidder leads or waits. A refusal gives away nothing that they couldn't already see about those.
-- A reply to staff depends on no maximum, price or leader of an open lot. LOT does show whether a lot has had bids, WITHDRAW whether that paddle had one there, and BIDDER whether a token is in use.
+- A reply to staff depends on no maximum, price or leader of an open lot. LOT does show whether a lot has had bids, WITHDRAW whether that paddle had one there, and BIDDER and REPLACE whether a paddle or a token is in use.
 - Staff may be shown a closed lot's leading bid, but its other maximums show only through the price.
 
 **Where the proofs stop**
-- They're about a request as the server has read it. What it reads as a BID, WITHDRAW or CLOSE is proved to be one, with that paddle, lot and maximum. Most other reading is only tested, and so is the wording of replies, apart from their secrecy.
+- They're about a request as the server has read it. What it reads as a BID, WITHDRAW or CLOSE is proved to be one, with that paddle, lot and maximum, and so is a REPLACE, with that paddle. Most other reading is only tested, and so is the wording of replies, apart from their secrecy.
 - They take the store's word for its tables and for what's on disk, and assume that nothing else has edited the data folder. If a data file is cut short after a crash, the server can start without confirmed bids, or with a closed lot open again.
 - A late packet still runs if it's new when it arrives, and can take its owner's price to the seller's minimum. That includes one that skipped a number, unless it was answered `early` by a build that remembers those.
 - Secrecy is about the words of a reply. It leaves out how long one takes, whether it's `retry`, the log, and anyone who can read the network or the data folder.
@@ -172,7 +177,7 @@ Once a lot has been closed alone, a build from before `CLOSE lot` refuses the da
 
 **Only tested**
 - Receiving a datagram, and reading its token and its NUMBER. Only a BID's NUMBER is proved to be read correctly.
-- That every well-formed request is read as the action that it names, and the reading of ASK, SHEET, LINK, LOT and BIDDER.
+- That every well-formed request is read as the action that it names, and the reading of ASK, SHEET, LINK, LOT, BIDDER and REPLACE's token.
 - That a reply lists the right lots, and has the right words and figures for its verdict, `last`, each lot's line and a sheet.
 - The ladder's figures, the limits and the rate limit.
 - That nothing else panics, and that a withdrawal takes less than a second.

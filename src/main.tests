@@ -160,7 +160,7 @@ test "a new token doesn't bring an early bid back, and a stranger can't block a 
   with_sale(() => {
     expect send("thief", token_of(bob), "{ann} 3 BID 1 300") == "denied"
     expect bidder(ann, "2 BID 1 900").starts_with("early last=0")
-    expect staff("7 BIDDER {ann} {token_of(99)}") == "ok last=7"
+    expect staff("7 REPLACE {ann} {token_of(99)}") == "ok last=7"
 
     expect send("ann", token_of(99), "{ann} 1 BID 1 200").starts_with("ok last=1")
     expect send("ann", token_of(99), "{ann} 2 BID 1 900").starts_with("early last=2")
@@ -505,7 +505,7 @@ test "a token works only for its owner, and only until staff replace it" {
     expect send("thief", token_of(ann), "staff 7 LOT 1 1 1") == "denied"
     expect bidder(99, "1 ASK 1") == "denied"
 
-    expect staff("7 BIDDER {ann} {token_of(99)}") == "ok last=7"
+    expect staff("7 REPLACE {ann} {token_of(99)}") == "ok last=7"
     expect staff("4 BIDDER {ann} {token_of(ann)}") == "stale last=7"
     expect bidder(ann, "1 ASK 1") == "denied"
     expect send("ann", token_of(99), "{ann} 1 ASK 1").starts_with("ok")
@@ -515,7 +515,7 @@ test "a token works only for its owner, and only until staff replace it" {
 test "a token that staff paste twice doesn't let one bidder act as another" {
   with_sale(() => {
     expect staff("7 BIDDER 14 {token_of(ann)}") == "token_used last=7"
-    expect staff("8 BIDDER {bob} {token_of(ann)}") == "token_used last=8"
+    expect staff("8 REPLACE {bob} {token_of(ann)}") == "token_used last=8"
     for paddle in [14, bob] {
       expect send("ann", token_of(ann), "{paddle} 1 ASK 1") == "denied"
     }
@@ -536,8 +536,12 @@ test "a mistyped paddle doesn't give a bidder's account to a newcomer" {
 
 test "a bidder can't be given the staff's token" {
   with_sale(() => {
-    expect staff("7 BIDDER {bob} {staff_token}") == "token_used last=7"
-    expect send("bob", staff_token, "{bob} 1 ASK 1") == "denied"
+    expect staff("7 REPLACE {bob} {staff_token}") == "token_used last=7"
+    expect staff("8 BIDDER {dee} {staff_token}") == "token_used last=8"
+    for paddle in [bob, dee] {
+      expect send("guest", staff_token, "{paddle} 1 ASK 1") == "denied"
+    }
+
     expect bidder(bob, "1 ASK 1").starts_with("ok")
   })
 }
@@ -551,6 +555,31 @@ test "of two desks that give out one token at once, only one does" {
     expect replies[0] == "ok last=7" and replies[1] is "token_used last=8" | "early last=6"
     expect send("guest", token_of(99), "7 1 ASK 1").starts_with("ok")
     expect send("guest", token_of(99), "8 1 ASK 1") == "denied"
+  })
+}
+
+test "of two desks that register one paddle at once, only one does" {
+  with_sale(() => {
+    replies = simulate(only: [], () => tasks.map([7, 8], number => {
+      send("desk-{number}", staff_token, "staff {number} BIDDER {dee} {token_of(number)}")
+    }))
+
+    expect replies[0] == "ok last=7" and replies[1] is "paddle_used last=8" | "early last=6"
+    expect send("guest", token_of(7), "{dee} 1 ASK 1").starts_with("ok")
+    expect send("guest", token_of(8), "{dee} 1 ASK 1") == "denied"
+  })
+}
+
+test "a token isn't replaced by a thief, or by a copy of a refused REPLACE after a power failure" {
+  with_sale(() => {
+    expect send("thief", token_of(bob), "staff 7 REPLACE {ann} {token_of(99)}") == "denied"
+    expect staff("7 REPLACE {dee} {token_of(99)}") == "no_bidder last=7"
+    power_loss()
+    start([])
+    expect staff("7 REPLACE {dee} {token_of(99)}") == "no_bidder last=7"
+    expect staff("8 BIDDER {dee} {token_of(dee)}") == "ok last=8"
+    expect staff("7 REPLACE {dee} {token_of(99)}") == "stale last=8"
+    for paddle in [ann, dee] { expect bidder(paddle, "1 ASK 1").starts_with("ok") }
   })
 }
 
@@ -903,13 +932,13 @@ fn paste_tokens_twice() {
   }
 
   expect send("cy", token_of(ann), "{cy} 1 ASK 1") == "denied"
-  expect staff("8 BIDDER {bob} {staff_token}") == "token_used last=8"
+  expect staff("8 REPLACE {bob} {staff_token}") == "token_used last=8"
   expect bidder(bob, "5 ASK 2").starts_with("ok last=4\n")
 }
 
 fn pass_on_a_replaced_token() {
   expect staff("9 BIDDER {ann} {token_of(ann)}") == "ok last=9"
-  expect staff("10 BIDDER {ann} {token_of(99)}") == "ok last=10"
+  expect staff("10 REPLACE {ann} {token_of(99)}") == "ok last=10"
   expect staff("11 BIDDER {cy} {token_of(ann)}") == "ok last=11"
   expect send("cy", token_of(ann), "{cy} 1 ASK 1").starts_with("ok last=0\n")
   expect bidder(ann, "5 ASK 1") == "denied"

@@ -49,6 +49,15 @@ pub fn parse(line: Str) -> Request? {
       and lot == value_of_digits(written[4], 10)
   }
 
+  // **Only REPLACE replaces a token,** and only for the paddle that was written.
+  claim if result is some(request) and request.action is :command(:replace_token(paddle, _)) {
+    written = line.word_list()
+    written.size == 5
+      and written[0] == "staff"
+      and written[2] == "REPLACE"
+      and paddle == value_of_digits(written[3], 10)
+  }
+
   // **A CLOSE that names a lot is for that lot,** and never for the whole sale.
   claim if result is some(request) and request.action is :command(:close_lot(lot)) {
     written = line.word_list()
@@ -86,6 +95,8 @@ fn parse_staff_action(words: [Str]) -> Action? {
     }
     ["BIDDER", paddle, token] =>
       :command(:register(try parse_paddle(paddle), try tokens.hash(token)))
+    ["REPLACE", paddle, token] =>
+      :command(:replace_token(try parse_paddle(paddle), try tokens.hash(token)))
     ["WITHDRAW", paddle, lot] =>
       :command(:staff_withdraw(try parse_paddle(paddle), try parse_lot(lot)))
     ["CLOSE", "ALL"] => :command(:close)

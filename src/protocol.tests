@@ -51,6 +51,7 @@ test "a request with any of its fields left blank isn't read as another request"
   line = each(
     "staff 1 LOT 2 300 400",
     "staff 1 BIDDER 2 {"3".repeat(32)}",
+    "staff 1 REPLACE 2 {"3".repeat(32)}",
     "staff 1 WITHDRAW 2 3",
     "staff 1 CLOSE 2",
     "staff 1 CLOSE ALL",
@@ -109,6 +110,9 @@ test "a line with a number that's out of range, or the wrong words, isn't a requ
     "1 1 LOT 1 1 1",
     "staff 1 BID 1 100",
     "staff 1 BIDDER 1 short",
+    "staff 1 REPLACE 1 short",
+    "staff 1 REPLACE 10000 {"3".repeat(32)}",
+    "1 1 REPLACE 1 {"3".repeat(32)}",
     "1 1 WITHDRAW",
     "1 1 WITHDRAW 0",
     "1 1 WITHDRAW 1 1",

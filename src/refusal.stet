@@ -11,3 +11,5 @@ pub type Refusal =
   | token_used     // The token is the staff's, or another paddle holds it.
   | no_bid         // That paddle has no bid on the lot.
   | binding        // The price meets the seller's minimum, so only staff can withdraw a bid.
+  | paddle_used    // That paddle is registered, and holds a different token.
+  | no_bidder      // That paddle isn't registered.

@@ -8,8 +8,12 @@ import ./state { State }
 pub fn to_command(state: State, command: Command, verdict: Verdict) -> Text {
   if verdict is :retry { return "retry" }  // Nothing follows it.
   match command {
-    :list_lot(_, _, _) | :register(_, _) | :close | :close_lot(_) | :staff_withdraw(_, _) =>
-      verdict_line(state, :staff, verdict)
+    :list_lot(_, _, _)
+      | :register(_, _)
+      | :replace_token(_, _)
+      | :close
+      | :close_lot(_)
+      | :staff_withdraw(_, _) => verdict_line(state, :staff, verdict)
     :bid(paddle, lot, _) | :withdraw(paddle, lot) =>
       to_bidder(state, paddle, verdict, state.book.group(paddle, lot))
     :link(paddle, group) => to_bidder(state, paddle, verdict, group)

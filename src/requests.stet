@@ -22,6 +22,7 @@ pub type RequestNumber = Int where 1 <= it
 pub type Command =
   | list_lot(lot: LotNumber, opening: Amount, reserve: Amount)
   | register(paddle: Paddle, token: TokenHash)
+  | replace_token(paddle: Paddle, token: TokenHash)
   | close
   | close_lot(lot: LotNumber)
   | bid(paddle: Paddle, lot: LotNumber, maximum: Amount)
@@ -36,7 +37,12 @@ pub type Action = command(Command) | query(Query)
 // Whose token has to come with the command.
 pub fn Command.caller(self) -> Caller {
   match self {
-    :list_lot(_, _, _) | :register(_, _) | :close | :close_lot(_) | :staff_withdraw(_, _) => :staff
+    :list_lot(_, _, _)
+      | :register(_, _)
+      | :replace_token(_, _)
+      | :close
+      | :close_lot(_)
+      | :staff_withdraw(_, _) => :staff
     :bid(paddle, _, _) | :link(paddle, _) | :withdraw(paddle, _) => :bidder(paddle)
   }
 }

@@ -36,7 +36,7 @@ spec fn look_alike_to_staff(a: Book, b: Book) -> Bool {
   }
 }
 
-// Staff hand out the tokens, and BIDDER tells them if one is in use.
+// Staff hand out the tokens, and BIDDER and REPLACE tell them if a token or a paddle is in use.
 spec fn have_same_tokens(a: State, b: State) -> Bool {
   every paddle: Paddle { a.token_of(paddle) == b.token_of(paddle) }
 }

@@ -231,11 +231,21 @@ pub fn State.handle(
     }
   }
 
-  // Only a new BIDDER that's confirmed sets or replaces a token.
+  // Only a new BIDDER or REPLACE that's confirmed sets a token.
   claim every paddle: Paddle {
     @bidders.row(paddle)?.token == match command {
-      :register(owner, token) if result == Verdict.ok and is_new and owner == paddle => some(token)
+      :register(owner, token) | :replace_token(owner, token)
+        if result == Verdict.ok and is_new and owner == paddle => some(token)
       else => (old @bidders).row(paddle)?.token
+    }
+  }
+
+  // **Once a bidder is registered, only staff's REPLACE for their paddle changes their token.**
+  claim every paddle: Paddle {
+    if (old self).token_of(paddle) is some(token) and @token_of(paddle) != token {
+      command is :replace_token(named, _)
+        and named == paddle
+        and credentials.given == credentials.staff
     }
   }
 
@@ -375,7 +385,9 @@ pub spec fn State.verdict_on(
 pub spec fn State.refusal(self, command: Command, staff_token: TokenHash) -> Refusal? {
   match command {
     :list_lot(number, _, _) => @book.listing_refusal(number)
-    :register(paddle, token) => {
+    :register(paddle, token) if @token_of(paddle) is some(held) and held != token => :paddle_used
+    :replace_token(paddle, _) if @token_of(paddle) is none => :no_bidder
+    :register(paddle, token) | :replace_token(paddle, token) => {
       is_held = any other: Paddle { other != paddle and @token_of(other) == token }
       if is_held or token == staff_token { :token_used } else { none }
     }
@@ -392,6 +404,7 @@ fn State.run(edit self, command: Command, staff_token: TokenHash) {
   match command {
     :list_lot(number, opening, reserve) => @book.list_lot(number, opening, reserve)
     :register(paddle, token) => @register(paddle, token, staff_token)
+    :replace_token(paddle, token) => @replace_token(paddle, token, staff_token)
     :close => @book.close()
     :close_lot(number) => @book.close_lot(number)
     :bid(paddle, number, maximum) => @book.bid(paddle, number, maximum)
@@ -402,6 +415,19 @@ fn State.run(edit self, command: Command, staff_token: TokenHash) {
 }
 
 fn State.register(edit self, paddle: Paddle, token: TokenHash, staff_token: TokenHash) {
+  if @bidders.get(paddle) is some(bidder) and not tokens.matches(token, bidder.token) {
+    fail Refusal.paddle_used
+  }
+
+  @give_token(paddle, token, staff_token)
+}
+
+fn State.replace_token(edit self, paddle: Paddle, token: TokenHash, staff_token: TokenHash) {
+  if not @bidders.has(paddle) { fail Refusal.no_bidder }
+  @give_token(paddle, token, staff_token)
+}
+
+fn State.give_token(edit self, paddle: Paddle, token: TokenHash, staff_token: TokenHash) {
   if tokens.matches(token, staff_token) or @holders_of(token).any(holder => holder != paddle) {
     fail Refusal.token_used
   }

@@ -116,8 +116,6 @@ test "once a paddle is registered, only REPLACE for that paddle changes its toke
   for (replaces, named, digit) in steps {
     verb = if replaces { "REPLACE" } else { "BIDDER" }
     line = "staff {state.last_number(:staff) + 1} {verb} {named} {digit.hex(32)}"
-    if protocol.parse(line) is none { continue }
-
     before = [1, 2, 3].map(paddle => (paddle, state.bidders.get(paddle)?.token))
     reply = state.deliver(line)
     for (paddle, token) in before {
@@ -141,14 +139,14 @@ test "two paddles that share a token in older data both work, until staff replac
   expect state.deliver("staff 4 BIDDER 3 {text}") == "token_used last=4"
   for paddle in 1..=2 { expect state.recognizes(:bidder(paddle), credentials) }
 
-  expect state.deliver("staff 5 BIDDER 2 {"b".repeat(32)}") == "ok last=5"
+  expect state.deliver("staff 5 REPLACE 2 {"b".repeat(32)}") == "ok last=5"
   expect state.deliver("staff 6 BIDDER 1 {text}") == "ok last=6"
   expect state.recognizes(:bidder(1), credentials) and not state.recognizes(:bidder(2), credentials)
 }
 
 test "a command whose token was replaced while it waited changes nothing" {
   var state = small_sale()
-  _ = state.deliver("staff 3 BIDDER 1 {"a".repeat(32)}")
+  _ = state.deliver("staff 3 REPLACE 1 {"a".repeat(32)}")
   credentials = Credentials { given: token_of(:bidder(1)), staff: staff_token }
   expect state.handle(credentials, Stamp { number: 1, fingerprint: [0; 32] }, :bid(1, 1, 300))
     is none

@@ -180,7 +180,8 @@ try:
     expect(PADDLES, "BID 1 1", "too_low last=1")
     for copy in range(MAX_EARLY):
         expect(PADDLES, EARLY_BID, f"early last={2 + copy}")
-    expect("staff", f"BIDDER 1 {token(PADDLES)}", "token_used")
+    expect("staff", f"BIDDER 1 {token(PADDLES)}", "paddle_used")
+    expect("staff", f"REPLACE 1 {token(PADDLES)}", "token_used")
     expect(BLOCKER, "ASK 1", "you=leading price=220")
     expect("staff", "CLOSE ALL", "ok")
     expect("staff", f"SHEET {LOTS}", f"leader={1 + (CHAIN - 1) % BIDDERS} price=100 reserve=met max=5000")
