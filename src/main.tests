@@ -303,6 +303,18 @@ test "a reply about a linked lot covers its whole group" {
   })
 }
 
+test "a refused link shows the linked lot that it left out" {
+  with_sale(() => {
+    bidder_sends(ann, 1, ["LINK 1 2", "BID 2 200"])
+    expect bidder(ann, "3 LINK 1 3") == """
+      splits_group last=3
+      lot=1 you=no_bid price=none next=100 reserve=unmet max=none
+      lot=3 you=no_bid price=none next=100 reserve=unmet max=none
+      lot=2 you=leading price=100 next=220 reserve=met max=200
+      """
+  })
+}
+
 test "a link names from two to ten different lots" {
   with_sale(() => {
     for lots in ["1", "1 1", "1 x", "1 2 3 4 5 6 7 8 9 10 11"] {
