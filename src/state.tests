@@ -106,6 +106,46 @@ test "staff's commands run just when a plain model of the numbers says so" (seed
   }
 }
 
+fn lots_in(reply: Str) -> List<Int> {
+  reply.lines().filter_map(line => (try line.strip_prefix("lot=")).cut(' ').0.to_int())
+}
+
+// Lots 1 to 16 are listed, and 17 and 18 aren't. Some commands are stale or early, and the last few
+// come after the close.
+test "whatever its verdict, a reply has the lots that were named and those linked to them" (
+  seed: u64,
+) {
+  var rng = random.new(seed), state = small_sale(), links = List<List<Int>>()
+  for lot in 3..=16 { _ = state.deliver("staff {lot} LOT {lot} 100 100") }
+
+  for turn in 0..40 {
+    if turn == 35 { _ = state.deliver("staff 17 CLOSE ALL") }
+    var lots = List.filled_by(18, i => i + 1)
+    rng.shuffle(edit lots)
+    lots.truncate(2 + rng.below(if turn < 10 { 3 } else { 9 }))
+
+    number = state.last_number(:bidder(1)) + [1, 1, 1, 1, 2][rng.below(5)]
+    is_stale = number > 2 and rng.below(6) == 0
+    sender = "1 {if is_stale { 1 } else { number }}"
+    if rng.below(3) == 0 {
+      command = if rng.below(3) == 0 { "WITHDRAW {lots[0]}" } else { "BID {lots[0]} 200" }
+      group = links.last_where(link => link.has(lots[0])) else [lots[0]]
+      expect lots_in(state.deliver("{sender} {command}")) == group.filter(lot => lot <= 16)
+      continue
+    }
+
+    reply = state.deliver("{sender} LINK {lots.map(lot => "{lot}").join(" ")}")
+    if reply.starts_with("ok") { links.push(lots) }
+    var expected = lots.filter(lot => lot <= 16)
+    for other in 1..=16 {
+      is_linked = links.any(link => link.has(other) and link.any(lot => lots.has(lot)))
+      if is_linked and expected.size < 10 { expected.push_unique(other) }
+    }
+
+    expect lots_in(reply) == expected
+  }
+}
+
 type OneOfThree = Int where 1 <= it <= 3
 
 // Paddles 1 and 2 are registered from the start, and paddle 3 isn't.
