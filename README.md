@@ -67,7 +67,7 @@ A request is one datagram of ASCII, of at most 512 bytes: `TOKEN WHO NUMBER ACTI
 | staff | `CLOSE ALL` | Ends the bidding on every lot, for good. CLOSE with nothing after it is `bad` |
 | staff | `SHEET lot` | Once the lot has closed, shows its leader, price and leading maximum |
 
-A reply's first line repeats the request, without the caller's token. The second has a verdict, and `last`, the number of the caller's latest command, or 0. Then a bidder gets a line for the lot, and for each that's linked to it, even if they were refused:
+A reply's first line repeats the request, without the caller's token. The second has a verdict, and `last`, the number of the caller's latest command, or 0. Then a bidder gets a line for the lot, and for each that's linked to it, even if they were refused. For LINK, those are the listed lots that it names, in its order, and then any others that the bidder has linked to them, lowest number first. A reply stops at ten lots, to stay in one small datagram, but ASK always shows a lot's whole group. In a line:
 
 - `you` is `leading`, `outbid`, `waiting` (they lead on a linked lot, or did when this one closed) or `no_bid`.
 - `price` is the visible price, and `reserve` says whether it has `met` the seller's minimum.

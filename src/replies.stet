@@ -5,6 +5,9 @@ import ./lot { Lot, LotNumber, Paddle }
 import ./requests { Caller, Command, Query, Verdict }
 import ./state { State }
 
+// This keeps a reply in one small datagram. It leaves room for every lot that a link can name.
+const max_lot_lines = 10
+
 pub fn to_command(state: State, command: Command, verdict: Verdict) -> Text {
   if verdict is :retry { return "retry" }  // Nothing follows it.
   match command {
@@ -16,8 +19,19 @@ pub fn to_command(state: State, command: Command, verdict: Verdict) -> Text {
       | :staff_withdraw(_, _) => verdict_line(state, :staff, verdict)
     :bid(paddle, lot, _) | :withdraw(paddle, lot) =>
       to_bidder(state, paddle, verdict, state.book.group(paddle, lot))
-    :link(paddle, group) => to_bidder(state, paddle, verdict, group)
+    :link(paddle, group) => {
+      listed = group.filter(lot => state.book.lots.has(lot))
+      linked = group.flat_map(lot => state.book.group(paddle, lot))
+      to_bidder(state, paddle, verdict, lots_to_show(listed, linked))
+    }
   }
+}
+
+// The lots that a link names, and then any others that are linked to them, lowest number first.
+fn lots_to_show(named: [LotNumber], linked: [LotNumber]) -> List<LotNumber> {
+  var others = linked.filter(lot => not named.has(lot)).sorted()
+  others.dedup()
+  copy (named + others).first_items(max_lot_lines)
 }
 
 pub fn to_query(state: State, query: Query) -> Text {

@@ -139,4 +139,11 @@ proof fn wording_keeps_secrets(a: State, b: State, command: Command, verdict: Ve
 
   claim replies.to_command(a, command, verdict) == replies.to_command(b, command, verdict)
     or (command.caller() is :bidder(paddle) and not bidding_looks_alike(a.book, b.book, paddle))
+
+  if command is :link(paddle, group) {
+    prove group.filter(lot => a.book.lots.has(lot)) == group.filter(lot => b.book.lots.has(lot))
+    prove every lot in group { a.book.group(paddle, lot) == b.book.group(paddle, lot) }
+    prove group.flat_map(lot => a.book.group(paddle, lot))
+      == group.flat_map(lot => b.book.group(paddle, lot))
+  }
 }
