@@ -176,6 +176,14 @@ test "a bidder can ask about a lot" {
   })
 }
 
+test "a new terminal that counts from 0 can learn its last number" {
+  with_sale(() => {
+    _ = bidder(ann, "1 BID 1 300")
+    expect bidder(ann, "0 ASK 1").starts_with("ok last=1")
+    expect staff("0 SHEET 1") == "still_open last=6"
+  })
+}
+
 test "each reply says who leads, the price and the next acceptable bid" {
   with_sale(() => {
     expect bidder(ann, "1 BID 3 99")
