@@ -184,6 +184,22 @@ test "a new terminal that counts from 0 can learn its last number" {
   })
 }
 
+test "ASK and SHEET answer as they do for 1, with any run of digits that fits in the datagram" {
+  (token, who, query) = each((token_of(ann), "{ann}", "ASK 1"), (staff_token, "staff", "SHEET 1"))
+  pattern = each("0", "9", "1234567890", "0070")
+  with_sale(() => {
+    _ = bidder(ann, "1 BID 1 300")
+    staff_close(7, 1)
+    usual = send("terminal", token, "{who} 1 {query}")
+    expect usual.starts_with("ok")
+
+    digits = pattern.repeat(512).first_bytes(512 - "{token} {who}  {query}".size)
+    for size in List.filled_by(24, i => i + 1) + [digits.size] {
+      expect send("terminal", token, "{who} {digits[..size]} {query}") == usual
+    }
+  })
+}
+
 test "each reply says who leads, the price and the next acceptable bid" {
   with_sale(() => {
     expect bidder(ann, "1 BID 3 99")
