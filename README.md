@@ -51,7 +51,7 @@ The last reply is:
 A data folder holds one sale. Make new tokens for each sale, the staff's too, or a packet from the last one could run in this one. If a paddle holds STAFF_TOKEN, the server won't start, and exits with status 2. SIGTERM stops the server.
 
 ## The protocol
-A request is one datagram of ASCII, of at most 512 bytes: `TOKEN WHO NUMBER ACTION`. A token is 32 random lower-case hex digits. WHO is a paddle or `staff`. Paddles and lots go from 1 to 9,999, and amounts are whole numbers from 1 to 10^12.
+A request is one datagram of ASCII, of at most 512 bytes: `TOKEN WHO NUMBER ACTION`. A token is 32 random lower-case hex digits. WHO is a paddle or `staff`. Paddles and lots go from 1 to 9,999, and amounts are whole numbers from 1 to 10^12. A command's NUMBER goes from 1 to 2^63 - 1.
 
 | Who | Action | What it does |
 |-|-|-|
@@ -94,7 +94,7 @@ The server remembers up to 20 commands that it has answered `early` for each cal
 **A command that skips a number and has never been answered `early` can't be told from a new one.** If it's held up on the way, or only gets `retry`, it runs if it arrives in its turn.
 
 **What a terminal has to do**
-1. Give each command the NUMBER `last` + 1, and **never a higher one.** Then whichever terminal the caller uses next, their next command makes a delayed one `stale`. ASK and SHEET tell a terminal what `last` is. They may have any NUMBER, and don't use it up, but give each a new one, so that a late reply can be told apart.
+1. Give each command the NUMBER `last` + 1, and **never a higher one.** Then whichever terminal the caller uses next, their next command makes a delayed one `stale`. ASK and SHEET tell a terminal what `last` is. Their NUMBER may be any run of digits that fits in the datagram, even 0. They don't use it up, but give each a new one, so that a late reply can be told apart.
 2. Send the same datagram until it's answered, and only then send the caller's next command. A copy gets the first verdict again, with how things stand now.
 3. Ignore a reply that doesn't repeat the request that it's waiting for.
 

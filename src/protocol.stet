@@ -3,7 +3,7 @@ import sha256
 import ./book { Group }
 import ./ladder { Amount }
 import ./lot { LotNumber, Paddle }
-import ./requests { Action, Request, RequestNumber, Stamp }
+import ./requests { Command, Query, Request, RequestNumber, Stamp }
 import ./tokens { TokenHash }
 
 pub const max_datagram_size = 512
@@ -21,18 +21,18 @@ pub fn open_envelope(datagram: [u8]) -> Envelope? {
 
 pub fn parse(line: Str) -> Request? {
   // **A bid is for the paddle, the lot and the maximum that were written,** under the number given.
-  claim if result is some(request) and request.action is :command(:bid(paddle, lot, maximum)) {
+  claim if result is some(:command(stamp, :bid(paddle, lot, maximum))) {
     written = line.word_list()
     written.size == 5
       and written[2] == "BID"
       and paddle == value_of_digits(written[0], 10)
-      and request.stamp.number == value_of_digits(written[1], 10)
+      and stamp.number == value_of_digits(written[1], 10)
       and lot == value_of_digits(written[3], 10)
       and maximum == value_of_digits(written[4], 10)
   }
 
   // **A withdrawal is of the bid that was written,** and a bidder's can't name another paddle.
-  claim if result is some(request) and request.action is :command(:withdraw(paddle, lot)) {
+  claim if result is some(:command(_, :withdraw(paddle, lot))) {
     written = line.word_list()
     written.size == 4
       and written[2] == "WITHDRAW"
@@ -40,7 +40,7 @@ pub fn parse(line: Str) -> Request? {
       and lot == value_of_digits(written[3], 10)
   }
 
-  claim if result is some(request) and request.action is :command(:staff_withdraw(paddle, lot)) {
+  claim if result is some(:command(_, :staff_withdraw(paddle, lot))) {
     written = line.word_list()
     written.size == 5
       and written[0] == "staff"
@@ -50,7 +50,7 @@ pub fn parse(line: Str) -> Request? {
   }
 
   // **Only REPLACE replaces a token,** and only for the paddle that was written.
-  claim if result is some(request) and request.action is :command(:replace_token(paddle, _)) {
+  claim if result is some(:command(_, :replace_token(paddle, _))) {
     written = line.word_list()
     written.size == 5
       and written[0] == "staff"
@@ -59,7 +59,7 @@ pub fn parse(line: Str) -> Request? {
   }
 
   // **A CLOSE that names a lot is for that lot,** and never for the whole sale.
-  claim if result is some(request) and request.action is :command(:close_lot(lot)) {
+  claim if result is some(:command(_, :close_lot(lot))) {
     written = line.word_list()
     written.size == 4
       and written[0] == "staff"
@@ -68,25 +68,32 @@ pub fn parse(line: Str) -> Request? {
   }
 
   // **Only staff's `CLOSE ALL` closes the sale.**
-  claim if result is some(request) and request.action is :command(:close) {
+  claim if result is some(:command(_, :close)) {
     written = line.word_list()
     written.size == 4 and written[0] == "staff" and written[2] == "CLOSE" and written[3] == "ALL"
   }
 
   // The whole line decides what counts as a copy, so one command never gets another's verdict.
-  claim if result is some(request) { request.stamp.fingerprint == sha256.sha256(line) }
+  claim if result is some(:command(stamp, _)) { stamp.fingerprint == sha256.sha256(line) }
 
   words = line.words().list()
   [sender, digits, ..] = words[..] else return none
-  number = try RequestNumber.of(try digits.parse_digits(10))
   action = if sender == "staff" {
     try parse_staff_action(words[2..])
   } else {
     try parse_bidder_action(try parse_paddle(sender), words[2..])
   }
 
-  Request { stamp: Stamp { number, fingerprint: sha256.sha256(line) }, action }
+  match action {
+    :query(query) => if digits.bytes.all(c => c.is_digit()) { :query(query) } else { none }
+    :command(command) => {
+      number = try RequestNumber.of(try digits.parse_digits(10))
+      :command(Stamp { number, fingerprint: sha256.sha256(line) }, command)
+    }
+  }
 }
+
+type Action = command(Command) | query(Query)
 
 fn parse_staff_action(words: [Str]) -> Action? {
   match words {

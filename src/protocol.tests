@@ -3,15 +3,19 @@ test "any datagram can be read without a panic" (datagram: List<u8>, line: Text)
   _ = parse(line)
 }
 
+fn command_in(line: Str) -> Command? {
+  if parse(line) is some(:command(_, command)) { command } else { none }
+}
+
 test "a bid reads back as it was written" (
   paddle: Paddle,
   number: RequestNumber,
   lot: LotNumber,
   maximum: Amount,
 ) {
-  request = parse("{paddle} {number} BID {lot} {maximum}")
-  expect request?.stamp.number == number
-  expect request?.action == Action.command(:bid(paddle, lot, maximum))
+  line = "{paddle} {number} BID {lot} {maximum}"
+  expect parse(line) is some(:command(stamp, _)) and stamp.number == number
+  expect command_in(line) == Command.bid(paddle, lot, maximum)
 }
 
 test "a lot, a question and a close read back as they were written" (
@@ -20,29 +24,28 @@ test "a lot, a question and a close read back as they were written" (
   opening: Amount,
   reserve: Amount,
 ) {
-  expect parse("staff 1 LOT {lot} {opening} {reserve}")?.action
-    == Action.command(:list_lot(lot, opening, reserve))
-  expect parse("staff 1 CLOSE ALL")?.action == Action.command(:close)
-  expect parse("staff 1 CLOSE {lot}")?.action == Action.command(:close_lot(lot))
-  expect parse("staff 1 SHEET {lot}")?.action == Action.query(:sheet(lot))
-  expect parse("{paddle} 1 ASK {lot}")?.action == Action.query(:ask(paddle, lot))
+  expect command_in("staff 1 LOT {lot} {opening} {reserve}")
+    == Command.list_lot(lot, opening, reserve)
+  expect command_in("staff 1 CLOSE ALL") == Command.close
+  expect command_in("staff 1 CLOSE {lot}") == Command.close_lot(lot)
+  expect parse("staff 1 SHEET {lot}") == Request.query(:sheet(lot))
+  expect parse("{paddle} 1 ASK {lot}") == Request.query(:ask(paddle, lot))
 }
 
 test "both kinds of withdrawal read back as they were written" (paddle: Paddle, lot: LotNumber) {
-  expect parse("{paddle} 1 WITHDRAW {lot}")?.action == Action.command(:withdraw(paddle, lot))
-  expect parse("staff 1 WITHDRAW {paddle} {lot}")?.action
-    == Action.command(:staff_withdraw(paddle, lot))
+  expect command_in("{paddle} 1 WITHDRAW {lot}") == Command.withdraw(paddle, lot)
+  expect command_in("staff 1 WITHDRAW {paddle} {lot}") == Command.staff_withdraw(paddle, lot)
 }
 
 test "a link keeps its order of choice, and is read only if it has two or more different lots" (
   paddle: Paddle,
   group: Group,
 ) {
-  request = parse("{paddle} 1 LINK {group.map(lot => "{lot}").join(" ")}")
+  line = "{paddle} 1 LINK {group.map(lot => "{lot}").join(" ")}"
   if group.size >= 2 and Set.of(group).size == group.size {
-    expect request?.action == Action.command(:link(paddle, group))
+    expect command_in(line) == Command.link(paddle, group)
   } else {
-    expect request is none
+    expect parse(line) is none
   }
 }
 
@@ -90,8 +93,13 @@ test "a line with a number that's out of range, or the wrong words, isn't a requ
     "1 1",
     "0 1 ASK 1",
     "10000 1 ASK 1",
-    "1 0 ASK 1",
-    "1 9223372036854775808 ASK 1",
+    "1 0 BID 1 100",
+    "1 9223372036854775808 BID 1 100",
+    "staff 0 CLOSE ALL",
+    "1 -1 ASK 1",
+    "1 +1 ASK 1",
+    "1 1.5 ASK 1",
+    "staff 99999999999999999999x SHEET 1",
     "1 1 ASK 10000",
     "1 1 BID 1",
     "1 1 BID 1 0",

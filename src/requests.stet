@@ -32,8 +32,6 @@ pub type Command =
 
 pub type Query = ask(paddle: Paddle, lot: LotNumber) | sheet(lot: LotNumber)
 
-pub type Action = command(Command) | query(Query)
-
 // Whose token has to come with the command.
 pub fn Command.caller(self) -> Caller {
   match self {
@@ -51,18 +49,19 @@ pub spec fn Command.bid_to_withdraw(self) -> (Paddle, LotNumber)? {
   if self is :withdraw(paddle, lot) | :staff_withdraw(paddle, lot) { (paddle, lot) } else { none }
 }
 
-pub fn Action.caller(self) -> Caller {
+// The fingerprint tells a copy of a command from a different one with the same number.
+pub data Stamp { number: RequestNumber, fingerprint: [u8; 32] }
+
+// A query has no stamp. Its NUMBER is only repeated in the reply, so it can be any run of digits.
+pub type Request = command(stamp: Stamp, command: Command) | query(Query)
+
+pub fn Request.caller(self) -> Caller {
   match self {
-    :command(command) => command.caller()
+    :command(_, command) => command.caller()
     :query(:ask(paddle, _)) => :bidder(paddle)
     :query(:sheet(_)) => :staff
   }
 }
-
-// The fingerprint tells a copy of a request from a different one with the same number.
-pub data Stamp { number: RequestNumber, fingerprint: [u8; 32] }
-
-pub data Request { stamp: Stamp, action: Action }
 
 pub type Verdict =
   | ok

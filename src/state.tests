@@ -8,10 +8,9 @@ fn token_of(caller: Caller) -> TokenHash { [u8(caller.key()); 32] }
 
 // Handles a command that comes with its caller's token, and returns the reply.
 fn State.deliver(edit self, line: Str) -> Text {
-  request = protocol.parse(line) else panic("the line is a request")
-  :command(command) = request.action else panic("the line is a command")
+  some(:command(stamp, command)) = protocol.parse(line) else panic("the line is a command")
   credentials = Credentials { given: token_of(command.caller()), staff: staff_token }
-  verdict = @handle(credentials, request.stamp, command) else panic("the token is right")
+  verdict = @handle(credentials, stamp, command) else panic("the token is right")
   replies.to_command(self, command, verdict)
 }
 

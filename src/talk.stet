@@ -43,14 +43,14 @@ fn respond(envelope: Envelope, staff_token: TokenHash) -> Text {
     none => result == "bad"
     some(parsed) => any saved_state.Database<State>.state(_) returned current {
       shown = Credentials { given: envelope.token, staff: staff_token }
-      if not current.recognizes(parsed.action.caller(), shown) {
+      if not current.recognizes(parsed.caller(), shown) {
         result == "denied"
       } else if rate.spend returned false {
         result == "retry"
       } else {
-        match parsed.action {
+        match parsed {
           :query(query) => result == replies.to_query(current, query)
-          :command(command) => save(shown, parsed.stamp, command) returned result
+          :command(stamp, command) => save(shown, stamp, command) returned result
         }
       }
     }
@@ -62,15 +62,15 @@ fn respond(envelope: Envelope, staff_token: TokenHash) -> Text {
   request = protocol.parse(envelope.line) else return "bad"
   credentials = Credentials { given: envelope.token, staff: staff_token }
   saved = database.state()
-  caller = request.action.caller()
+  caller = request.caller()
   if not saved.recognizes(caller, credentials) { return "denied" }
 
   // This comes after the token's check, so that a stranger can't use up a bidder's allowance.
   if caller is :bidder(paddle) and not rate.spend(bidder_rate, "{paddle}", 1) { return "retry" }
 
-  match request.action {
+  match request {
     :query(query) => replies.to_query(saved, query)
-    :command(command) => save(credentials, request.stamp, command)
+    :command(stamp, command) => save(credentials, stamp, command)
   }
 }
 
