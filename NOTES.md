@@ -1,8 +1,5 @@
 # Notes
 
-## Open questions
-1. **What should become of a bid that's still waiting when its lot closes?** Ann links lots 1, 2 and 3, leads on 1, and has bids waiting on 2 and 3. Staff close lot 2, and then she's outbid on lot 1. Entering her bid on lot 2 would change a sheet that the auctioneer already has, so the server passes over it and goes on to lot 3. Her line for lot 2 keeps `you=waiting`, with `next=none`, even if she then leads nowhere. `outbid` or `no_bid` would be untrue, and a new word could confuse the terminals.
-
 ## Rules that must always hold
 A bid that has been withdrawn no longer counts in any of these.
 
@@ -13,7 +10,7 @@ A bid that has been withdrawn no longer counts in any of these.
 5. Nobody else can bid in my name, and no other bidder learns more of my maximum, or of the seller's minimum, than the price shows.
 6. A bid or a withdrawal that the server has confirmed isn't lost, even if the power fails. A withdrawal and all that follows from it are saved together.
 7. My price rises from the opening bid no further than it takes to beat a rival by a step, or to meet the seller's minimum.
-8. My waiting bids are entered in my order of choice, and only until one leads. One on a closed lot is passed over.
+8. My waiting bids are entered in my order of choice, and only until one leads. One that's waiting when its lot closes is passed over, and goes on showing `you=waiting`, even if I then lead nowhere.
 9. A lot's terms don't change once anyone has bid on it, even if every bid is withdrawn. Once a lot has closed, alone or with the sale, its terms, leader, price and bids never change.
 10. No reply to staff shows a lot's leader, price or maximum before that lot closes. WITHDRAW tells them nothing of the bidding, except whether that paddle had a bid there.
 11. No command can leave a bidder, or staff, without a number for their next one.
