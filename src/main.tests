@@ -1245,3 +1245,113 @@ test "a sale comes through lots that close one at a time, while the bidding goes
     close_the_rest()
   })
 }
+
+// ## One sale, in which raises wait and staff make slips
+
+const spare_token = token_of(111)
+
+// The reply's verdict and `last`, and then the lots that it has lines for.
+fn outline(reply: Str) -> Text {
+  reply.lines().map(line => line.cut_text(" you=").0).join(" ")
+}
+
+fn leave_a_close_blank() {
+  for request in ["CLOSE", "CLOSE all", "CLOSE ALL 1"] { expect staff("20 {request}") == "bad" }
+  expect exchange("desk", "{staff_token} staff 20 CLOSE ") == "staff 20 CLOSE\nbad\n"
+  expect bidder(ann, "1 CLOSE ALL") == "bad"
+  expect bidder(ann, "1 BID 1 5000")
+    == "ok last=1\nlot=1 you=leading price=100 next=5500 reserve=met max=5000"
+}
+
+fn register_a_paddle_twice() {
+  expect staff("20 BIDDER {ann} {spare_token}") == "paddle_used last=20"
+  expect send("newcomer", spare_token, "{ann} 1 ASK 1") == "denied"
+  expect bidder(ann, "1 ASK 1").starts_with("ok last=1\n")
+  expect staff("21 BIDDER {ann} {token_of(bob)}") == "paddle_used last=21"
+  expect staff("22 BIDDER {ann} {token_of(ann)}") == "ok last=22"
+}
+
+fn replace_a_token_and_put_it_back() {
+  expect staff("23 REPLACE 111 {token_of(bob)}") == "no_bidder last=23"
+  expect staff("24 REPLACE {ann} {token_of(bob)}") == "token_used last=24"
+  expect staff("25 REPLACE {ann} {spare_token}") == "ok last=25"
+  expect bidder(ann, "1 ASK 1") == "denied"
+  expect send("ann", spare_token, "{ann} 1 ASK 1")
+    == "ok last=1\nlot=1 you=leading price=100 next=5500 reserve=met max=5000"
+  expect staff("26 REPLACE {ann} {token_of(ann)}") == "ok last=26"
+  expect bidder(ann, "2 REPLACE {ann} {spare_token}") == "bad"
+}
+
+fn keep_an_outbid_maximum_through_a_crash() {
+  bidder_sends(bob, 1, ["LINK 1 2", "BID 1 4000", "BID 2 100", "BID 1 4500", "BID 1 4700"])
+  kill()
+  start([])
+  expect bidder(cy, "1 BID 1 50000").starts_with("ok last=1\nlot=1 you=leading price=5500 ")
+  staff_withdraw(27, cy, 1)
+  expect bidder(bob, "1 ASK 1") == """
+    ok last=5
+    lot=1 you=waiting price=4200 next=4900 reserve=met max=4700
+    lot=2 you=leading price=100 next=110 reserve=met max=100
+    """
+}
+
+fn drop_an_outbid_maximum_for_good() {
+  bidder_sends(cy, 2, ["BID 3 300"])
+  bidder_sends(ann, 2, ["BID 3 5000"])
+  bidder_sends(bob, 6, ["LINK 3 4", "BID 3 4000", "BID 4 100", "BID 3 4500"])
+  staff_withdraw(28, ann, 3)
+  expect sees(cy, 3) == "you=leading price=100 next=320 reserve=met max=300"
+
+  bidder_sends(cy, 3, ["BID 3 6000"])
+  expect bidder(ann, "3 BID 3 1000").starts_with("ok last=3\nlot=3 you=outbid price=1100 ")
+  staff_withdraw(29, ann, 3)
+  expect sees(cy, 3) == "you=leading price=100 next=6500 reserve=met max=6000"
+}
+
+fn see_why_links_are_refused() {
+  bidder_sends(cy, 4, ["LINK 5 6", "BID 6 200"])
+  refusal = bidder(cy, "6 LINK 5 7")
+  expect outline(refusal) == "splits_group last=6 lot=5 lot=7 lot=6"
+  expect refusal.ends_with("\nlot=6 you=leading price=100 next=220 reserve=met max=200")
+  expect outline(bidder(cy, "7 LINK 5 99")) == "no_lot last=7 lot=5 lot=6"
+
+  expect outline(bidder(ann, "4 LINK 16 15 14 13 12 11 10 9 8 7"))
+    == "ok last=4 lot=16 lot=15 lot=14 lot=13 lot=12 lot=11 lot=10 lot=9 lot=8 lot=7"
+  expect outline(bidder(ann, "5 LINK 7 5"))
+    == "splits_group last=5 lot=7 lot=5 lot=8 lot=9 lot=10 lot=11 lot=12 lot=13 lot=14 lot=15"
+}
+
+fn ask_with_any_number() {
+  for number in ["0", "18446744073709551616"] {
+    expect bidder(ann, "{number} ASK 2")
+      == "ok last=5\nlot=2 you=no_bid price=100 next=110 reserve=met max=none"
+  }
+
+  expect staff("0 SHEET 1") == "still_open last=29"
+  for request in ["0 BID 2 200", "9223372036854775808 BID 2 200", "-1 ASK 2"] {
+    expect bidder(ann, request) == "bad"
+  }
+}
+
+fn close_the_whole_sale() {
+  expect staff("30 CLOSE ALL") == "ok last=30"
+  expect bidder(ann, "6 BID 2 200").starts_with("closed last=6\n")
+  expect sheet(1) == "leader=11 price=4200 reserve=met max=5000"
+}
+
+test "a sale comes through raises that wait, slips by staff and refused links" {
+  with_server(() => {
+    var commands = List.filled_by(16, i => "LOT {i + 1} 100 100")
+    for paddle in [ann, bob, cy] { commands.push("BIDDER {paddle} {token_of(paddle)}") }
+    for i, command in commands { expect staff("{i + 1} {command}") == "ok last={i + 1}" }
+
+    leave_a_close_blank()
+    register_a_paddle_twice()
+    replace_a_token_and_put_it_back()
+    keep_an_outbid_maximum_through_a_crash()
+    drop_an_outbid_maximum_for_good()
+    see_why_links_are_refused()
+    ask_with_any_number()
+    close_the_whole_sale()
+  })
+}
