@@ -2,7 +2,8 @@
 # Runs the built server on real sockets, through a network that loses and repeats datagrams. The
 # sale has as many lots, links, bidders and early commands as are allowed, and one bid sets nearly
 # every link going. In a second sale, a withdrawal does that from a lot on which every paddle has
-# bid, and then the lots close one at a time. The test runner sets PROGRAM and PORT.
+# bid, and half have a raise waiting. Then the lots close one at a time.
+# The test runner sets PROGRAM and PORT.
 import itertools
 import os
 import random
@@ -113,6 +114,16 @@ def fill_sale():
     run_all_ok(requests, loss=0.01)
 
 
+def link_ten_groups():
+    """Paddle 1 names one lot from each of ten full groups, and then from each of five."""
+    for count in (10, 5):
+        named = [8 * group + 8 for group in range(count)]
+        [reply] = run({1: ["LINK " + " ".join(map(str, named))]})
+        verdict, *lines = reply.split("\n")
+        assert verdict.startswith("splits_group"), reply
+        assert [line.split()[0] for line in lines] == [f"lot={lot}" for lot in [*named, *range(1, 8)][:10]], reply
+
+
 def fill_early_commands():
     """Every paddle skips a number, and then sends bids that would beat the blocker."""
     paddles = range(1, PADDLES + 1)
@@ -145,6 +156,11 @@ def crowd_one_lot():
     run_all_ok({paddle: chain(paddle) for paddle in range(10, PADDLES + 1)})
 
 
+def raise_outbid_bids():
+    """Every other paddle in the chain raises its bid on lot 1, and the raise waits."""
+    run_all_ok({paddle: [f"BID 1 {10**10}"] for paddle in range(11, PADDLES + 1, 2)})
+
+
 def withdraw_within_a_second(paddle):
     began = time.monotonic()
     expect("staff", f"WITHDRAW {paddle} 1", "ok")
@@ -170,6 +186,7 @@ try:
     timed("filling the sale", fill_sale)
     expect(LATECOMER, "LINK 1 2", "too_many")
     expect(LATECOMER, f"ASK {LOTS}", "price=none")
+    link_ten_groups()
     timed("the longest chain", lambda: expect(LATECOMER, f"BID {FIRST_HOME} 2000", "you=leading"))
     timed("filling the early commands", fill_early_commands)
 
@@ -192,6 +209,10 @@ try:
     last_numbers.clear()
     server = start_server("crowded-sale")
     timed("crowding one lot", crowd_one_lot)
+    raise_outbid_bids()
+    expect(2, f"BID 1 {10**11}", "you=outbid")
+    withdraw_within_a_second(2)
+    expect(1, "ASK 1", f"you=leading price={100_000 * PADDLES + 10_000} ")
     withdraw_within_a_second(1)
 
     server.kill()
