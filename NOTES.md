@@ -1,5 +1,8 @@
 # Notes
 
+## Open questions
+1. **Should an outbid maximum count again if its raise is entered, and later goes back to waiting?** Ann is outbid at 300 and raises to 600. The raise is entered, and loses to 900. She then leads on a linked lot, and the 900 is withdrawn, so her 600 goes back to waiting, and Bob leads with 400. Without her raise, her 300 would make him pay 320. He pays the opening bid, since a raise that has been entered replaces the old maximum for good. Rule 17 is taken to cover a raise only until it's first entered, as by then it may have moved other leaders and prices.
+
 ## Rules that must always hold
 A bid that has been withdrawn no longer counts in any of these.
 
@@ -19,7 +22,7 @@ A bid that has been withdrawn no longer counts in any of these.
 14. Only I or staff can withdraw my bid, and only staff can while the lot's price meets the seller's minimum.
 15. Apart from a withdrawal, no price falls, no maximum is lowered and no lead is given up.
 16. Only staff can close a lot. Once that's confirmed, it stays closed, even if the power fails.
-17. While my raise waits, every leader and price is what it would be without it, even after a withdrawal. A raise that was already waiting in data from an older build may count for nothing, along with the maximum that it raised.
+17. While my raise waits to be entered for the first time, every leader and price is what it would be without it, even after a withdrawal. A raise that was already waiting in data from an older build may count for nothing, along with the maximum that it raised.
 18. Only staff's `CLOSE ALL` closes the sale.
 19. Once I'm registered, only staff's REPLACE for my paddle changes my token.
 

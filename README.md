@@ -123,7 +123,7 @@ LINK may still name a closed lot. For a bidder who has linked one:
 - **A lead there is still a lead,** even below the seller's minimum. So their bids on the linked lots wait for good.
 - **A bid that's waiting there is never entered.** It goes on showing `you=waiting`, and if they lose their lead, the server moves on to their next open choice.
 
-Once a lot has been closed alone, a build from before `CLOSE lot` refuses the data folder.
+Once a lot has been closed alone, a build from before `CLOSE lot` refuses the data folder. A build from before REPLACE may refuse it once the raise of an outbid bid has waited, or staff have had `paddle_used` or `no_bidder`.
 
 ## What's proved
 **Of every change that the server saves,** whichever command makes it:
@@ -134,6 +134,7 @@ Once a lot has been closed alone, a build from before `CLOSE lot` refuses the da
 - Apart from a withdrawal, no price falls, no maximum is lowered or removed, and a lead is lost only to a better bid.
 - A price starts at the opening bid. Each rival who loses takes it a step above their maximum, or as near as the leader's allows. Nothing else raises it, except meeting the seller's minimum.
 - Waiting bids on open lots are entered in their owner's order of choice, and only until one leads.
+- While the raise of an outbid bid waits, the maximum that was outbid is kept, through any further raises. Only a withdrawal can stop it counting meanwhile.
 - A withdrawal removes one bid, and follows the three steps above. It changes no other maximum, and lowers no other lot's price. Anyone else loses a lead only to a better bid, which may be a waiting one that step 3 enters.
 - A lot's terms are fixed by its first bid, even if that's withdrawn.
 - A closed lot stays closed, with the terms, leader, price and bids that it had just before, whatever happens on lots that are linked to it.
@@ -156,6 +157,7 @@ Once a lot has been closed alone, a build from before `CLOSE lot` refuses the da
 - Once a bidder is registered, only staff's REPLACE for their paddle changes their token.
 - A lot closes when staff's new CLOSE for it, or their new `CLOSE ALL`, is confirmed, and at no other time. Only `CLOSE ALL` closes the sale. Either needs the staff's token, and changes no leader, price or maximum.
 - A leader's raise leaves the price alone, unless it's their first maximum to cover the seller's minimum.
+- A bid that has to wait behind its owner's lead changes no leader or price when it's left.
 - The server works out the true `you`, `price`, `reserve` and `max` for a bidder's line.
 - Working out the leaders and prices after a bid or a withdrawal always ends, and never panics, in a sale of fewer than 2^63 - 1 bids.
 - A command gets its verdict only once the store says that it's saved. A reply goes only to the address that the request came from.
@@ -173,18 +175,20 @@ Once a lot has been closed alone, a build from before `CLOSE lot` refuses the da
 - A price can show a rival's maximum, and below the seller's minimum, a bidder can make it do so and then withdraw.
 - A closed lot's sheet shows how its bidding ended, and links let other lots affect that. So staff who know a bidder's links may guess from it that they were outbid on a lot that's still open.
 - Whoever has a bidder's token is that bidder. If an older build gave two paddles one token, each can act as the other until staff replace one. Staff hand out the tokens and can replace them, so **staff could bid or ASK in a bidder's name.**
+- A raise that was already waiting in data from a build before REPLACE has no outbid maximum behind it, so neither counts in a price that's worked out afresh.
 - They use the code's own ladder, limits on links and hashing of tokens.
 
 **Only tested**
 - Receiving a datagram, and reading its token and its NUMBER. Only a BID's NUMBER is proved to be read correctly.
 - That every well-formed request is read as the action that it names, and the reading of ASK, SHEET, LINK, LOT, BIDDER and REPLACE's token.
+- That a whole sale has the same leaders and prices with a waiting raise as without it. The rules for each command are proved, but two sales are only compared by a test.
 - That a reply lists the right lots, and has the right words and figures for its verdict, `last`, each lot's line and a sheet.
 - The ladder's figures, the limits and the rate limit.
 - That nothing else panics, and that a withdrawal takes less than a second.
 - That confirmed bids, withdrawals, early commands and closed lots survive a power failure or a disk fault, and a closed sale a power failure.
 - The exit status and error for a bad STAFF_TOKEN.
 
-Prices, positions, sheets and the numbering of commands are also compared with slow models. test/run.py runs a sale with the most lots, links, bidders and early commands allowed, and another with 9,999 bids on one lot, whose lots then close in turn.
+Prices, positions, sheets and the numbering of commands are also compared with slow models. test/run.py runs a sale with the most lots, links, bidders and early commands allowed, and another with 9,999 bids on one lot, half of them with a raise waiting, whose lots then close in turn.
 
 ## The code
 In src/, main.stet runs the socket, and talk.stet answers each datagram with protocol.stet and replies.stet. state.stet checks tokens and numbers, and remembers early commands. book.stet has the bids and links, and lot.stet and ladder.stet the price of one lot.
