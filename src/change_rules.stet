@@ -210,6 +210,7 @@ proof fn placing_moves_nothing(
   claim if after.moves_prices_fairly(placed) { after.moves_prices_fairly(before) }
   claim if after.follows_order_of_choice(placed) { after.follows_order_of_choice(before) }
 
+  // From either start, the same bidders led and the same bids have been entered.
   prove every owner: Paddle, other: LotNumber {
     after.has_entered(placed, owner, other) == after.has_entered(before, owner, other)
       and placed.is_leader(owner, other) == before.is_leader(owner, other)

@@ -121,7 +121,8 @@ def link_ten_groups():
         [reply] = run({1: ["LINK " + " ".join(map(str, named))]})
         verdict, *lines = reply.split("\n")
         assert verdict.startswith("splits_group"), reply
-        assert [line.split()[0] for line in lines] == [f"lot={lot}" for lot in [*named, *range(1, 8)][:10]], reply
+        shown = [*named, *range(1, 8)][:10]
+        assert [line.split()[0] for line in lines] == [f"lot={lot}" for lot in shown], reply
 
 
 def fill_early_commands():
