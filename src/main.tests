@@ -40,13 +40,13 @@ const ann = 11
 const bob = 12
 const cy = 13
 
-// Lots 1 and 2 have no minimum but their opening bid of 100, and lot 3's is 250. Staff's next
-// number is 7.
-fn with_sale(scenario: fn()) {
+// Staff list a lot for each of the sellers' minimums, numbered from 1 and opening at 100, and then
+// register the paddles. With the defaults, their next number is 7.
+fn with_sale(minimums: [Int] = [100, 100, 250], paddles: [Int] = [ann, bob, cy], scenario: fn()) {
   with_server(() => {
-    var commands: List<Text> = ["LOT 1 100 100", "LOT 2 100 100", "LOT 3 100 250"]
-    for paddle in [ann, bob, cy] { commands.push("BIDDER {paddle} {token_of(paddle)}") }
-    for i, command in commands { expect staff("{i + 1} {command}") == "ok last={i + 1}" }
+    lots = List.filled_by(minimums.size, i => "LOT {i + 1} 100 {minimums[i]}")
+    bidders = paddles.map(paddle => "BIDDER {paddle} {token_of(paddle)}")
+    for i, command in lots + bidders { expect staff("{i + 1} {command}") == "ok last={i + 1}" }
 
     scenario()
   })
@@ -990,11 +990,7 @@ fn restart_with_the_wrong_staff_token() {
 }
 
 test "a sale comes through skipped numbers, repeated packets and tokens that are pasted twice" {
-  with_server(() => {
-    var commands: List<Text> = ["LOT 1 100 250", "LOT 2 100 100"]
-    for paddle in [ann, bob] { commands.push("BIDDER {paddle} {token_of(paddle)}") }
-    for i, command in commands { expect staff("{i + 1} {command}") == "ok last={i + 1}" }
-
+  with_sale(minimums: [250, 100], paddles: [ann, bob], () => {
     skip_a_number_and_think_again()
     use_a_skipped_number_for_another_bid()
     close_too_early()
@@ -1123,21 +1119,20 @@ fn refuse_withdrawals() {
 }
 
 test "a sale comes through mistyped bids, and withdrawals of leading, outbid and waiting ones" {
-  with_server(() => {
-    var commands: List<Text> = ["LOT 1 100 250", "LOT 2 100 500"]
-    for lot in 3..=8 { commands.push("LOT {lot} 100 100") }
-    for paddle in [ann, bob, cy, dee] { commands.push("BIDDER {paddle} {token_of(paddle)}") }
-    for i, command in commands { expect staff("{i + 1} {command}") == "ok last={i + 1}" }
-
-    correct_a_mistyped_bid()
-    send_copies_after_a_crash()
-    withdraw_every_bid_on_a_lot()
-    leave_a_lot_that_may_not_sell()
-    pass_over_a_bidder_who_has_moved_on()
-    keep_the_price_of_a_tie()
-    withdraw_a_waiting_bid_that_had_set_the_price()
-    refuse_withdrawals()
-  })
+  with_sale(
+    minimums: [250, 500, 100, 100, 100, 100, 100, 100],
+    paddles: [ann, bob, cy, dee],
+    () => {
+      correct_a_mistyped_bid()
+      send_copies_after_a_crash()
+      withdraw_every_bid_on_a_lot()
+      leave_a_lot_that_may_not_sell()
+      pass_over_a_bidder_who_has_moved_on()
+      keep_the_price_of_a_tie()
+      withdraw_a_waiting_bid_that_had_set_the_price()
+      refuse_withdrawals()
+    },
+  )
 }
 
 // ## One sale, in which the lots close one at a time
@@ -1230,12 +1225,7 @@ fn close_the_rest() {
 }
 
 test "a sale comes through lots that close one at a time, while the bidding goes on" {
-  with_server(() => {
-    var commands: List<Text> = ["LOT 1 100 250", "LOT 2 100 500"]
-    for lot in 3..=6 { commands.push("LOT {lot} 100 100") }
-    for paddle in [ann, bob, cy] { commands.push("BIDDER {paddle} {token_of(paddle)}") }
-    for i, command in commands { expect staff("{i + 1} {command}") == "ok last={i + 1}" }
-
+  with_sale(minimums: [250, 500, 100, 100, 100, 100], () => {
     close_the_first_lot()
     come_too_late_for_a_lot()
     wait_behind_a_closed_lot_that_did_not_sell()
@@ -1340,11 +1330,7 @@ fn close_the_whole_sale() {
 }
 
 test "a sale comes through raises that wait, slips by staff and refused links" {
-  with_server(() => {
-    var commands = List.filled_by(16, i => "LOT {i + 1} 100 100")
-    for paddle in [ann, bob, cy] { commands.push("BIDDER {paddle} {token_of(paddle)}") }
-    for i, command in commands { expect staff("{i + 1} {command}") == "ok last={i + 1}" }
-
+  with_sale(minimums: List.filled(16, 100), () => {
     leave_a_close_blank()
     register_a_paddle_twice()
     replace_a_token_and_put_it_back()
@@ -1353,5 +1339,109 @@ test "a sale comes through raises that wait, slips by staff and refused links" {
     see_why_links_are_refused()
     ask_with_any_number()
     close_the_whole_sale()
+  })
+}
+
+// ## A whole sale
+
+fn correct_a_typo_in_the_safe_order() {
+  bidder_sends(ann, 1, ["LINK 1 2", "BID 1 5000", "BID 2 300"])
+  bidder_sends(bob, 1, ["BID 1 150"])
+  staff_withdraw(13, ann, 2)
+  staff_withdraw(14, ann, 1)
+  bidder_sends(ann, 4, ["BID 1 500"])
+  expect bidder(ann, "5 BID 2 300") == """
+    ok last=5
+    lot=1 you=leading price=160 next=550 reserve=met max=500
+    lot=2 you=waiting price=none next=320 reserve=unmet max=300
+    """
+}
+
+fn correct_a_typo_and_be_bound_to_a_second_choice() {
+  bidder_sends(bob, 2, ["LINK 3 4", "BID 3 5000", "BID 4 300"])
+  bidder_sends(cy, 1, ["BID 3 150"])
+  staff_withdraw(15, bob, 3)
+  bidder_sends(bob, 5, ["BID 3 500"])
+  expect bidder(bob, "6 WITHDRAW 4") == """
+    binding last=6
+    lot=3 you=waiting price=100 next=550 reserve=met max=500
+    lot=4 you=leading price=100 next=320 reserve=met max=300
+    """
+}
+
+fn move_a_rival_by_a_free_withdrawal() {
+  bidder_sends(ann, 6, ["LINK 5 6", "BID 5 300", "BID 6 900"])
+  bidder_sends(bob, 7, ["BID 6 500"])
+  bidder_sends(cy, 2, ["BID 5 400", "WITHDRAW 5"])
+  expect bidder(ann, "1 ASK 5") == """
+    ok last=8
+    lot=5 you=waiting price=none next=320 reserve=unmet max=300
+    lot=6 you=leading price=550 next=950 reserve=met max=900
+    """
+}
+
+fn bid_a_minimum_that_is_under_next() {
+  bidder_sends(ann, 9, ["BID 7 990"])
+  bidder_sends(bob, 8, ["BID 7 980"])
+  expect bidder(cy, "4 BID 7 1000")
+    == "too_low last=4\nlot=7 you=no_bid price=990 next=1040 reserve=unmet max=none"
+  expect bidder(cy, "5 BID 7 1040")
+    == "ok last=5\nlot=7 you=leading price=1040 next=1140 reserve=met max=1040"
+}
+
+fn meet_a_low_minimum_and_send_near_copies() {
+  expect sees(cy, 8) == "you=no_bid price=none next=100 reserve=unmet max=none"
+  standing = "lot=8 you=leading price=100 next=115 reserve=met max=105"
+  for _ in 0..2 { expect bidder(cy, "6 BID 8 105") == "ok last=6\n{standing}" }
+
+  for near_copy in ["06 BID 8 105", "6  BID 8 105"] {
+    expect bidder(cy, near_copy) == "stale last=6\n{standing}"
+  }
+}
+
+fn enter_a_waiting_bid_that_is_under_next() {
+  bidder_sends(cy, 7, ["LINK 8 9", "BID 9 325"])
+  expect sees(cy, 9) == "you=waiting price=none next=345 reserve=unmet max=325"
+  bidder_sends(ann, 10, ["BID 9 322"])
+  expect bidder(bob, "9 BID 9 300")
+    == "ok last=9\nlot=9 you=outbid price=320 next=340 reserve=met max=300"
+  bidder_sends(bob, 10, ["BID 8 200"])
+  expect bidder(cy, "1 ASK 9") == """
+    ok last=8
+    lot=8 you=outbid price=115 next=125 reserve=met max=105
+    lot=9 you=leading price=325 next=345 reserve=met max=325
+    """
+}
+
+fn close_every_lot_and_list_another() {
+  for lot in 1..=9 { staff_close(15 + lot, lot) }
+
+  expect staff("25 LOT 10 100 100") == "ok last=25"
+  expect bidder(ann, "11 BID 10 100")
+    == "ok last=11\nlot=10 you=leading price=100 next=110 reserve=met max=100"
+  expect sheet(10) == "still_open last=25"
+}
+
+fn hand_out_tokens_after_the_sale() {
+  expect staff("26 CLOSE ALL") == "ok last=26"
+  expect staff("27 BIDDER {dee} {token_of(dee)}") == "ok last=27"
+  expect bidder(dee, "1 ASK 10")
+    == "ok last=0\nlot=10 you=no_bid price=100 next=none reserve=met max=none"
+  expect staff("28 REPLACE {ann} {spare_token}") == "ok last=28"
+  expect bidder(ann, "1 ASK 10") == "denied"
+  expect send("ann", spare_token, "{ann} 1 ASK 10")
+    == "ok last=11\nlot=10 you=leading price=100 next=none reserve=met max=100"
+}
+
+test "one server takes a whole sale, from its first bid until after it has closed" {
+  with_sale(minimums: [100, 100, 100, 100, 1_000, 100, 1_000, 50, 100], () => {
+    correct_a_typo_in_the_safe_order()
+    correct_a_typo_and_be_bound_to_a_second_choice()
+    move_a_rival_by_a_free_withdrawal()
+    bid_a_minimum_that_is_under_next()
+    meet_a_low_minimum_and_send_near_copies()
+    enter_a_waiting_bid_that_is_under_next()
+    close_every_lot_and_list_another()
+    hand_out_tokens_after_the_sale()
   })
 }
