@@ -1,56 +1,14 @@
 // These tests run the real main on a simulated network, disk and clock.
 import tasks
 import server/scenarios {
-  checkpoint, kill, power_loss, send_sigterm, set_disk_fault, start, stored_rows, udp_connect_to,
-  write_bytes,
+  checkpoint, kill, power_loss, send_sigterm, set_disk_fault, start, stored_rows,
+}
+import ./scenes/sale {
+  ann, bidder, bidder_sends, bob, cy, dee, exchange, sees, send, sheet, spare_token, staff,
+  staff_close, staff_token, staff_withdraw, token_of, with_sale, with_server,
 }
 
 with scenarios
-
-const staff_token = "5".repeat(32)
-
-fn with_server(scenario: fn()) {
-  scenarios.run(
-    main,
-    settings: ["STAFF_TOKEN={staff_token}", "--listen", "127.0.0.1:8090", "--data", "sale"],
-    scenario,
-  )
-}
-
-// Returns the reply, which is empty if there wasn't one.
-fn exchange(terminal: Str, datagram: [u8]) -> Text {
-  udp_connect_to(terminal, 8090)
-  write_bytes(terminal, datagram, 5s).bytes().utf8_lossy()
-}
-
-// Returns the rest of the reply, after the line that repeats the request.
-fn send(terminal: Str, token: Str, line: Str) -> Text {
-  exchange(terminal, "{token} {line}").trim_prefix("{line}\n").trim_end()
-}
-
-fn staff(request: Str) -> Text { send("desk", staff_token, "staff {request}") }
-
-fn token_of(paddle: Int) -> Text { paddle.hex(32) }
-
-fn bidder(paddle: Int, request: Str) -> Text {
-  send("terminal-{paddle}", token_of(paddle), "{paddle} {request}")
-}
-
-const ann = 11
-const bob = 12
-const cy = 13
-
-// Staff list a lot for each of the sellers' minimums, numbered from 1 and opening at 100, and then
-// register the paddles. With the defaults, their next number is 7.
-fn with_sale(minimums: [Int] = [100, 100, 250], paddles: [Int] = [ann, bob, cy], scenario: fn()) {
-  with_server(() => {
-    lots = List.filled_by(minimums.size, i => "LOT {i + 1} 100 {minimums[i]}")
-    bidders = paddles.map(paddle => "BIDDER {paddle} {token_of(paddle)}")
-    for i, command in lots + bidders { expect staff("{i + 1} {command}") == "ok last={i + 1}" }
-
-    scenario()
-  })
-}
 
 test "only staff can list a lot" {
   with_server(() => {
@@ -1003,25 +961,6 @@ test "a sale comes through skipped numbers, repeated packets and tokens that are
 
 // ## One sale, in which bids are withdrawn
 
-const dee = 14
-
-// Sends commands under their caller's next numbers, starting at `first`. Each has to get `ok`.
-fn bidder_sends(paddle: Int, first: Int, commands: [Str]) {
-  for i, command in commands {
-    expect bidder(paddle, "{first + i} {command}").starts_with("ok last={first + i}\n")
-  }
-}
-
-fn staff_withdraw(number: Int, paddle: Int, lot: Int) {
-  expect staff("{number} WITHDRAW {paddle} {lot}") == "ok last={number}"
-}
-
-// The rest of the lot's line, in the reply to this bidder's ASK.
-fn sees(paddle: Int, lot: Int) -> Text? {
-  reply = bidder(paddle, "1 ASK {lot}")
-  copy try reply.lines().filter_map(line => line.strip_prefix("lot={lot} ")).first()
-}
-
 fn correct_a_mistyped_bid() {
   bidder_sends(bob, 1, ["BID 1 400"])
   bidder_sends(cy, 1, ["BID 1 280"])
@@ -1137,18 +1076,6 @@ test "a sale comes through mistyped bids, and withdrawals of leading, outbid and
 
 // ## One sale, in which the lots close one at a time
 
-fn staff_close(number: Int, lot: Int) { expect staff("{number} CLOSE {lot}") == "ok last={number}" }
-
-// The rest of the lot's line on its sheet, or else the whole reply.
-fn sheet(lot: Int) -> Text {
-  reply = staff("1 SHEET {lot}")
-  if reply.cut_text("\nlot={lot} ") is (verdict, some(line)) and verdict.starts_with("ok last=") {
-    return line
-  }
-
-  reply
-}
-
 fn close_the_first_lot() {
   bidder_sends(bob, 1, ["BID 1 200"])
   bidder_sends(ann, 1, ["BID 1 300"])
@@ -1237,8 +1164,6 @@ test "a sale comes through lots that close one at a time, while the bidding goes
 }
 
 // ## One sale, in which raises wait and staff make slips
-
-const spare_token = token_of(111)
 
 // The reply's verdict and `last`, and then the lots that it has lines for.
 fn outline(reply: Str) -> Text {
