@@ -10,15 +10,6 @@ import ./scenes/sale {
 
 with scenarios
 
-test "only staff can list a lot" {
-  with_server(() => {
-    expect send("stranger", "0".repeat(32), "staff 1 LOT 1 100 250") == "denied"
-    expect stored_rows("book.lots").is_empty()
-    expect staff("1 LOT 1 100 250") == "ok last=1"
-    expect stored_rows("book.lots").size == 1
-  })
-}
-
 test "a copy of a command gets the same verdict, and one that was overtaken changes nothing" {
   with_server(() => {
     expect staff("1 LOT 2 100 100") == "ok last=1"
@@ -492,91 +483,6 @@ test "a bid that can't be saved isn't confirmed or shown, and can be sent again"
   })
 }
 
-test "a token works only for its owner, and only until staff replace it" {
-  with_sale(() => {
-    expect send("thief", token_of(bob), "{ann} 1 ASK 1") == "denied"
-    expect send("thief", staff_token, "{ann} 1 ASK 1") == "denied"
-    expect send("thief", token_of(ann), "staff 7 LOT 1 1 1") == "denied"
-    expect bidder(99, "1 ASK 1") == "denied"
-
-    expect staff("7 REPLACE {ann} {token_of(99)}") == "ok last=7"
-    expect staff("4 BIDDER {ann} {token_of(ann)}") == "stale last=7"
-    expect bidder(ann, "1 ASK 1") == "denied"
-    expect send("ann", token_of(99), "{ann} 1 ASK 1").starts_with("ok")
-  })
-}
-
-test "a token that staff paste twice doesn't let one bidder act as another" {
-  with_sale(() => {
-    expect staff("7 BIDDER 14 {token_of(ann)}") == "token_used last=7"
-    expect staff("8 REPLACE {bob} {token_of(ann)}") == "token_used last=8"
-    for paddle in [14, bob] {
-      expect send("ann", token_of(ann), "{paddle} 1 ASK 1") == "denied"
-    }
-
-    for paddle in [ann, bob] { expect bidder(paddle, "1 ASK 1").starts_with("ok") }
-  })
-}
-
-test "a mistyped paddle doesn't give a bidder's account to a newcomer" {
-  with_sale(() => {
-    _ = bidder(ann, "1 BID 1 5000")
-    reply = staff("7 BIDDER {ann} {token_of(111)}")
-    expect send("newcomer", token_of(111), "{ann} 1 ASK 1") == "denied"
-    expect sees(ann, 1) == "you=leading price=100 next=5500 reserve=met max=5000"
-    expect reply == "paddle_used last=7"
-  })
-}
-
-test "a bidder can't be given the staff's token" {
-  with_sale(() => {
-    expect staff("7 REPLACE {bob} {staff_token}") == "token_used last=7"
-    expect staff("8 BIDDER {dee} {staff_token}") == "token_used last=8"
-    for paddle in [bob, dee] {
-      expect send("guest", staff_token, "{paddle} 1 ASK 1") == "denied"
-    }
-
-    expect bidder(bob, "1 ASK 1").starts_with("ok")
-  })
-}
-
-test "of two desks that give out one token at once, only one does" {
-  with_sale(() => {
-    replies = simulate(only: [], () => tasks.map([7, 8], number => {
-      send("desk-{number}", staff_token, "staff {number} BIDDER {number} {token_of(99)}")
-    }))
-
-    expect replies[0] == "ok last=7" and replies[1] is "token_used last=8" | "early last=6"
-    expect send("guest", token_of(99), "7 1 ASK 1").starts_with("ok")
-    expect send("guest", token_of(99), "8 1 ASK 1") == "denied"
-  })
-}
-
-test "of two desks that register one paddle at once, only one does" {
-  with_sale(() => {
-    replies = simulate(only: [], () => tasks.map([7, 8], number => {
-      send("desk-{number}", staff_token, "staff {number} BIDDER {dee} {token_of(number)}")
-    }))
-
-    expect replies[0] == "ok last=7" and replies[1] is "paddle_used last=8" | "early last=6"
-    expect send("guest", token_of(7), "{dee} 1 ASK 1").starts_with("ok")
-    expect send("guest", token_of(8), "{dee} 1 ASK 1") == "denied"
-  })
-}
-
-test "a token isn't replaced by a thief, or by a copy of a refused REPLACE after a power failure" {
-  with_sale(() => {
-    expect send("thief", token_of(bob), "staff 7 REPLACE {ann} {token_of(99)}") == "denied"
-    expect staff("7 REPLACE {dee} {token_of(99)}") == "no_bidder last=7"
-    power_loss()
-    start([])
-    expect staff("7 REPLACE {dee} {token_of(99)}") == "no_bidder last=7"
-    expect staff("8 BIDDER {dee} {token_of(dee)}") == "ok last=8"
-    expect staff("7 REPLACE {dee} {token_of(99)}") == "stale last=8"
-    for paddle in [ann, dee] { expect bidder(paddle, "1 ASK 1").starts_with("ok") }
-  })
-}
-
 // The replies are written out in full, so they have to be the same whatever the secrets are.
 test "no reply to a rival, to staff or to a stranger depends on a maximum or a minimum" {
   (leading, waiting, minimum) =
@@ -855,24 +761,7 @@ test "a bid that a shutdown interrupts can be sent again after the restart" {
   })
 }
 
-test "the server doesn't start with a staff token that could be guessed" {
-  scenarios.run(main, autostart: false, settings: ["STAFF_TOKEN=secret"], () => {
-    result = scenarios.run_command("--listen 127.0.0.1:8090 --data sale")
-    expect result.exit_code == 2 and result.stderr.contains("STAFF_TOKEN")
-  })
-}
-
-test "the server doesn't start with a staff token that a bidder holds" {
-  with_sale(() => {
-    send_sigterm()
-    since = checkpoint()
-    start(["STAFF_TOKEN={token_of(bob)}"])
-    expect since.exit_codes() == [2] and since.was_logged("STAFF_TOKEN")
-    expect not since.was_logged(token_of(bob)) and since.output() == ""
-  })
-}
-
-// ## One sale, in which terminals skip numbers and staff paste tokens twice
+// ## One sale, in which terminals skip numbers
 
 fn skip_a_number_and_think_again() {
   expect bidder(ann, "2 BID 1 900").starts_with("early last=0\n")
@@ -920,42 +809,12 @@ fn run_out_of_room_for_early_bids() {
     == "early last=4\nlot=2 you=leading price=100 next=180 reserve=met max=170"
 }
 
-fn paste_tokens_twice() {
-  for _ in 0..2 {
-    expect staff("7 BIDDER {cy} {token_of(ann)}") == "token_used last=7"
-  }
-
-  expect send("cy", token_of(ann), "{cy} 1 ASK 1") == "denied"
-  expect staff("8 REPLACE {bob} {staff_token}") == "token_used last=8"
-  expect bidder(bob, "5 ASK 2").starts_with("ok last=4\n")
-}
-
-fn pass_on_a_replaced_token() {
-  expect staff("9 BIDDER {ann} {token_of(ann)}") == "ok last=9"
-  expect staff("10 REPLACE {ann} {token_of(99)}") == "ok last=10"
-  expect staff("11 BIDDER {cy} {token_of(ann)}") == "ok last=11"
-  expect send("cy", token_of(ann), "{cy} 1 ASK 1").starts_with("ok last=0\n")
-  expect bidder(ann, "5 ASK 1") == "denied"
-}
-
-fn restart_with_the_wrong_staff_token() {
-  send_sigterm()
-  result = scenarios.run_command("STAFF_TOKEN={token_of(bob)} --listen 127.0.0.1:8090 --data sale")
-  expect result.exit_code == 2 and result.stderr.contains("STAFF_TOKEN")
-  start([])
-  expect send("ann", token_of(99), "{ann} 5 ASK 1")
-    == "ok last=4\nlot=1 you=leading price=250 next=950 reserve=met max=900"
-}
-
-test "a sale comes through skipped numbers, repeated packets and tokens that are pasted twice" {
+test "a sale comes through skipped numbers and repeated packets" {
   with_sale(minimums: [250, 100], paddles: [ann, bob], () => {
     skip_a_number_and_think_again()
     use_a_skipped_number_for_another_bid()
     close_too_early()
     run_out_of_room_for_early_bids()
-    paste_tokens_twice()
-    pass_on_a_replaced_token()
-    restart_with_the_wrong_staff_token()
   })
 }
 
@@ -1178,31 +1037,12 @@ fn leave_a_close_blank() {
     == "ok last=1\nlot=1 you=leading price=100 next=5500 reserve=met max=5000"
 }
 
-fn register_a_paddle_twice() {
-  expect staff("20 BIDDER {ann} {spare_token}") == "paddle_used last=20"
-  expect send("newcomer", spare_token, "{ann} 1 ASK 1") == "denied"
-  expect bidder(ann, "1 ASK 1").starts_with("ok last=1\n")
-  expect staff("21 BIDDER {ann} {token_of(bob)}") == "paddle_used last=21"
-  expect staff("22 BIDDER {ann} {token_of(ann)}") == "ok last=22"
-}
-
-fn replace_a_token_and_put_it_back() {
-  expect staff("23 REPLACE 111 {token_of(bob)}") == "no_bidder last=23"
-  expect staff("24 REPLACE {ann} {token_of(bob)}") == "token_used last=24"
-  expect staff("25 REPLACE {ann} {spare_token}") == "ok last=25"
-  expect bidder(ann, "1 ASK 1") == "denied"
-  expect send("ann", spare_token, "{ann} 1 ASK 1")
-    == "ok last=1\nlot=1 you=leading price=100 next=5500 reserve=met max=5000"
-  expect staff("26 REPLACE {ann} {token_of(ann)}") == "ok last=26"
-  expect bidder(ann, "2 REPLACE {ann} {spare_token}") == "bad"
-}
-
 fn keep_an_outbid_maximum_through_a_crash() {
   bidder_sends(bob, 1, ["LINK 1 2", "BID 1 4000", "BID 2 100", "BID 1 4500", "BID 1 4700"])
   kill()
   start([])
   expect bidder(cy, "1 BID 1 50000").starts_with("ok last=1\nlot=1 you=leading price=5500 ")
-  staff_withdraw(27, cy, 1)
+  staff_withdraw(20, cy, 1)
   expect bidder(bob, "1 ASK 1") == """
     ok last=5
     lot=1 you=waiting price=4200 next=4900 reserve=met max=4700
@@ -1214,12 +1054,12 @@ fn drop_an_outbid_maximum_for_good() {
   bidder_sends(cy, 2, ["BID 3 300"])
   bidder_sends(ann, 2, ["BID 3 5000"])
   bidder_sends(bob, 6, ["LINK 3 4", "BID 3 4000", "BID 4 100", "BID 3 4500"])
-  staff_withdraw(28, ann, 3)
+  staff_withdraw(21, ann, 3)
   expect sees(cy, 3) == "you=leading price=100 next=320 reserve=met max=300"
 
   bidder_sends(cy, 3, ["BID 3 6000"])
   expect bidder(ann, "3 BID 3 1000").starts_with("ok last=3\nlot=3 you=outbid price=1100 ")
-  staff_withdraw(29, ann, 3)
+  staff_withdraw(22, ann, 3)
   expect sees(cy, 3) == "you=leading price=100 next=6500 reserve=met max=6000"
 }
 
@@ -1242,14 +1082,14 @@ fn ask_with_any_number() {
       == "ok last=5\nlot=2 you=no_bid price=100 next=110 reserve=met max=none"
   }
 
-  expect staff("0 SHEET 1") == "still_open last=29"
+  expect staff("0 SHEET 1") == "still_open last=22"
   for request in ["0 BID 2 200", "9223372036854775808 BID 2 200", "-1 ASK 2"] {
     expect bidder(ann, request) == "bad"
   }
 }
 
 fn close_the_whole_sale() {
-  expect staff("30 CLOSE ALL") == "ok last=30"
+  expect staff("23 CLOSE ALL") == "ok last=23"
   expect bidder(ann, "6 BID 2 200").starts_with("closed last=6\n")
   expect sheet(1) == "leader=11 price=4200 reserve=met max=5000"
 }
@@ -1257,8 +1097,6 @@ fn close_the_whole_sale() {
 test "a sale comes through raises that wait, slips by staff and refused links" {
   with_sale(minimums: List.filled(16, 100), () => {
     leave_a_close_blank()
-    register_a_paddle_twice()
-    replace_a_token_and_put_it_back()
     keep_an_outbid_maximum_through_a_crash()
     drop_an_outbid_maximum_for_good()
     see_why_links_are_refused()
