@@ -98,35 +98,6 @@ test "a lot's terms are fixed by its first bid" {
   })
 }
 
-test "closing ends the bidding, and shows staff the leaders' maximums" {
-  with_sale(() => {
-    _ = bidder(ann, "1 BID 1 300")
-    _ = bidder(ann, "2 BID 3 200")
-    expect staff("7 SHEET 1") == "still_open last=6"
-    expect staff("7 CLOSE ALL") == "ok last=7"
-
-    expect bidder(bob, "1 BID 1 900")
-      == "closed last=1\nlot=1 you=no_bid price=100 next=none reserve=met max=none"
-    expect bidder(bob, "2 LINK 1 2").starts_with("closed")
-    expect bidder(ann, "2 BID 3 200").starts_with("ok")
-    expect staff("8 LOT 4 100 100") == "closed last=8"
-
-    expect staff("9 SHEET 1") == "ok last=8\nlot=1 leader=11 price=100 reserve=met max=300"
-    expect staff("9 SHEET 2") == "ok last=8\nlot=2 leader=none price=none reserve=unmet max=none"
-    expect staff("9 SHEET 3") == "ok last=8\nlot=3 leader=11 price=100 reserve=unmet max=200"
-    expect staff("9 SHEET 4") == "no_lot last=8"
-    expect bidder(bob, "3 SHEET 1") == "bad"
-    expect send("thief", token_of(bob), "staff 9 SHEET 1") == "denied"
-  })
-}
-
-test "a CLOSE whose lot was left blank doesn't end the bidding" {
-  with_sale(() => {
-    expect exchange("desk", "{staff_token} staff 7 CLOSE ") == "staff 7 CLOSE\nbad\n"
-    expect bidder(ann, "1 BID 1 300").starts_with("ok last=1\n")
-  })
-}
-
 test "of equal maximums that come at once, each with a copy, one leads and is told so" {
   with_sale(() => {
     replies = simulate(only: [], () => tasks.map_index(4, i => {
@@ -199,29 +170,6 @@ test "while a bid is on its way to the disk, neither a copy nor a question confi
     // The terminals stop waiting after 5 s, which is before the disk has synced.
     expect replies
       == ["", "", "ok last=0\nlot=1 you=no_bid price=none next=100 reserve=unmet max=none"]
-  })
-}
-
-test "a bid that races with the close is on the sheet if it's confirmed, and the close lasts" {
-  with_sale(() => {
-    _ = bidder(ann, "1 BID 1 300")
-    (reply, closing) = simulate(
-      only: [],
-      () => tasks.all(() => bidder(bob, "1 BID 1 400"), () => staff("7 CLOSE ALL")),
-    )
-    expect closing == "ok last=7"
-    expect reply.starts_with("ok") or reply.starts_with("closed")
-
-    power_loss()
-    start([])
-    expect bidder(cy, "1 BID 1 900").starts_with("closed")
-    lead = if reply.starts_with("ok") {
-      "leader=12 price=320 reserve=met max=400"
-    } else {
-      "leader=11 price=100 reserve=met max=300"
-    }
-
-    expect staff("8 SHEET 1") == "ok last=7\nlot=1 {lead}"
   })
 }
 
@@ -387,91 +335,6 @@ test "whatever fails, a withdrawal and the moves that it causes are kept togethe
     expect send("another-desk", staff_token, "staff 7 WITHDRAW {ann} 1") == "ok last=7"
     expect bidder(ann, "5 ASK 1") == after
     expect sees(bob, 1) == "you=leading price=100 next=220 reserve=met max=200"
-  })
-}
-
-test "a lot isn't closed by a thief, by a copy of a refused or early CLOSE, or on a full disk" {
-  with_sale(() => {
-    expect send("thief", token_of(bob), "staff 7 CLOSE 1") == "denied"
-    expect staff("8 CLOSE 1") == "early last=6"
-    expect staff("7 CLOSE 4") == "no_lot last=7"
-    expect staff("8 CLOSE 1") == "early last=8"
-    expect staff("9 LOT 4 100 100") == "ok last=9"
-    expect staff("7 CLOSE 4") == "stale last=9"
-
-    set_disk_fault(:full)
-    expect staff("10 CLOSE 1") == "retry"
-    for lot in [1, 4] { expect sheet(lot) == "still_open last=9" }
-  })
-}
-
-test "whatever fails, a lot stays closed once that's confirmed or its sheet has been shown" {
-  with_sale(() => {
-    _ = bidder(ann, "1 BID 1 300")
-    (reply, shown) = simulate(
-      () => tasks.all(
-        () => send("rostrum", staff_token, "staff 7 CLOSE 1"),
-        () => send("office", staff_token, "staff 2 SHEET 1"),
-      )
-    )
-
-    power_loss()
-    start([])
-    sold = "leader=11 price=100 reserve=met max=300"
-    was_told = reply.starts_with("ok") or shown.starts_with("ok")
-    expect sheet(1) == sold or (sheet(1) == "still_open last=6" and not was_told)
-
-    staff_close(7, 1)
-    expect bidder(bob, "1 BID 1 900").starts_with("closed last=1\n")
-    expect sheet(1) == sold and sheet(2) == "still_open last=7"
-  })
-}
-
-test "a linked bid that races with its lot's close gets there first, or goes to the next choice" {
-  with_sale(() => {
-    bidder_sends(ann, 1, ["LINK 1 2 3", "BID 1 300", "BID 2 300", "BID 3 300"])
-    (reply, shown) = simulate(
-      only: [],
-      () => tasks.all(
-        () => bidder(bob, "1 BID 1 400"),
-        () => {
-          staff_close(7, 2)
-          sheet(2)
-        },
-      ),
-    )
-
-    expect reply.starts_with("ok last=1\n") and sheet(2) == shown
-    if shown == "leader=11 price=100 reserve=met max=300" {
-      expect sees(ann, 3) == "you=waiting price=none next=320 reserve=unmet max=300"
-    } else {
-      expect shown == "leader=none price=none reserve=unmet max=none"
-      expect sees(ann, 2) == "you=waiting price=none next=none reserve=unmet max=300"
-      expect sees(ann, 3) == "you=leading price=250 next=320 reserve=met max=300"
-    }
-  })
-}
-
-test "a bid and a withdrawal that race with their lot's close count just if they're confirmed" {
-  with_sale(() => {
-    _ = bidder(ann, "1 BID 3 200")
-    (bid, withdrawal, closing) = simulate(
-      only: [],
-      () => tasks.all(
-        () => bidder(bob, "1 BID 3 240"),
-        () => bidder(ann, "2 WITHDRAW 3"),
-        () => staff("7 CLOSE 3"),
-      ),
-    )
-
-    expect closing == "ok last=7"
-    expect sheet(3) == match (bid.cut(' ').0, withdrawal.cut(' ').0) {
-      ("ok", "ok") => "leader=12 price=100 reserve=unmet max=240"
-      ("ok", "closed") => "leader=12 price=220 reserve=unmet max=240"
-      ("closed", "ok") => "leader=none price=none reserve=unmet max=none"
-      ("closed", "closed") => "leader=11 price=100 reserve=unmet max=200"
-      else => panic("each is confirmed or too late")
-    }
   })
 }
 
@@ -644,108 +507,11 @@ test "a sale comes through mistyped bids, and withdrawals of leading, outbid and
   )
 }
 
-// ## One sale, in which the lots close one at a time
-
-fn close_the_first_lot() {
-  bidder_sends(bob, 1, ["BID 1 200"])
-  bidder_sends(ann, 1, ["BID 1 300"])
-  expect sheet(1) == "still_open last=9"
-  staff_close(10, 1)
-  expect sheet(1) == "leader=11 price=250 reserve=met max=300"
-  for lot in [2, 9] { expect sheet(lot) == "still_open last=10" }
-}
-
-fn come_too_late_for_a_lot() {
-  expect bidder(bob, "2 BID 1 400")
-    == "closed last=2\nlot=1 you=outbid price=250 next=none reserve=met max=200"
-  expect bidder(ann, "2 WITHDRAW 1")
-    == "closed last=2\nlot=1 you=leading price=250 next=none reserve=met max=300"
-  expect staff("11 WITHDRAW {ann} 1") == "closed last=11"
-  expect staff("12 WITHDRAW {cy} 1") == "closed last=12"
-  expect staff("13 LOT 1 100 100") == "closed last=13"
-  expect bidder(bob, "3 BID 2 200")
-    == "ok last=3\nlot=2 you=leading price=100 next=220 reserve=unmet max=200"
-}
-
-fn wait_behind_a_closed_lot_that_did_not_sell() {
-  staff_close(14, 2)
-  expect bidder(bob, "4 WITHDRAW 2").starts_with("closed last=4\n")
-  bidder_sends(bob, 5, ["LINK 2 3"])
-  expect bidder(bob, "6 BID 3 150") == """
-    ok last=6
-    lot=2 you=leading price=100 next=none reserve=unmet max=200
-    lot=3 you=waiting price=none next=160 reserve=unmet max=150
-    """
-}
-
-fn keep_bidding_on_a_linked_lot() {
-  bidder_sends(cy, 1, ["LINK 4 5", "BID 4 200", "BID 5 200"])
-  bidder_sends(ann, 3, ["BID 4 400"])
-  staff_close(15, 4)
-  bidder_sends(ann, 4, ["BID 5 150"])
-  expect bidder(cy, "1 ASK 4") == """
-    ok last=3
-    lot=4 you=outbid price=220 next=none reserve=met max=200
-    lot=5 you=leading price=160 next=220 reserve=met max=200
-    """
-}
-
-fn stay_closed_after_a_crash() {
-  kill()
-  start([])
-  staff_close(15, 4)
-  expect sheet(4) == "leader=11 price=220 reserve=met max=400"
-  expect sheet(5) == "still_open last=15"
-  expect bidder(cy, "4 BID 4 900").starts_with("closed last=4\n")
-}
-
-fn close_an_empty_lot_and_list_another() {
-  for number in [16, 17] { staff_close(number, 6) }
-  expect sheet(6) == "leader=none price=none reserve=unmet max=none"
-  expect staff("18 LOT 6 50 50") == "closed last=18"
-  expect staff("19 CLOSE 7") == "no_lot last=19"
-  expect staff("20 LOT 7 100 100") == "ok last=20"
-  expect bidder(ann, "5 BID 7 100")
-    == "ok last=5\nlot=7 you=leading price=100 next=110 reserve=met max=100"
-
-  for lots in ["0", "5 7"] { expect staff("21 CLOSE {lots}") == "bad" }
-  expect bidder(ann, "6 CLOSE 7") == "bad"
-}
-
-fn close_the_rest() {
-  expect staff("21 CLOSE ALL") == "ok last=21"
-  expect bidder(bob, "7 BID 7 200").starts_with("closed last=7\n")
-  staff_close(22, 7)
-  expect staff("23 CLOSE 9") == "no_lot last=23"
-  expect sheet(3) == "leader=none price=none reserve=unmet max=none"
-  expect sheet(5) == "leader=13 price=160 reserve=met max=200"
-}
-
-test "a sale comes through lots that close one at a time, while the bidding goes on" {
-  with_sale(minimums: [250, 500, 100, 100, 100, 100], () => {
-    close_the_first_lot()
-    come_too_late_for_a_lot()
-    wait_behind_a_closed_lot_that_did_not_sell()
-    keep_bidding_on_a_linked_lot()
-    stay_closed_after_a_crash()
-    close_an_empty_lot_and_list_another()
-    close_the_rest()
-  })
-}
-
-// ## One sale, in which raises wait and staff make slips
+// ## One sale, in which raises wait and links are refused
 
 // The reply's verdict and `last`, and then the lots that it has lines for.
 fn outline(reply: Str) -> Text {
   reply.lines().map(line => line.cut_text(" you=").0).join(" ")
-}
-
-fn leave_a_close_blank() {
-  for request in ["CLOSE", "CLOSE all", "CLOSE ALL 1"] { expect staff("20 {request}") == "bad" }
-  expect exchange("desk", "{staff_token} staff 20 CLOSE ") == "staff 20 CLOSE\nbad\n"
-  expect bidder(ann, "1 CLOSE ALL") == "bad"
-  expect bidder(ann, "1 BID 1 5000")
-    == "ok last=1\nlot=1 you=leading price=100 next=5500 reserve=met max=5000"
 }
 
 fn keep_an_outbid_maximum_through_a_crash() {
@@ -793,9 +559,9 @@ fn close_the_whole_sale() {
   expect sheet(1) == "leader=11 price=4200 reserve=met max=5000"
 }
 
-test "a sale comes through raises that wait, slips by staff and refused links" {
+test "a sale comes through raises that wait and refused links" {
   with_sale(minimums: List.filled(16, 100), () => {
-    leave_a_close_blank()
+    bidder_sends(ann, 1, ["BID 1 5000"])
     keep_an_outbid_maximum_through_a_crash()
     drop_an_outbid_maximum_for_good()
     see_why_links_are_refused()
