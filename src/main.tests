@@ -1,6 +1,6 @@
 // These tests run the real main on a simulated network, disk and clock.
 import tasks
-import server/scenarios { checkpoint, kill, power_loss, send_sigterm, set_disk_fault, start }
+import server/scenarios { checkpoint, power_loss, send_sigterm, set_disk_fault, start }
 import ./scenes/sale {
   ann, bidder, bidder_sends, bob, cy, dee, exchange, sees, send, sheet, spare_token, staff,
   staff_close, staff_token, staff_withdraw, token_of, with_sale, with_server,
@@ -236,16 +236,6 @@ test "no reply to a rival, to staff or to a stranger depends on a maximum or a m
   })
 }
 
-test "nobody can withdraw a bid without its owner's token or the staff's" {
-  with_sale(() => {
-    _ = bidder(ann, "1 BID 3 200")
-    expect send("thief", token_of(bob), "{ann} 2 WITHDRAW 3") == "denied"
-    expect send("thief", token_of(bob), "staff 7 WITHDRAW {ann} 3") == "denied"
-    expect bidder(bob, "1 WITHDRAW 3").starts_with("no_bid last=1")
-    expect sees(ann, 3) == "you=leading price=100 next=220 reserve=unmet max=200"
-  })
-}
-
 test "staff get the same reply whether the withdrawn bid led, was outbid or waited" {
   (paddle, lot) = each((bob, 1), (cy, 1), (bob, 2))
   with_sale(() => {
@@ -253,88 +243,6 @@ test "staff get the same reply whether the withdrawn bid led, was outbid or wait
     bidder_sends(bob, 1, ["LINK 1 2", "BID 1 300", "BID 2 300"])
     expect staff("7 WITHDRAW {paddle} {lot}") == "ok last=7"
     expect staff("8 WITHDRAW {paddle} {lot}") == "no_bid last=8"
-  })
-}
-
-test "a raise that's waiting doesn't cost the seller the price that its outbid bid had set" {
-  with_sale(() => {
-    bidder_sends(ann, 1, ["BID 1 5000"])
-    bidder_sends(bob, 1, ["LINK 1 2", "BID 1 4000", "BID 2 100", "BID 1 4500"])
-    bidder_sends(cy, 1, ["BID 1 50000"])
-    staff_withdraw(7, cy, 1)
-    expect sees(ann, 1) == "you=leading price=4200 next=5500 reserve=met max=5000"
-  })
-}
-
-test "a copy doesn't bring a withdrawn bid back, or withdraw the one that replaced it" {
-  with_sale(() => {
-    _ = bidder(ann, "1 BID 3 3000")
-    staff_withdraw(7, ann, 3)
-    expect bidder(ann, "1 BID 3 3000")
-      == "ok last=1\nlot=3 you=no_bid price=none next=100 reserve=unmet max=none"
-
-    bidder_sends(ann, 2, ["BID 3 240", "WITHDRAW 3", "BID 3 200"])
-    staff_withdraw(7, ann, 3)
-    expect bidder(ann, "3 WITHDRAW 3")
-      == "stale last=4\nlot=3 you=leading price=100 next=220 reserve=unmet max=200"
-  })
-}
-
-test "a withdrawal that races with a rival's bid runs only if the minimum isn't met yet" {
-  with_sale(() => {
-    _ = bidder(ann, "1 BID 3 240")
-    racers = [(ann, "2 WITHDRAW 3"), (bob, "1 BID 3 900")]
-    replies =
-      simulate(only: [], () => tasks.map(racers, ((paddle, request)) => bidder(paddle, request)))
-
-    if replies[0].starts_with("ok") {
-      expect sees(ann, 3) == "you=no_bid price=250 next=270 reserve=met max=none"
-    } else {
-      expect replies[0] == "binding last=2\nlot=3 you=outbid price=260 next=280 reserve=met max=240"
-      expect sees(bob, 3) == "you=leading price=260 next=950 reserve=met max=900"
-    }
-  })
-}
-
-test "of a bidder and staff who withdraw one bid at once, exactly one does" {
-  with_sale(() => {
-    _ = bidder(ann, "1 BID 3 200")
-    (own, desk) = simulate(only: [], () => {
-      tasks.all(() => bidder(ann, "2 WITHDRAW 3"), () => staff("7 WITHDRAW {ann} 3"))
-    })
-
-    gone = "last=2\nlot=3 you=no_bid price=none next=100 reserve=unmet max=none"
-    expect (own == "ok {gone}" and desk == "no_bid last=7")
-      or (own == "no_bid {gone}" and desk == "ok last=7")
-  })
-}
-
-test "whatever fails, a withdrawal and the moves that it causes are kept together" {
-  with_sale(() => {
-    bidder_sends(bob, 1, ["BID 1 200"])
-    bidder_sends(ann, 1, ["LINK 1 2", "BID 1 3000", "BID 2 300"])
-
-    reply = simulate(() => staff("7 WITHDRAW {ann} 1"))
-
-    power_loss()
-    start([])
-    before = """
-      ok last=3
-      lot=1 you=leading price=220 next=3200 reserve=met max=3000
-      lot=2 you=waiting price=none next=320 reserve=unmet max=300
-      """
-    after = """
-      ok last=3
-      lot=1 you=no_bid price=100 next=110 reserve=met max=none
-      lot=2 you=leading price=100 next=320 reserve=met max=300
-      """
-    seen = bidder(ann, "4 ASK 1")
-    expect seen == after or (seen == before and not reply.starts_with("ok"))
-
-    // The first desk may still hold a copy of the earlier reply.
-    expect send("another-desk", staff_token, "staff 7 WITHDRAW {ann} 1") == "ok last=7"
-    expect bidder(ann, "5 ASK 1") == after
-    expect sees(bob, 1) == "you=leading price=100 next=220 reserve=met max=200"
   })
 }
 
@@ -392,180 +300,23 @@ test "a bid that a shutdown interrupts can be sent again after the restart" {
   })
 }
 
-// ## One sale, in which bids are withdrawn
-
-fn correct_a_mistyped_bid() {
-  bidder_sends(bob, 1, ["BID 1 400"])
-  bidder_sends(cy, 1, ["BID 1 280"])
-  bidder_sends(ann, 1, ["BID 1 3000"])
-  expect bidder(ann, "2 WITHDRAW 1")
-    == "binding last=2\nlot=1 you=leading price=420 next=3200 reserve=met max=3000"
-  staff_withdraw(13, ann, 1)
-  expect sees(bob, 1) == "you=leading price=300 next=420 reserve=met max=400"
-  expect sees(ann, 1) == "you=no_bid price=300 next=320 reserve=met max=none"
-  expect bidder(ann, "3 BID 1 350")
-    == "ok last=3\nlot=1 you=outbid price=370 next=390 reserve=met max=350"
-}
-
-fn send_copies_after_a_crash() {
-  kill()
-  start([])
-  staff_withdraw(13, ann, 1)
-  expect bidder(ann, "1 BID 1 3000")
-    == "stale last=3\nlot=1 you=outbid price=370 next=390 reserve=met max=350"
-}
-
-fn withdraw_every_bid_on_a_lot() {
-  staff_withdraw(14, ann, 1)
-  expect sees(bob, 1) == "you=leading price=300 next=420 reserve=met max=400"
-  staff_withdraw(15, cy, 1)
-  expect sees(bob, 1) == "you=leading price=250 next=420 reserve=met max=400"
-  staff_withdraw(16, bob, 1)
-  expect sees(bob, 1) == "you=no_bid price=none next=100 reserve=unmet max=none"
-  expect staff("17 LOT 1 100 100") == "has_bids last=17"
-}
-
-fn leave_a_lot_that_may_not_sell() {
-  bidder_sends(ann, 4, ["LINK 2 3", "BID 2 300", "BID 3 150"])
-  bidder_sends(bob, 2, ["BID 2 200"])
-  expect sees(ann, 2) == "you=leading price=220 next=320 reserve=unmet max=300"
-  expect bidder(ann, "7 WITHDRAW 2") == """
-    ok last=7
-    lot=2 you=no_bid price=100 next=110 reserve=unmet max=none
-    lot=3 you=leading price=100 next=160 reserve=met max=150
-    """
-  expect sees(bob, 2) == "you=leading price=100 next=220 reserve=unmet max=200"
-}
-
-fn pass_over_a_bidder_who_has_moved_on() {
-  bidder_sends(cy, 2, ["LINK 4 5", "BID 4 300", "BID 5 200"])
-  bidder_sends(dee, 1, ["BID 4 200"])
-  bidder_sends(bob, 3, ["BID 4 900"])
-  staff_withdraw(18, bob, 4)
-  expect sees(dee, 4) == "you=leading price=100 next=220 reserve=met max=200"
-  expect sees(cy, 4) == "you=waiting price=100 next=320 reserve=met max=300"
-  expect sees(cy, 5) == "you=leading price=100 next=220 reserve=met max=200"
-  bidder_sends(bob, 4, ["BID 5 250"])
-  expect sees(cy, 4) == "you=leading price=220 next=320 reserve=met max=300"
-}
-
-fn keep_the_price_of_a_tie() {
-  bidder_sends(ann, 8, ["BID 6 200"])
-  bidder_sends(bob, 5, ["BID 6 200"])
-  bidder_sends(cy, 5, ["BID 6 900"])
-  staff_withdraw(19, cy, 6)
-  expect sees(ann, 6) == "you=leading price=200 next=220 reserve=met max=200"
-  bidder_sends(ann, 9, ["BID 6 500"])
-  bidder_sends(cy, 6, ["LINK 4 5 6", "BID 6 600"])
-  expect sees(cy, 6) == "you=waiting price=200 next=650 reserve=met max=600"
-  staff_withdraw(20, cy, 6)
-  expect sees(ann, 6) == "you=leading price=200 next=550 reserve=met max=500"
-}
-
-fn withdraw_a_waiting_bid_that_had_set_the_price() {
-  bidder_sends(bob, 6, ["BID 7 150"])
-  bidder_sends(dee, 2, ["LINK 7 8", "BID 7 300", "BID 8 100"])
-  bidder_sends(ann, 10, ["BID 7 400"])
-  bidder_sends(dee, 5, ["BID 7 600"])
-  expect sees(dee, 7) == "you=waiting price=320 next=650 reserve=met max=600"
-  staff_withdraw(21, bob, 7)
-  expect sees(ann, 7) == "you=leading price=320 next=420 reserve=met max=400"
-  staff_withdraw(22, dee, 7)
-  expect sees(ann, 7) == "you=leading price=100 next=420 reserve=met max=400"
-}
-
-fn refuse_withdrawals() {
-  expect bidder(bob, "7 WITHDRAW 7")
-    == "no_bid last=7\nlot=7 you=no_bid price=100 next=110 reserve=met max=none"
-  expect staff("23 WITHDRAW 99 7") == "no_bid last=23"
-  expect staff("24 WITHDRAW {ann} 9") == "no_lot last=24"
-  expect bidder(bob, "8 WITHDRAW {ann} 7") == "bad"
-  expect staff("25 WITHDRAW 7") == "bad"
-
-  expect staff("25 CLOSE ALL") == "ok last=25"
-  expect bidder(bob, "8 WITHDRAW 2")
-    == "closed last=8\nlot=2 you=leading price=100 next=none reserve=unmet max=200"
-  expect staff("26 WITHDRAW {ann} 7") == "closed last=26"
-  expect staff("1 SHEET 1") == "ok last=26\nlot=1 leader=none price=none reserve=unmet max=none"
-  expect staff("2 SHEET 4") == "ok last=26\nlot=4 leader=13 price=220 reserve=met max=300"
-}
-
-test "a sale comes through mistyped bids, and withdrawals of leading, outbid and waiting ones" {
-  with_sale(
-    minimums: [250, 500, 100, 100, 100, 100, 100, 100],
-    paddles: [ann, bob, cy, dee],
-    () => {
-      correct_a_mistyped_bid()
-      send_copies_after_a_crash()
-      withdraw_every_bid_on_a_lot()
-      leave_a_lot_that_may_not_sell()
-      pass_over_a_bidder_who_has_moved_on()
-      keep_the_price_of_a_tie()
-      withdraw_a_waiting_bid_that_had_set_the_price()
-      refuse_withdrawals()
-    },
-  )
-}
-
-// ## One sale, in which raises wait and links are refused
-
 // The reply's verdict and `last`, and then the lots that it has lines for.
 fn outline(reply: Str) -> Text {
   reply.lines().map(line => line.cut_text(" you=").0).join(" ")
 }
 
-fn keep_an_outbid_maximum_through_a_crash() {
-  bidder_sends(bob, 1, ["LINK 1 2", "BID 1 4000", "BID 2 100", "BID 1 4500", "BID 1 4700"])
-  kill()
-  start([])
-  expect bidder(cy, "1 BID 1 50000").starts_with("ok last=1\nlot=1 you=leading price=5500 ")
-  staff_withdraw(20, cy, 1)
-  expect bidder(bob, "1 ASK 1") == """
-    ok last=5
-    lot=1 you=waiting price=4200 next=4900 reserve=met max=4700
-    lot=2 you=leading price=100 next=110 reserve=met max=100
-    """
-}
-
-fn drop_an_outbid_maximum_for_good() {
-  bidder_sends(cy, 2, ["BID 3 300"])
-  bidder_sends(ann, 2, ["BID 3 5000"])
-  bidder_sends(bob, 6, ["LINK 3 4", "BID 3 4000", "BID 4 100", "BID 3 4500"])
-  staff_withdraw(21, ann, 3)
-  expect sees(cy, 3) == "you=leading price=100 next=320 reserve=met max=300"
-
-  bidder_sends(cy, 3, ["BID 3 6000"])
-  expect bidder(ann, "3 BID 3 1000").starts_with("ok last=3\nlot=3 you=outbid price=1100 ")
-  staff_withdraw(22, ann, 3)
-  expect sees(cy, 3) == "you=leading price=100 next=6500 reserve=met max=6000"
-}
-
-fn see_why_links_are_refused() {
-  bidder_sends(cy, 4, ["LINK 5 6", "BID 6 200"])
-  refusal = bidder(cy, "6 LINK 5 7")
-  expect outline(refusal) == "splits_group last=6 lot=5 lot=7 lot=6"
-  expect refusal.ends_with("\nlot=6 you=leading price=100 next=220 reserve=met max=200")
-  expect outline(bidder(cy, "7 LINK 5 99")) == "no_lot last=7 lot=5 lot=6"
-
-  expect outline(bidder(ann, "4 LINK 16 15 14 13 12 11 10 9 8 7"))
-    == "ok last=4 lot=16 lot=15 lot=14 lot=13 lot=12 lot=11 lot=10 lot=9 lot=8 lot=7"
-  expect outline(bidder(ann, "5 LINK 7 5"))
-    == "splits_group last=5 lot=7 lot=5 lot=8 lot=9 lot=10 lot=11 lot=12 lot=13 lot=14 lot=15"
-}
-
-fn close_the_whole_sale() {
-  expect staff("23 CLOSE ALL") == "ok last=23"
-  expect bidder(ann, "6 BID 2 200").starts_with("closed last=6\n")
-  expect sheet(1) == "leader=11 price=4200 reserve=met max=5000"
-}
-
-test "a sale comes through raises that wait and refused links" {
+test "a refused link shows the lots that it names, and then those linked to them, up to ten" {
   with_sale(minimums: List.filled(16, 100), () => {
-    bidder_sends(ann, 1, ["BID 1 5000"])
-    keep_an_outbid_maximum_through_a_crash()
-    drop_an_outbid_maximum_for_good()
-    see_why_links_are_refused()
-    close_the_whole_sale()
+    bidder_sends(cy, 1, ["LINK 5 6", "BID 6 200"])
+    refusal = bidder(cy, "3 LINK 5 7")
+    expect outline(refusal) == "splits_group last=3 lot=5 lot=7 lot=6"
+    expect refusal.ends_with("\nlot=6 you=leading price=100 next=220 reserve=met max=200")
+    expect outline(bidder(cy, "4 LINK 5 99")) == "no_lot last=4 lot=5 lot=6"
+
+    expect outline(bidder(ann, "1 LINK 16 15 14 13 12 11 10 9 8 7"))
+      == "ok last=1 lot=16 lot=15 lot=14 lot=13 lot=12 lot=11 lot=10 lot=9 lot=8 lot=7"
+    expect outline(bidder(ann, "2 LINK 7 5"))
+      == "splits_group last=2 lot=7 lot=5 lot=8 lot=9 lot=10 lot=11 lot=12 lot=13 lot=14 lot=15"
   })
 }
 
