@@ -1,6 +1,6 @@
-// These tests run the real main on a simulated network, disk and clock.
+// Scenes about the server as a whole. Those about one subject are in scenes/, with the helpers.
 import tasks
-import server/scenarios { checkpoint, power_loss, send_sigterm, set_disk_fault, start }
+import server/scenarios { checkpoint, send_sigterm, set_disk_fault, start }
 import ./scenes/sale {
   ann, bidder, bidder_sends, bob, cy, dee, exchange, sees, send, sheet, spare_token, staff,
   staff_close, staff_token, staff_withdraw, token_of, with_sale, with_server,
@@ -8,241 +8,20 @@ import ./scenes/sale {
 
 with scenarios
 
-test "a bidder can ask about a lot" {
-  with_sale(() => {
-    expect bidder(ann, "1 ASK 3")
-      == "ok last=0\nlot=3 you=no_bid price=none next=100 reserve=unmet max=none"
-    expect bidder(ann, "1 ASK 4") == "no_lot last=0"
+// ## Datagrams
+
+test "a reply repeats its request, without the token" {
+  with_server(() => {
+    expect exchange("desk", "{staff_token} staff HELLO\r\n") == "staff HELLO\nbad\n"
   })
 }
 
-test "each reply says who leads, the price and the next acceptable bid" {
-  with_sale(() => {
-    expect bidder(ann, "1 BID 3 99")
-      == "too_low last=1\nlot=3 you=no_bid price=none next=100 reserve=unmet max=none"
-    expect bidder(ann, "2 BID 3 200")
-      == "ok last=2\nlot=3 you=leading price=100 next=220 reserve=unmet max=200"
-    expect bidder(bob, "1 BID 3 109")
-      == "too_low last=1\nlot=3 you=no_bid price=100 next=110 reserve=unmet max=none"
-    expect bidder(bob, "2 BID 3 110")
-      == "ok last=2\nlot=3 you=outbid price=120 next=130 reserve=unmet max=110"
-    expect bidder(bob, "3 BID 3 500")
-      == "ok last=3\nlot=3 you=leading price=250 next=550 reserve=met max=500"
-    expect bidder(ann, "3 ASK 3")
-      == "ok last=2\nlot=3 you=outbid price=250 next=270 reserve=met max=200"
-    expect bidder(ann, "3 BID 4 500") == "no_lot last=3"
-  })
-}
-
-test "there's no next bid above the largest amount" {
-  with_sale(() => {
-    expect bidder(ann, "1 BID 1 1000000000001") == "bad"
-    expect bidder(ann, "1 BID 1 1000000000000")
-      == "ok last=1\nlot=1 you=leading price=100 next=none reserve=met max=1000000000000"
-  })
-}
-
-test "a leader who enters the same maximum again, under a new number, pays no more" {
-  with_sale(() => {
-    _ = bidder(ann, "1 BID 1 300")
-    expect bidder(ann, "2 BID 1 300")
-      == "too_low last=2\nlot=1 you=leading price=100 next=320 reserve=met max=300"
-  })
-}
-
-test "a reply about a linked lot covers its whole group" {
-  with_sale(() => {
-    expect bidder(ann, "1 LINK 2 1").starts_with("ok last=1\nlot=2 you=no_bid")
-    _ = bidder(ann, "2 BID 2 300")
-    expect bidder(ann, "3 BID 1 200") == """
-      ok last=3
-      lot=2 you=leading price=100 next=320 reserve=met max=300
-      lot=1 you=waiting price=none next=220 reserve=unmet max=200
-      """
-
-    _ = bidder(bob, "1 BID 2 400")
-    expect bidder(ann, "4 ASK 2") == """
-      ok last=3
-      lot=2 you=outbid price=320 next=340 reserve=met max=300
-      lot=1 you=leading price=100 next=220 reserve=met max=200
-      """
-  })
-}
-
-test "a refused link shows the linked lot that it left out" {
-  with_sale(() => {
-    bidder_sends(ann, 1, ["LINK 1 2", "BID 2 200"])
-    expect bidder(ann, "3 LINK 1 3") == """
-      splits_group last=3
-      lot=1 you=no_bid price=none next=100 reserve=unmet max=none
-      lot=3 you=no_bid price=none next=100 reserve=unmet max=none
-      lot=2 you=leading price=100 next=220 reserve=met max=200
-      """
-  })
-}
-
-test "a link names from two to ten different lots" {
-  with_sale(() => {
-    for lots in ["1", "1 1", "1 x", "1 2 3 4 5 6 7 8 9 10 11"] {
-      expect bidder(ann, "1 LINK {lots}") == "bad"
-    }
-
-    expect bidder(ann, "1 LINK 1 2 3 4 5 6 7 8 9 10").starts_with("no_lot last=1")
-  })
-}
-
-test "a lot's terms are fixed by its first bid" {
-  with_sale(() => {
-    _ = bidder(ann, "1 BID 1 300")
-    expect staff("7 LOT 1 100 300") == "has_bids last=7"
-  })
-}
-
-test "of equal maximums that come at once, each with a copy, one leads and is told so" {
-  with_sale(() => {
-    replies = simulate(only: [], () => tasks.map_index(4, i => {
-      paddle = ann + i % 2
-      send("terminal-{i}", token_of(paddle), "{paddle} 1 BID 1 300")
-    }))
-
-    expect replies.all(reply => reply.starts_with("ok last=1"))
-    (leader, loser) = if replies[0].contains("you=leading") { (ann, bob) } else { (bob, ann) }
-    expect bidder(leader, "2 ASK 1").contains("you=leading price=300")
-    expect bidder(loser, "2 ASK 1").contains("you=outbid price=300")
-  })
-}
-
-// This runs many times, each with a different fault inside `simulate`: a crash, a power loss, a
-// full disk or a failed sync, at each write and sync in turn.
-test "whatever fails, a bid and the moves that it causes are kept together, and once" {
-  with_sale(() => {
-    for request in ["1 LINK 1 2", "2 BID 1 300", "3 BID 2 300"] { _ = bidder(ann, request) }
-
-    reply = simulate(() => bidder(bob, "1 BID 1 400"))
-
-    before = """
-      ok last=3
-      lot=1 you=leading price=100 next=320 reserve=met max=300
-      lot=2 you=waiting price=none next=320 reserve=unmet max=300
-      """
-    after = """
-      ok last=3
-      lot=1 you=outbid price=320 next=340 reserve=met max=300
-      lot=2 you=leading price=100 next=320 reserve=met max=300
-      """
-    seen = bidder(ann, "4 ASK 1")
-    expect seen == after or (seen == before and not reply.starts_with("ok"))
-
-    // Bob's first terminal may still hold a copy of the earlier reply.
-    expect send("another-terminal", token_of(bob), "{bob} 1 BID 1 400")
-      == "ok last=1\nlot=1 you=leading price=320 next=420 reserve=met max=400"
-    power_loss()
-    start([])
-    expect bidder(ann, "5 ASK 1") == after
-  })
-}
-
-// A copy edits nothing, so it has no write of its own to wait for.
-test "whatever fails, a copy that overlaps its original confirms only what's on disk" {
-  with_sale(() => {
-    replies = simulate(() => tasks.map_index(2, i => {
-      send("terminal-{i}", token_of(ann), "{ann} 1 BID 1 300")
-    }))
-
-    power_loss()
-    start([])
-    seen = bidder(ann, "2 ASK 1")
-    kept = "ok last=1\nlot=1 you=leading price=100 next=320 reserve=met max=300"
-    lost = "ok last=0\nlot=1 you=no_bid price=none next=100 reserve=unmet max=none"
-    expect seen == kept or (seen == lost and not replies.any(reply => reply.starts_with("ok")))
-  })
-}
-
-test "while a bid is on its way to the disk, neither a copy nor a question confirms it" {
-  with_sale(() => {
-    set_disk_fault(:slow(10s))
-    requests = ["1 BID 1 300", "1 BID 1 300", "2 ASK 1"]
-    replies = tasks.map_index(requests.size, i => {
-      scenarios.wait(200ms * i)
-      send("terminal-{i}", token_of(ann), "{ann} {requests[i]}")
-    })
-
-    // The terminals stop waiting after 5 s, which is before the disk has synced.
-    expect replies
-      == ["", "", "ok last=0\nlot=1 you=no_bid price=none next=100 reserve=unmet max=none"]
-  })
-}
-
-test "a bidder whose linked bids race with a rival's leads on exactly one lot" {
-  with_sale(() => {
-    for request in ["1 LINK 1 2 3", "2 BID 1 300", "3 BID 2 300"] { _ = bidder(ann, request) }
-
-    racers = [(ann, "4 BID 3 300"), (bob, "1 BID 1 400"), (cy, "1 BID 2 400")]
-    _ = simulate(only: [], () => tasks.map(racers, ((paddle, request)) => bidder(paddle, request)))
-    expect bidder(ann, "5 ASK 1") == """
-      ok last=4
-      lot=1 you=outbid price=320 next=340 reserve=met max=300
-      lot=2 you=outbid price=320 next=340 reserve=met max=300
-      lot=3 you=leading price=250 next=320 reserve=met max=300
-      """
-  })
-}
-
-test "a bid that can't be saved isn't confirmed or shown, and can be sent again" {
-  with_sale(() => {
-    set_disk_fault(:full)
-    expect bidder(ann, "1 BID 1 300") == "retry"
-    expect bidder(bob, "1 ASK 1").contains("price=none")
-
-    set_disk_fault(:ok)
-    expect bidder(ann, "1 BID 1 300").starts_with("ok last=1\nlot=1 you=leading price=100")
-  })
-}
-
-// The replies are written out in full, so they have to be the same whatever the secrets are.
-test "no reply to a rival, to staff or to a stranger depends on a maximum or a minimum" {
-  (leading, waiting, minimum) =
-    each((330, 100, 331), (499, 345, 500), (999_999_999_999, 1_000_000_000_000, 1_000_000_000_000))
-
-  with_sale(() => {
-    expect staff("7 LOT 1 100 {minimum}") == "ok last=7"
-    for request in ["1 LINK 1 2", "2 BID 1 {leading}", "3 BID 2 {waiting}"] {
-      expect bidder(ann, request).starts_with("ok")
-    }
-
-    untouched = "lot=1 you=no_bid price=100 next=110 reserve=unmet max=none"
-    expect bidder(bob, "1 ASK 1") == "ok last=0\n{untouched}"
-    expect bidder(bob, "1 BID 1 109") == "too_low last=1\n{untouched}"
-
-    outbid = "lot=1 you=outbid price=320 next=340 reserve=unmet max=300"
-    unbid = "lot=2 you=no_bid price=none next=100 reserve=unmet max=none"
-    expect bidder(bob, "2 BID 1 300") == "ok last=2\n{outbid}"
-    expect bidder(bob, "2 BID 1 300") == "ok last=2\n{outbid}"
-    expect bidder(bob, "1 BID 1 900") == "stale last=2\n{outbid}"
-    expect bidder(bob, "3 BID 1 330") == "too_low last=3\n{outbid}"
-    expect bidder(bob, "4 LINK 2 1") == "ok last=4\n{unbid}\n{outbid}"
-    expect send("thief", token_of(bob), "{ann} 4 ASK 1") == "denied"
-    expect send("thief", token_of(bob), "{ann} 2 BID 1 330") == "denied"
-
-    expect staff("8 SHEET 1") == "still_open last=7"
-    expect staff("8 LOT 2 100 400") == "has_bids last=8"
-    expect staff("9 CLOSE ALL") == "ok last=9"
-    expect staff("10 SHEET 2") == "ok last=9\nlot=2 leader=none price=none reserve=unmet max=none"
-    expect bidder(bob, "5 BID 2 345") == """
-      closed last=5
-      lot=2 you=no_bid price=none next=none reserve=unmet max=none
-      lot=1 you=outbid price=320 next=none reserve=unmet max=300
-      """
-  })
-}
-
-test "staff get the same reply whether the withdrawn bid led, was outbid or waited" {
-  (paddle, lot) = each((bob, 1), (cy, 1), (bob, 2))
-  with_sale(() => {
-    bidder_sends(cy, 1, ["BID 1 200"])
-    bidder_sends(bob, 1, ["LINK 1 2", "BID 1 300", "BID 2 300"])
-    expect staff("7 WITHDRAW {paddle} {lot}") == "ok last=7"
-    expect staff("8 WITHDRAW {paddle} {lot}") == "no_bid last=8"
+test "a datagram that isn't a request gets no reply" {
+  with_server(() => {
+    expect exchange("stranger", "hello there") == ""
+    expect exchange("stranger", [0, 1, 255]) == ""
+    expect exchange("stranger", "{staff_token} staff HELLO\nbad\n") == ""
+    expect exchange("stranger", "{staff_token} {"x".repeat(480)}") == ""
   })
 }
 
@@ -259,20 +38,7 @@ test "a bidder who floods the server is slowed, and nobody can get another slowe
   })
 }
 
-test "a reply repeats its request, without the token" {
-  with_server(() => {
-    expect exchange("desk", "{staff_token} staff HELLO\r\n") == "staff HELLO\nbad\n"
-  })
-}
-
-test "a datagram that isn't a request gets no reply" {
-  with_server(() => {
-    expect exchange("stranger", "hello there") == ""
-    expect exchange("stranger", [0, 1, 255]) == ""
-    expect exchange("stranger", "{staff_token} staff HELLO\nbad\n") == ""
-    expect exchange("stranger", "{staff_token} {"x".repeat(480)}") == ""
-  })
-}
+// ## Stopping
 
 test "the server stops promptly when it's told to" {
   with_server(() => {
@@ -297,26 +63,6 @@ test "a bid that a shutdown interrupts can be sent again after the restart" {
     start([])
     expect bidder(ann, "1 BID 1 300")
       == "ok last=1\nlot=1 you=leading price=100 next=320 reserve=met max=300"
-  })
-}
-
-// The reply's verdict and `last`, and then the lots that it has lines for.
-fn outline(reply: Str) -> Text {
-  reply.lines().map(line => line.cut_text(" you=").0).join(" ")
-}
-
-test "a refused link shows the lots that it names, and then those linked to them, up to ten" {
-  with_sale(minimums: List.filled(16, 100), () => {
-    bidder_sends(cy, 1, ["LINK 5 6", "BID 6 200"])
-    refusal = bidder(cy, "3 LINK 5 7")
-    expect outline(refusal) == "splits_group last=3 lot=5 lot=7 lot=6"
-    expect refusal.ends_with("\nlot=6 you=leading price=100 next=220 reserve=met max=200")
-    expect outline(bidder(cy, "4 LINK 5 99")) == "no_lot last=4 lot=5 lot=6"
-
-    expect outline(bidder(ann, "1 LINK 16 15 14 13 12 11 10 9 8 7"))
-      == "ok last=1 lot=16 lot=15 lot=14 lot=13 lot=12 lot=11 lot=10 lot=9 lot=8 lot=7"
-    expect outline(bidder(ann, "2 LINK 7 5"))
-      == "splits_group last=2 lot=7 lot=5 lot=8 lot=9 lot=10 lot=11 lot=12 lot=13 lot=14 lot=15"
   })
 }
 
