@@ -49,6 +49,9 @@ pub fn Book.new() -> Book { Book {} }
 
 // ## Closing
 
+// Whether the lot has closed, alone or with the sale. One that isn't listed closes with the sale.
+fn Book.has_closed(self, lot: Lot?) -> Bool { @is_closed or lot?.is_closed == true }
+
 // Ends the bidding on every lot, for good.
 pub fn Book.close(edit self) {
   claim identical(self, Book { ..old self, is_closed: true })
@@ -71,13 +74,16 @@ pub fn Book.close_lot(edit self, number: LotNumber) {
   }
 
   var lot = @lots.get(number) else fail Refusal.no_lot
-  if @is_closed or lot.is_closed { return }
+  if @has_closed(lot) { return }
   lot.close()
   @lots.put(number, lot)
 }
 
-fn Book.has_closed(self, number: LotNumber) -> Bool {
-  @is_closed or @lots.get(number)?.is_closed == true
+// Returns a lot on which a bid can still be made or withdrawn.
+fn Book.open_lot(self, number: LotNumber) -> Lot {
+  lot = @lots.get(number)
+  if @has_closed(lot) { fail Refusal.closed }
+  lot else fail Refusal.no_lot
 }
 
 // Returns a lot with its leader's maximum, which staff can't ask for while that lot is open.
@@ -85,8 +91,9 @@ pub fn Book.sheet(self, number: LotNumber) -> Lot {
   claim succeeds == (@has_ended(number) and @lots.row(number) is not none)
   claim if succeeds { @lots.row(number) == result }
 
-  if not @has_closed(number) { fail Refusal.still_open }
-  @lots.get(number) else fail Refusal.no_lot
+  lot = @lots.get(number)
+  if not @has_closed(lot) { fail Refusal.still_open }
+  lot else fail Refusal.no_lot
 }
 
 // ## Lots
@@ -108,8 +115,9 @@ pub fn Book.list_lot(edit self, number: LotNumber, opening: Amount, reserve: Amo
 
   claim @lots.differs_only_at(old @lots, number)
 
-  if @has_closed(number) { fail Refusal.closed }
-  if @lots.get(number) is some(lot) and lot.has_bids { fail Refusal.has_bids }
+  listed = @lots.get(number)
+  if @has_closed(listed) { fail Refusal.closed }
+  if listed is some(lot) and lot.has_bids { fail Refusal.has_bids }
   @lots.put(number, Lot(opening, reserve))
 }
 
@@ -163,7 +171,7 @@ pub fn Book.standing(self, paddle: Paddle, number: LotNumber) -> Standing? {
   Standing {
     position,
     price: lot.lead?.price,
-    next: if @is_closed or lot.is_closed { none } else { Amount.of(next_acceptable(lot, own)) },
+    next: if @has_closed(lot) { none } else { Amount.of(next_acceptable(lot, own)) },
     is_reserve_met: lot.is_reserve_met(),
     own_maximum: own?.maximum,
   }
@@ -314,9 +322,7 @@ pub fn Book.bid(edit self, paddle: Paddle, number: LotNumber, maximum: Amount) {
       and @lots.differs_only_at(old @lots, number)
   }
 
-  if @is_closed { fail Refusal.closed }
-  var lot = @lots.get(number) else fail Refusal.no_lot
-  if lot.is_closed { fail Refusal.closed }
+  var lot = @open_lot(number)
   own = @bids.get((paddle, number))
   if maximum < next_acceptable(lot, own) { fail Refusal.too_low }
 
@@ -409,7 +415,7 @@ fn Book.next_choice(self, paddle: Paddle, number: LotNumber) -> (LotNumber, Bid)
   if @leads_any(paddle, group) { return none }
   for other in group {
     bid = @bids.get((paddle, other)) else continue
-    if bid.is_waiting and not @has_closed(other) { return (other, bid) }
+    if bid.is_waiting and not @has_closed(@lots.get(other)) { return (other, bid) }
   }
 
   none
@@ -457,13 +463,14 @@ pub fn Book.withdraw(edit self, paddle: Paddle, number: LotNumber, withdrawer: W
     succeeds
   }
 
-  if @has_closed(number) { fail Refusal.closed }
-  lot = @lots.get(number) else fail Refusal.no_lot
+  lot = @open_lot(number)
   if not @bids.has((paddle, number)) { fail Refusal.no_bid }
   if withdrawer is :owner and lot.is_reserve_met() { fail Refusal.binding }
 
+  // Only losing a lead frees the owner's waiting bids, so ask before the lead has been passed on.
+  was_leading = lot.is_led_by(paddle)
   @take_out(paddle, number)
-  if lot.is_led_by(paddle) { @settle(paddle, number) }
+  if was_leading { @settle(paddle, number) }
 }
 
 // Removes a bid, and puts its lot's lead and price right. No other lot changes.
@@ -483,7 +490,11 @@ fn Book.take_out(edit self, paddle: Paddle, number: LotNumber) {
   var lot = @lots.get(number) else panic("every bid is on a listed lot")
   bid = @bids.get((paddle, number)) else panic("there's a bid to withdraw")
   @bids.remove((paddle, number))
+
+  // With no leader, every bid here is waiting, and there's no price to put right.
   lead = lot.lead else return
+
+  // A maximum that's this far below the price didn't lead, and can't have set the price.
   if step_above(bid.maximum) < lead.price { return }
 
   leader = if lead.offer.paddle == paddle { @pass_lead(number) } else { some(lead.offer) }
