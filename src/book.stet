@@ -3,6 +3,7 @@
 part book_rules, change_rules, withdrawal_rules
 
 import server/store
+import ./bid { Bid, Entry }
 import ./ladder { Amount, step_above }
 import ./lot { Lead, Lot, LotNumber, max_paddle, Offer, Paddle }
 import ./refusal { Refusal }
@@ -12,22 +13,6 @@ pub const max_group_size = 10
 // One bid can set every waiting bid going, so these limits bound the work of a single command.
 const max_links_per_bidder = 200
 const max_links = 100_000
-
-// A bidder's latest maximum on a lot. It's kept after it has been outbid, and may lead again if
-// another is withdrawn. While it's waiting, it has no effect on the lot.
-pub data Bid {
-  maximum: Amount,
-  order: Int,
-  is_waiting: Bool,
-  outbid: Entry? = none,  // While the raise of an outbid bid waits, this counts in its place.
-} where is_waiting or outbid is none
-
-// A maximum that's in the bidding, and its place in the order of acceptance.
-pub data Entry { maximum: Amount, order: Int }
-
-fn Bid.entry(self) -> Entry? {
-  if @is_waiting { @outbid } else { Entry { maximum: @maximum, order: @order } }
-}
 
 // Lots of which a bidder wants at most one, with their first choice first.
 pub type Group = List<LotNumber> where it.size <= max_group_size
@@ -337,8 +322,7 @@ pub fn Book.bid(edit self, paddle: Paddle, number: LotNumber, maximum: Amount) {
     prove if (old self).is_valid() { @moves_prices_fairly(old self) }
     prove if (old self).is_valid() { @follows_order_of_choice(old self) }
   } else {
-    outbid = own?.entry()
-    @bids.put((paddle, number), Bid { maximum, order: offer.order, is_waiting: true, outbid })
+    @bids.put((paddle, number), Bid.waiting(offer, own))
     spec placed = self
     prove if (old self).is_valid() { @is_valid_but_for(paddle, number) }
     @settle(paddle, number)
@@ -381,7 +365,7 @@ fn Book.settle(edit self, first_paddle: Paddle, first_number: LotNumber) {
     (choice, bid) = @next_choice(paddle, number) else return
     number = choice
     spec was = self
-    loser = @enter(number, Offer { paddle, maximum: bid.maximum, order: bid.order })
+    loser = @enter(number, bid.latest_offer(paddle))
     proof if was_valid { fair_moves_add_up(old self, was, self) }
     paddle = loser else return
   }
@@ -436,12 +420,7 @@ fn Book.enter(edit self, number: LotNumber, offer: Offer) -> Paddle? {
   var lot = @lots.get(number) else panic("every bid is on a listed lot")
   loser = lot.compete(offer)
   @lots.put(number, lot)
-  @bids.put((offer.paddle, number), Bid {
-    maximum: offer.maximum,
-    order: offer.order,
-    is_waiting: false,
-  })
-
+  @bids.put((offer.paddle, number), Bid.entered(offer))
   loser
 }
 
@@ -527,7 +506,7 @@ fn Book.send_back(edit self, number: LotNumber, leader: Offer?) {
     offer = @entered_offer(paddle, number) else continue
     if leader is some(other) and not offer.beats(other) { continue }
     bid = @bids.get((paddle, number)) else panic("an offer comes from a bid")
-    @bids.put((paddle, number), Bid { ..bid, is_waiting: true, outbid: none })
+    @bids.put((paddle, number), bid.sent_back())
   }
 }
 
@@ -555,6 +534,5 @@ fn Book.best_offer(self, number: LotNumber, is_eligible: fn(Paddle) -> Bool) -> 
 
 // Returns none if no maximum of the bidder's is in the bidding on that lot.
 fn Book.entered_offer(self, paddle: Paddle, number: LotNumber) -> Offer? {
-  entry = try @bids.get((paddle, number))?.entry()
-  Offer { paddle, maximum: entry.maximum, order: entry.order }
+  @bids.get((paddle, number))?.entered_offer(paddle)
 }

@@ -127,7 +127,7 @@ spec fn Book.is_consistent(self) -> Bool {
 // The maximum behind a waiting raise is less than the raise, and doesn't beat the leader's.
 spec fn Book.raises_were_outbid(self) -> Bool {
   every paddle: Paddle, number: LotNumber {
-    if @bids.row((paddle, number)) is some(bid) and bid.outbid is some(earlier) {
+    if @bids.row((paddle, number)) is some(bid) and bid.outbid_entry is some(earlier) {
       @lots.row(number) is some(lot)
         and lot.opening <= earlier.maximum < bid.maximum
         and not would_beat(earlier, lot.lead?.offer)
@@ -208,7 +208,7 @@ pub spec fn Book.offer_of(self, paddle: Paddle, number: LotNumber) -> Offer? {
 // which it raised, if any.
 spec fn Book.entry_of(self, paddle: Paddle, number: LotNumber) -> Entry? {
   bid = try @bids.row((paddle, number))
-  if bid.is_waiting { bid.outbid } else { Entry { maximum: bid.maximum, order: bid.order } }
+  if bid.is_waiting { bid.outbid_entry } else { Entry { maximum: bid.maximum, order: bid.order } }
 }
 
 spec fn would_beat(entry: Entry, leader: Offer?) -> Bool {

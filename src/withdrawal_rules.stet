@@ -73,8 +73,8 @@ spec fn Book.passes_on_lead(self, before: Book, number: LotNumber) -> Bool {
       if @bids.row((rival, number)) is some(bid) {
         spec goes_back = before.entry_of(rival, number) is some(entry) and would_beat(entry, heir)
         bid.is_waiting == (before.is_waiting(rival, number) or goes_back)
-          and bid.outbid
-            == (if goes_back { none } else { before.bids.row((rival, number))?.outbid })
+          and bid.outbid_entry
+            == (if goes_back { none } else { before.bids.row((rival, number))?.outbid_entry })
           and (if before.is_outbid(rival, number) and bid.is_waiting {
             before.leads_on_linked_lot(rival, number)
           })
@@ -154,7 +154,7 @@ spec fn Book.has_sent_back(
         if other == number
           and paddle <= last
           and before.entry_of(paddle, other) is some(entry)
-          and would_beat(entry, leader) => some(Bid { ..bid, is_waiting: true, outbid: none })
+          and would_beat(entry, leader) => some(Bid { ..bid, is_waiting: true, outbid_entry: none })
       unchanged => unchanged
     }
   }
