@@ -1,6 +1,6 @@
 // The auctioneer's book, which has the lots of one sale and the bids on them. A method that refuses
 // leaves the book as it was.
-part book_rules, change_rules, withdrawal_rules
+part book_rules, change_rules, withdrawal_rules, termination
 
 import server/store
 import ./bid { Bid, Entry }

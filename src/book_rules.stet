@@ -1,4 +1,5 @@
-// What's true of the book between commands. These read its rows, and call none of its code.
+// What's true of the book between commands. These read its rows and use the ladder, but call none
+// of the book's code.
 part of book
 
 pub spec fn Book.is_valid(self) -> Bool {
@@ -11,11 +12,7 @@ pub spec fn Book.is_valid(self) -> Bool {
 pub spec fn Book.prices_are_within_maximums(self) -> Bool {
   every number: LotNumber {
     if @lots.row(number) is some(lot) and lot.lead is some(lead) {
-      @bids.row((lead.offer.paddle, number)) is some(bid)
-        and not bid.is_waiting
-        and lead.price <= bid.maximum
-        and lead.offer.maximum == bid.maximum
-        and lead.offer.order == bid.order
+      @bids.row((lead.offer.paddle, number)) is some(bid) and lead.price <= bid.maximum
     }
   }
 }
@@ -117,11 +114,24 @@ pub spec fn Book.listing_refusal(self, number: LotNumber) -> Refusal? {
 
 spec fn Book.is_consistent(self) -> Bool {
   @prices_are_within_maximums()
+    and @leads_match_their_bids()
     and @prices_rest_on_rivals()
     and @best_bids_lead()
     and @raises_were_outbid()
     and @bids_fit_their_lots()
     and @groups_agree()
+}
+
+// A lot's leading offer is its owner's latest bid there, and that bid isn't waiting.
+spec fn Book.leads_match_their_bids(self) -> Bool {
+  every number: LotNumber {
+    if @lots.row(number) is some(lot) and lot.lead is some(lead) {
+      @bids.row((lead.offer.paddle, number)) is some(bid)
+        and not bid.is_waiting
+        and lead.offer.maximum == bid.maximum
+        and lead.offer.order == bid.order
+    }
+  }
 }
 
 // The maximum behind a waiting raise is less than the raise, and doesn't beat the leader's.
@@ -155,7 +165,7 @@ spec fn Book.groups_agree(self) -> Bool {
   }
 }
 
-// ## Terms
+// ## Definitions
 
 // The lot has closed, alone or with the sale.
 pub spec fn Book.has_ended(self, number: LotNumber) -> Bool {
@@ -199,6 +209,12 @@ pub spec fn Book.are_linked(self, paddle: Paddle, a: LotNumber, b: LotNumber) ->
   @links.row((paddle, a)) is some(link) and link.group.has(b)
 }
 
+spec fn Book.leads_on_linked_lot(self, paddle: Paddle, number: LotNumber) -> Bool {
+  any other: LotNumber {
+    @are_linked(paddle, number, other) and @is_leader(paddle, other)
+  }
+}
+
 // The bidder's maximum and its place in the order of acceptance, whether or not it's waiting.
 pub spec fn Book.offer_of(self, paddle: Paddle, number: LotNumber) -> Offer? {
   @bids.row((paddle, number)).map(bid => Offer { paddle, maximum: bid.maximum, order: bid.order })
@@ -217,10 +233,11 @@ spec fn would_beat(entry: Entry, leader: Offer?) -> Bool {
   }
 }
 
+// The bid waits on an open lot, though it has no lead to wait behind.
 spec fn Book.is_stuck(self, paddle: Paddle, number: LotNumber) -> Bool {
-  @is_waiting(paddle, number) and not @has_ended(number) and not any other: LotNumber {
-    @are_linked(paddle, number, other) and @is_leader(paddle, other)
-  }
+  @is_waiting(paddle, number)
+    and not @has_ended(number)
+    and not @leads_on_linked_lot(paddle, number)
 }
 
 // The book is like this partway through a bid, when one group may have no lead yet.
@@ -230,47 +247,4 @@ spec fn Book.is_valid_but_for(self, paddle: Paddle, number: LotNumber) -> Bool {
       owner == paddle and (other == number or @are_linked(paddle, number, other))
     }
   }
-}
-
-// ## Secrecy
-
-// What a bidder sees doesn't depend on anyone else's maximum, or on the seller's minimum, except
-// through the price and whether it meets that minimum.
-pub proof fn standing_keeps_secrets(a: Book, b: Book, paddle: Paddle, number: LotNumber) {
-  require a.has_ended(number) == b.has_ended(number)
-  require a.bids.row((paddle, number)) == b.bids.row((paddle, number))
-  require a.is_leader(paddle, number) == b.is_leader(paddle, number)
-  require a.lots.row(number) is some(x)
-    and b.lots.row(number) is some(y)
-    and x.opening == y.opening
-    and x.lead?.price == y.lead?.price
-    and (x.lead is some(lead) and lead.price >= x.reserve)
-      == (y.lead is some(other) and other.price >= y.reserve)
-
-  claim a.standing(paddle, number) == b.standing(paddle, number)
-}
-
-// ## Panics
-
-// Nothing calls this. It shows that no bid on a valid book panics, or runs forever.
-pub fn bid_runs_to_its_end(edit book: Book, paddle: Paddle, number: LotNumber, maximum: Amount) {
-  proved require book.is_valid() and book.bids_accepted < Int.max_value()
-  claim never panics
-  claim terminates
-
-  book.bid(paddle, number, maximum)
-}
-
-// The same goes for a withdrawal.
-pub fn withdrawal_runs_to_its_end(
-  edit book: Book,
-  paddle: Paddle,
-  number: LotNumber,
-  withdrawer: Withdrawer,
-) {
-  proved require book.is_valid()
-  claim never panics
-  claim terminates
-
-  book.withdraw(paddle, number, withdrawer)
 }

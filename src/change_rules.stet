@@ -146,7 +146,7 @@ spec fn Book.stops_at_first_lead(self, before: Book) -> Bool {
   }
 }
 
-// ## Terms
+// ## Definitions
 
 // The bidder has linked the two lots, and named `a` before `b`.
 spec fn Book.prefers(self, paddle: Paddle, a: LotNumber, b: LotNumber) -> Bool {
@@ -219,9 +219,9 @@ proof fn placing_moves_nothing(
 
 // Two stretches of a chain, each of which moves the prices fairly, are fair when taken together.
 proof fn fair_moves_add_up(first: Book, middle: Book, last: Book) {
-  require first.prices_are_within_maximums()
-  require middle.prices_are_within_maximums() and middle.best_bids_lead()
-  require last.prices_are_within_maximums()
+  require first.leads_match_their_bids()
+  require middle.leads_match_their_bids() and middle.best_bids_lead()
+  require last.leads_match_their_bids()
   require middle.only_enters_bids_of(first) and last.only_enters_bids_of(middle)
   require middle.moves_prices_fairly(first) and last.moves_prices_fairly(middle)
 

@@ -72,6 +72,23 @@ spec fn bidding_looks_alike(a: Book, b: Book, paddle: Paddle) -> Bool {
 
 // ## The proofs
 
+// What a bidder sees doesn't depend on anyone else's maximum, or on the seller's minimum, except
+// through the price and whether it meets that minimum. Unlike the proofs below, this needs only the
+// one lot to look alike, and the two sales may differ in anything else.
+pub proof fn standing_keeps_secrets(a: Book, b: Book, paddle: Paddle, number: LotNumber) {
+  require a.has_ended(number) == b.has_ended(number)
+  require a.bids.row((paddle, number)) == b.bids.row((paddle, number))
+  require a.is_leader(paddle, number) == b.is_leader(paddle, number)
+  require a.lots.row(number) is some(x)
+    and b.lots.row(number) is some(y)
+    and x.opening == y.opening
+    and x.lead?.price == y.lead?.price
+    and (x.lead is some(lead) and lead.price >= x.reserve)
+      == (y.lead is some(other) and other.price >= y.reserve)
+
+  claim a.standing(paddle, number) == b.standing(paddle, number)
+}
+
 pub proof fn query_keeps_secrets(a: State, b: State, query: Query) {
   require look_alike(a, b, if query is :ask(paddle, _) { :bidder(paddle) } else { :staff })
 

@@ -113,19 +113,13 @@ spec fn Book.has_fresh_price(self, before: Book, number: LotNumber) -> Bool {
   }
 }
 
-// ## Terms
+// ## Definitions
 
 // A step above the bid's maximum is at least the price.
 spec fn Book.could_have_set_price(self, paddle: Paddle, number: LotNumber) -> Bool {
   @bids.row((paddle, number)) is some(bid)
     and @lead_of(number) is some(lead)
     and step_above(bid.maximum) >= lead.price
-}
-
-spec fn Book.leads_on_linked_lot(self, paddle: Paddle, number: LotNumber) -> Bool {
-  any other: LotNumber {
-    @are_linked(paddle, number, other) and @is_leader(paddle, other)
-  }
 }
 
 spec fn Book.outbid_maximum(self, paddle: Paddle, number: LotNumber) -> Amount? {
@@ -171,6 +165,7 @@ proof fn taking_out_keeps_rules(before: Book, after: Book, paddle: Paddle, numbe
 
   prove after.groups_agree()
   prove after.bids_fit_their_lots()
+  prove after.leads_match_their_bids()
   prove after.prices_are_within_maximums()
   prove after.best_bids_lead()
   prove after.raises_were_outbid()
