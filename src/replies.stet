@@ -1,59 +1,58 @@
 // Words the replies. README.md describes them.
-import ./book { Standing }
+import ./book { Book, Group, max_group_size, Standing }
 import ./ladder { Amount }
 import ./lot { Lot, LotNumber, Paddle }
+import ./refusal { Refusal }
 import ./requests { Caller, Command, Query, Verdict }
 import ./state { State }
 
-// This keeps a reply in one small datagram. It leaves room for every lot that a link can name.
-const max_lot_lines = 10
-
 pub fn to_command(state: State, command: Command, verdict: Verdict) -> Text {
-  if verdict is :retry { return "retry" }  // Nothing follows it.
+  word: Str = match verdict {
+    :ok => "ok"
+    :refused(reason) => reason.name
+    :stale => "stale"
+    :early => "early"
+    :retry => return "retry"  // Nothing follows it.
+  }
+
   match command {
-    :list_lot(_, _, _)
-      | :register(_, _)
-      | :replace_token(_, _)
-      | :close
-      | :close_lot(_)
-      | :staff_withdraw(_, _) => verdict_line(state, :staff, verdict)
     :bid(paddle, lot, _) | :withdraw(paddle, lot) =>
-      to_bidder(state, paddle, verdict, state.book.group(paddle, lot))
-    :link(paddle, group) => {
-      listed = group.filter(lot => state.book.lots.has(lot))
-      linked = group.flat_map(lot => state.book.group(paddle, lot))
-      to_bidder(state, paddle, verdict, lots_to_show(listed, linked))
-    }
+      to_bidder(state, paddle, word, state.book.group(paddle, lot))
+    :link(paddle, named) => to_bidder(state, paddle, word, lots_for_link(state.book, paddle, named))
+    else => verdict_line(state, command.caller(), word)
   }
 }
 
-// The lots that a link names, and then any others that are linked to them, lowest number first.
-fn lots_to_show(named: [LotNumber], linked: [LotNumber]) -> List<LotNumber> {
-  var others = linked.filter(lot => not named.has(lot)).sorted()
+// The listed lots that a link names, and then any others that are linked to them, lowest number
+// first. To stay in one small datagram, a reply has no more lots than a group can.
+fn lots_for_link(book: Book, paddle: Paddle, named: Group) -> List<LotNumber> {
+  listed = named.filter(lot => book.lots.has(lot))
+  linked = named.flat_map(lot => book.group(paddle, lot))
+  var others = linked.filter(lot => not listed.has(lot)).sorted()
   others.dedup()
-  copy (named + others).first_items(max_lot_lines)
+  copy (listed + others).first_items(max_group_size)
 }
 
 pub fn to_query(state: State, query: Query) -> Text {
   match query {
     :ask(paddle, lot) => {
-      verdict: Verdict = if state.book.lots.has(lot) { :ok } else { :refused(:no_lot) }
-      to_bidder(state, paddle, verdict, state.book.group(paddle, lot))
+      word = if state.book.lots.has(lot) { "ok" } else { Refusal.no_lot.name }
+      to_bidder(state, paddle, word, state.book.group(paddle, lot))
     }
     :sheet(number) => {
       lot = state.book.sheet(number) catch reason {
-        return verdict_line(state, :staff, :refused(reason))
+        return verdict_line(state, :staff, reason.name)
       }
 
-      "{verdict_line(state, :staff, :ok)}\nlot={number} {sheet_words(lot)}"
+      "{verdict_line(state, :staff, "ok")}\nlot={number} {sheet_words(lot)}"
     }
   }
 }
 
 // The verdict, and a line for each of the lots that exists.
-fn to_bidder(state: State, paddle: Paddle, verdict: Verdict, lots: [LotNumber]) -> Text {
+fn to_bidder(state: State, paddle: Paddle, word: Str, lots: [LotNumber]) -> Text {
   standings = lots.map(lot => (lot, state.book.standing(paddle, lot)))
-  verdict_line(state, :bidder(paddle), verdict) + standing_lines(standings)
+  verdict_line(state, :bidder(paddle), word) + standing_lines(standings)
 }
 
 // This isn't given the state, so it has no secret to give away.
@@ -66,15 +65,7 @@ fn standing_lines(standings: [(LotNumber, Standing?)]) -> Text {
   lines
 }
 
-fn verdict_line(state: State, caller: Caller, verdict: Verdict) -> Text {
-  word: Str = match verdict {
-    :ok => "ok"
-    :refused(reason) => reason.name
-    :stale => "stale"
-    :early => "early"
-    :retry => "retry"
-  }
-
+fn verdict_line(state: State, caller: Caller, word: Str) -> Text {
   "{word} last={state.last_number(caller)}"
 }
 
