@@ -38,7 +38,7 @@ pub fn Book.new() -> Book { Book {} }
 fn Book.has_closed(self, lot: Lot?) -> Bool { @is_closed or lot?.is_closed == true }
 
 // Ends the bidding on every lot, for good.
-pub fn Book.close(edit self) {
+pub fn Book.close_all(edit self) {
   claim identical(self, Book { ..old self, is_closed: true })
 
   @is_closed = true

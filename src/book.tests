@@ -182,7 +182,7 @@ test "a bidder can withdraw only while the price is below the seller's minimum" 
   book.withdraw(ann, 1, :owner)
   expect book.list_lot(1, 100, 100) fails :has_bids
 
-  book.close()
+  book.close_all()
   expect book.withdraw(ann, 2, :staff) fails :closed
 }
 
@@ -244,7 +244,7 @@ test "only a closed lot has a sheet, and only a listed lot can be closed" {
   expect book.sheet(1).lead?.offer.maximum == 300
   for number in [2, 4, 5] { expect book.sheet(number) fails :still_open }
 
-  book.close()
+  book.close_all()
   for number in [1, 2] { book.close_lot(number) }
 
   expect book.close_lot(5) fails :no_lot

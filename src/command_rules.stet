@@ -65,7 +65,7 @@ pub spec fn State.refusal(self, command: Command, staff_token: TokenHash) -> Ref
       is_held = any other: Paddle { other != paddle and @token_of(other) == token }
       if is_held or token == staff_token { :token_used } else { none }
     }
-    :close => none
+    :close_all => none
     :close_lot(number) => if @book.lots.row(number) is none { :no_lot } else { none }
     :bid(paddle, number, maximum) => @book.bid_refusal(paddle, number, maximum)
     :link(paddle, group) => @book.link_refusal(paddle, group)
@@ -161,7 +161,7 @@ spec fn State.has_terms_as_given(self, arrival: Arrival) -> Bool {
 spec fn State.closes_sale_when_told(self, arrival: Arrival) -> Bool {
   @book.is_closed
     == (arrival.before.book.is_closed
-      or (arrival.command is :close and arrival.is_new() and arrival.verdict() is not none))
+      or (arrival.command is :close_all and arrival.is_new() and arrival.verdict() is not none))
 }
 
 // **A lot closes with the sale, or when a CLOSE that names it is carried out.**

@@ -68,7 +68,7 @@ pub fn parse(line: Str) -> Request? {
   }
 
   // **Only staff's `CLOSE ALL` closes the sale.**
-  claim if result is some(:command(_, :close)) {
+  claim if result is some(:command(_, :close_all)) {
     written = line.word_list()
     written.size == 4 and written[0] == "staff" and written[2] == "CLOSE" and written[3] == "ALL"
   }
@@ -106,7 +106,7 @@ fn parse_staff_action(words: [Str]) -> Action? {
       :command(:replace_token(try parse_paddle(paddle), try tokens.hash(token)))
     ["WITHDRAW", paddle, lot] =>
       :command(:staff_withdraw(try parse_paddle(paddle), try parse_lot(lot)))
-    ["CLOSE", "ALL"] => :command(:close)
+    ["CLOSE", "ALL"] => :command(:close_all)
     ["CLOSE", lot] => :command(:close_lot(try parse_lot(lot)))
     ["SHEET", lot] => :query(:sheet(try parse_lot(lot)))
     else => none

@@ -26,7 +26,7 @@ test "a lot, a question and a close read back as they were written" (
 ) {
   expect command_in("staff 1 LOT {lot} {opening} {reserve}")
     == Command.list_lot(lot, opening, reserve)
-  expect command_in("staff 1 CLOSE ALL") == Command.close
+  expect command_in("staff 1 CLOSE ALL") == Command.close_all
   expect command_in("staff 1 CLOSE {lot}") == Command.close_lot(lot)
   expect parse("staff 1 SHEET {lot}") == Request.query(:sheet(lot))
   expect parse("{paddle} 1 ASK {lot}") == Request.query(:ask(paddle, lot))

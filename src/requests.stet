@@ -23,7 +23,7 @@ pub type Command =
   | list_lot(lot: LotNumber, opening: Amount, reserve: Amount)
   | register(paddle: Paddle, token: TokenHash)
   | replace_token(paddle: Paddle, token: TokenHash)
-  | close
+  | close_all
   | close_lot(lot: LotNumber)
   | bid(paddle: Paddle, lot: LotNumber, maximum: Amount)
   | link(paddle: Paddle, group: Group)
@@ -38,7 +38,7 @@ pub fn Command.caller(self) -> Caller {
     :list_lot(_, _, _)
       | :register(_, _)
       | :replace_token(_, _)
-      | :close
+      | :close_all
       | :close_lot(_)
       | :staff_withdraw(_, _) => :staff
     :bid(paddle, _, _) | :link(paddle, _) | :withdraw(paddle, _) => :bidder(paddle)

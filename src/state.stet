@@ -205,7 +205,7 @@ fn State.run(edit self, command: Command, staff_token: TokenHash) {
     :list_lot(number, opening, reserve) => @book.list_lot(number, opening, reserve)
     :register(paddle, token) => @register(paddle, token, staff_token)
     :replace_token(paddle, token) => @replace_token(paddle, token, staff_token)
-    :close => @book.close()
+    :close_all => @book.close_all()
     :close_lot(number) => @book.close_lot(number)
     :bid(paddle, number, maximum) => @book.bid(paddle, number, maximum)
     :link(paddle, group) => @book.link(paddle, group)
