@@ -35,13 +35,10 @@ Rules 13 and 14 depend on trusting staff, who hand out the tokens. They don't ho
 
 **Withdrawals**
 - A withdrawal takes whatever bid that paddle has on the lot when it arrives. One by staff doesn't use a number of the bidder's, so a copy of the withdrawn BID can still get `ok`, with `you=no_bid`.
-- A withdrawal doesn't undo what the bid did on other lots. A bidder whom it moved to a linked lot stays there.
 - A price that's worked out afresh is what the leader would pay had they left their present maximum at first. Say Ann leads at 200 in a tie, and raises to 500. If a later bid of 300 is withdrawn, she pays 220, and not 200 again.
-- A withdrawal is answered within a second on a lot with 9,999 bids.
 
 **Numbers**
 - A refused command uses up its number. One that gets `bad` or `denied` doesn't, and nor does one that gets `early` before its turn.
-- Only a caller's latest verdict is kept, so a copy of an earlier command gets `stale` even if the first one succeeded.
 - Different early commands with one number each count toward the 20.
 - A bidder may send 100 requests at once, and 20 a second after that. Staff have no limit, and share one series of numbers.
 - While the disk is full, a new command gets `retry`, even one that would be `early`. That goes for staff too, so neither a lot nor the sale can be closed until there's room.
@@ -49,5 +46,4 @@ Rules 13 and 14 depend on trusting staff, who hand out the tokens. They don't ho
 **Tokens**
 - A new token carries on with the same numbers, and the same early commands.
 - Giving a paddle the token that it already holds, by BIDDER or REPLACE, is `ok`, unless it shares it.
-- Staff who replace a token, ASK with it and put the old one back leave no sign.
 - After `CLOSE ALL`, bidders can still ASK, and staff can still register bidders and replace tokens.

@@ -1,9 +1,12 @@
 # Am I Still Leading
-A UDP server that takes secret maximum bids before an auction. It bids on each person's behalf, and tells them whether they lead, the price and the next acceptable bid. A bidder can link lots, to lead on at most one of them. Datagrams may be lost, repeated or delayed. They aren't encrypted, so keep the terminals on a private network.
+This is a UDP server for an auction house's preview. Bidders use small terminals to leave the most that they would pay for a lot, and those maximums stay secret. The server bids on each person's behalf, and tells them whether they lead, the price and the next acceptable bid. A bidder can link several lots, to lead on at most one of them. Staff list the lots, register the bidders, close the bidding and read who won.
 
-## Running it
-Build it with `stet build`, and then, in bash:
+The server copes with datagrams that are lost, repeated or delayed. They aren't encrypted, so keep the terminals on a private network.
 
+## Running a sale
+Run these lines in bash, from the top of the project. They build and start the server, on a new data folder. Staff then list two lots and register Ann and Bob. Each lot opens at 100, and the seller's hidden minimum for lot 1 is 250. Ann wants either lot, but not both.
+
+    stet build
     new_token() { od -An -N16 -tx1 /dev/urandom | tr -d ' \n'; }
     export STAFF_TOKEN=$(new_token)
     tmp/main --listen 127.0.0.1:7000 --data data &
@@ -28,7 +31,7 @@ Bob has outbid Ann on lot 1, so the server has moved her to lot 2. The last repl
     lot=1 you=outbid price=320 next=340 reserve=met max=300
     lot=2 you=leading price=100 next=160 reserve=met max=150
 
-**To correct a mistyped bid,** have it withdrawn, and then bid again. Here Ann types 5000 for 500. The price meets the seller's minimum, so her own WITHDRAW gets `binding`, and she has to ask staff:
+**To correct a mistyped bid,** have it withdrawn, and then bid again. If the bidder has other bids waiting, read the first warning below. Here Ann has none, and types 5000 for 500. The price meets the seller's minimum, so her own WITHDRAW gets `binding`, and she has to ask staff:
 
     say $ann 11 4 BID 2 5000
     say $ann 11 5 WITHDRAW 2
@@ -46,9 +49,20 @@ The last reply is:
     ok last=6
     lot=1 leader=12 price=320 reserve=met max=400
 
-**Check the paddle before you send REPLACE.** A mistyped one can't be told from a meant one. It gets `ok`, locks that paddle's bidder out, and lets whoever has the new token read their maximums and bid as them.
+**To end the sale,** close the lots that are left, and stop the server with SIGTERM:
 
-A data folder holds one sale. Make new tokens for each sale, the staff's too, or a packet from the last one could run in this one. If a paddle holds STAFF_TOKEN, the server won't start, and exits with status 2. SIGTERM stops the server.
+    say $STAFF_TOKEN staff 7 CLOSE ALL
+    kill $!
+
+A data folder holds one sale, so use another folder for the next. Make new tokens for each sale, the staff's too, or a packet from the last one could run in this one. If a paddle holds STAFF_TOKEN, the server won't start, and exits with status 2.
+
+## Warnings
+- **A linked bidder has to correct a typo in the right order.** Have their waiting bids withdrawn first, and then the mistyped one. They should then bid again on that lot first, and on the others afterward. Otherwise the withdrawal enters a waiting bid, and they can be bound to their second choice. Staff can't see links, so they have to ask.
+- **Being outbid doesn't release a bidder.** If a higher bid is withdrawn, theirs can lead again without any notice, and they're committed to it as before. They should keep asking until the lot closes, or have their bid withdrawn if they no longer want the lot.
+- **Below the seller's minimum, a bidder can bid and withdraw at no cost,** as often as they like. The price can then show them a rival's maximum. The bid can also move that rival to a linked lot for good, since a withdrawal doesn't undo what the bid did on other lots.
+- **`stale` doesn't mean that no earlier copy ran.** Only a caller's latest verdict is kept, which matters when two staff desks share the numbers. Say that one desk's WITHDRAW runs, its reply is lost, and the other desk uses the next number. The first desk's copy gets `stale`, and sending it under a new number could withdraw the bidder's corrected bid.
+- **Check the paddle before you send REPLACE.** A mistyped one can't be told from a meant one. It gets `ok`, locks that paddle's bidder out, and lets whoever has the new token read their maximums and bid as them.
+- **Staff have to be trusted.** They hand out the tokens and can replace them, so they could bid or ASK in a bidder's name. If they then put the old token back, an ASK leaves no sign.
 
 ## The protocol
 A request is one datagram of ASCII, of at most 512 bytes: `TOKEN WHO NUMBER ACTION`. A token is 32 random lower-case hex digits. WHO is a paddle or `staff`. Paddles and lots go from 1 to 9,999, and amounts are whole numbers from 1 to 10^12. A command's NUMBER goes from 1 to 2^63 - 1.
@@ -57,7 +71,7 @@ A request is one datagram of ASCII, of at most 512 bytes: `TOKEN WHO NUMBER ACTI
 |-|-|-|
 | bidder | `BID lot maximum` | Leaves or raises a maximum. To lower one, withdraw it and bid again |
 | bidder | `WITHDRAW lot` | Withdraws their own bid, but only while the lot shows `reserve=unmet` |
-| bidder | `LINK lot lot …` | Links 2 to 10 lots, first choice first. Send it before bidding on them |
+| bidder | `LINK lot lot …` | Links 2 to 10 lots, first choice first. Send it before bidding on them. Nothing unlinks a lot |
 | bidder | `ASK lot` | Only asks how things stand |
 | staff | `LOT lot opening minimum` | Lists a lot, or corrects one that nobody has ever bid on |
 | staff | `BIDDER paddle token` | Registers a bidder. It never changes a token that the paddle already holds |
@@ -82,14 +96,14 @@ A reply's first line repeats the request, without the caller's token. The second
 | `has_bids`, `still_open` | It's too late for LOT, or too early for SHEET |
 | `paddle_used`, `no_bidder` | BIDDER's paddle holds a different token, or REPLACE's isn't registered. Both come before `token_used` |
 | `token_used` | BIDDER's or REPLACE's token is the staff's, or another paddle holds it now. One that has been replaced is free again |
-| `stale` | That number has been used, so this datagram did nothing |
+| `stale` | That number has been used, so this datagram did nothing. An earlier copy of it may have run |
 | `early` | The command skipped a number, so it didn't run, and no copy of it ever will |
 | `retry` | The disk failed, the bidder is sending too fast, or the caller has too many early commands. Send the same datagram again |
 | `bad`, `denied` | It's malformed, or the token is wrong |
 
 Nothing follows `retry`, `bad` or `denied`. A datagram that isn't a token and one printable line gets no reply.
 
-The server remembers up to 20 commands that it has answered `early` for each caller, even across a restart, and forgets each once its number is used. While it has 20, any other command that skips a number gets `retry`. A copy that comes in its turn gets `early` again and uses up the number, so the same bid can then be sent under the next one. A different command with that number runs as usual.
+A *copy* of a command has the very same line after its token. The server remembers up to 20 commands that it has answered `early` for each caller, even across a restart, and forgets each once its number is used. While it has 20, any other command that skips a number gets `retry`. A copy that comes in its turn gets `early` again and uses up the number, so the same bid can then be sent under the next one. A different command with that number runs as usual.
 
 **A command that skips a number and has never been answered `early` can't be told from a new one.** If it's held up on the way, or only gets `retry`, it runs if it arrives in its turn.
 
@@ -99,17 +113,15 @@ The server remembers up to 20 commands that it has answered `early` for each cal
 3. Ignore a reply that doesn't repeat the request that it's waiting for.
 
 ## How the server bids
-The first bidder leads at the opening bid. After that the highest maximum leads, at one step above the rival's, or at its own amount if that's less. A maximum that covers the seller's minimum takes the price at least that far. A bid has to be a step above the price, and a step above the bidder's own maximum.
+The first bidder leads at the opening bid. After that the highest maximum leads, at one step above the rival's, or at its own amount if that's less. A maximum that covers the seller's minimum takes the price at least that far. A leader's own raise moves the price only if it's their first maximum to cover that minimum. A bid has to be a step above the price, and a step above the bidder's own maximum. The steps are fixed in the build:
 
 | From | 1 | 100 | 200 | 500 | 1,000 | 2,000 | 5,000 | 10,000 | 20,000 | 50,000 | 100,000 |
 |-|-|-|-|-|-|-|-|-|-|-|-|
 | Step | 5 | 10 | 20 | 50 | 100 | 200 | 500 | 1,000 | 2,000 | 5,000 | 10,000 |
 
-While a bidder leads on a linked lot, their bids on the others wait, and affect nobody. When they're outbid, the server enters the waiting bids in order of choice until one leads. While the raise of an outbid bid waits, however often it's raised again, the maximum that was outbid still counts as before.
+While a bidder leads on a linked lot, their bids on the others wait, even on a better choice, and change no leader or price. When they're outbid, the server enters the waiting bids in order of choice until one leads. While the raise of an outbid bid waits, however often it's raised again, the maximum that was outbid still counts as before.
 
 ## Withdrawing a bid
-**Bidders: being outbid doesn't release you.** If a higher bid is withdrawn, yours can lead again, without any notice, and you're committed to it as before. Keep asking until the lot closes, or have your bid withdrawn if you no longer want the lot.
-
 A withdrawn bid goes altogether, whether it was leading, outbid or waiting, and a waiting raise takes the outbid maximum with it. Its owner may bid again as a newcomer would. Their links stay, and the lot's terms stay fixed. If a step above its maximum is less than the price, nothing else changes. Otherwise:
 
 1. **The lead.** If the bid led, the lead passes to the best outbid bid whose owner doesn't lead on a linked lot. Better ones go back to waiting, and keep their places in the order of acceptance. If none can take it, they all wait, and the lot has no leader or price. An outbid maximum whose raise is waiting stops counting for good just when it would have gone back to waiting.
@@ -117,80 +129,46 @@ A withdrawn bid goes altogether, whether it was leading, outbid or waiting, and 
 3. **Linked bids.** If the bid led, its owner's waiting bids are entered as if they'd been outbid. That can raise prices on any lot, this one included.
 
 ## Closing one lot
-Nothing changes a closed lot, so its sheet is final. BID, LOT and WITHDRAW get `closed` for it, and its line shows `next=none`. Until `CLOSE ALL`, staff can still list new lots, and SHEET gets `still_open` for any other lot, listed or not.
+Nothing changes a closed lot, so its sheet is final. BID, LOT and WITHDRAW get `closed` for it, and its line shows `next=none`. Closing a lot enters no waiting bid, and closing every lot doesn't close the sale. Until `CLOSE ALL`, staff can still list new lots, and SHEET gets `still_open` for any other lot, listed or not.
 
 LINK may still name a closed lot. For a bidder who has linked one:
 - **A lead there is still a lead,** even below the seller's minimum. So their bids on the linked lots wait for good.
 - **A bid that's waiting there is never entered.** It goes on showing `you=waiting`, and if they lose their lead, the server moves on to their next open choice.
 
-Once a lot has been closed alone, a build from before `CLOSE lot` refuses the data folder. A build from before REPLACE may refuse it once the raise of an outbid bid has waited, or staff have had `paddle_used` or `no_bidder`.
+## Data from older builds
+This build opens a data folder from any older one, but it can't make up for what that build did:
+- If two paddles were given one token, each can act as the other until staff replace one.
+- A raise that was already waiting in a build from before REPLACE has no outbid maximum behind it, so neither counts in a price that's worked out afresh.
+- If a build that didn't remember early commands answered one `early`, a copy of it can still run in its turn.
+- If a build that allowed gaps in the numbers accepted 2^63 - 1, that caller has no next number.
 
-## What's proved
-**Of every change that the server saves,** whichever command makes it:
-- A leader's price is never more than their maximum.
-- Nobody leads on two lots that they've linked, and a bid on an open lot waits only while its owner leads on one.
-- Of the bids that aren't waiting, the highest maximum leads, and of equal ones, the first accepted.
-- A price is the opening bid, the seller's minimum, or at most a step above a rival's maximum that's still on the lot.
-- Apart from a withdrawal, no price falls, no maximum is lowered or removed, and a lead is lost only to a better bid.
-- A price starts at the opening bid. Each rival who loses takes it a step above their maximum, or as near as the leader's allows. Nothing else raises it, except meeting the seller's minimum.
-- Waiting bids on open lots are entered in their owner's order of choice, and only until one leads.
-- While the raise of an outbid bid waits, the maximum that was outbid is kept, through any further raises. Only a withdrawal can stop it counting meanwhile.
-- A withdrawal removes one bid, and follows the three steps above. It changes no other maximum, and lowers no other lot's price. Anyone else loses a lead only to a better bid, which may be a waiting one that step 3 enters.
-- A lot's terms are fixed by its first bid, even if that's withdrawn.
-- A closed lot stays closed, with the terms, leader, price and bids that it had just before, whatever happens on lots that are linked to it.
-- A closed sale stays closed, with the same lots, leaders, prices and bids.
-- No command gives two paddles the same token.
-- A command uses at most one of its caller's numbers, so it can't leave them without a next one.
-- A command that was answered `early` is remembered until its number has been used.
+Going back to an older build may not work. One from before `CLOSE lot` refuses the folder once a lot has been closed alone. One from before REPLACE may refuse it once the raise of an outbid bid has waited, or staff have had `paddle_used` or `no_bidder`.
 
-**Of each request.** A *copy* has the very same line after its token. A command is *new* if it has its caller's next number, and has never been answered `early`. If the disk fails or a bidder sends too fast, `retry` can take the place of any verdict below but `denied`.
-- Without its caller's token, a request that isn't `bad` gets `denied` and changes nothing. That includes ASK and SHEET.
-- Once a command has had any answer but `retry` or `denied`, no copy of it changes a lot, a bid, a link or a token, or closes a lot or the sale, whatever numbers were used and whatever came between.
-- A command runs only if it has its caller's next number, so a packet changes nothing once another command has used that number. A copy of the latest one gets the same verdict.
-- A command that skips a number gets `early` and is remembered, unless 20 others are. Then it gets `retry`, and changes nothing.
-- A new bid is accepted exactly when it's at least `next`. That's the least amount that meets the opening bid and is a step above both the price and the bidder's own maximum, and once the lot has closed it's `none`.
-- A new LINK, WITHDRAW, LOT, BIDDER, REPLACE or CLOSE is refused only for the reasons that the protocol gives. No refused command changes a lot, a bid, a link or a token.
-- No command gives a paddle the staff's token, and the server answers nothing if a paddle holds that token when it starts.
-- A bid is removed only by a confirmed WITHDRAW that names it. That needs the staff's token, or its owner's while the price doesn't meet the seller's minimum.
-- The server makes a bid or a withdrawal only for the paddle and lot that the request names, and a bid only for the maximum that it gives.
-- Only a bidder's own bid sets or raises their maximum, only LOT sets a lot's terms, and only BIDDER or REPLACE sets a token. A confirmed link is never undone.
-- Once a bidder is registered, only staff's REPLACE for their paddle changes their token.
-- A lot closes when staff's new CLOSE for it, or their new `CLOSE ALL`, is confirmed, and at no other time. Only `CLOSE ALL` closes the sale. Either needs the staff's token, and changes no leader, price or maximum.
-- A leader's raise leaves the price alone, unless it's their first maximum to cover the seller's minimum.
-- A bid that has to wait behind its owner's lead changes no leader or price when it's left.
-- The server works out the true `you`, `price`, `reserve` and `max` for a bidder's line.
-- Working out the leaders and prices after a bid or a withdrawal always ends, and never panics, in a sale of fewer than 2^63 - 1 bids.
-- A command gets its verdict only once the store says that it's saved. A reply goes only to the address that the request came from.
+## What's proved and what's tested
+`stet prove` proves these rules, for every sale and every order of requests:
+- **Prices.** A leader's price is never more than their maximum. Of the bids that aren't waiting, the highest leads, and of equal ones, the first accepted. Bids and withdrawals move leaders and prices as this page describes, and working those out always ends without a panic, in a sale of fewer than 2^63 - 1 bids.
+- **Links.** Nobody leads on two lots that they've linked. Waiting bids on open lots are entered in their owner's order of choice, and only until one leads.
+- **Copies.** Once a command has had any answer but `retry` or `denied`, no copy of it changes a lot, a bid, a link or a token, or closes the sale. A command runs only if it has its caller's next number, and it uses up no more than that one.
+- **Who may do what.** A request without its caller's token changes nothing, and is shown nothing of the sale. Only a bidder's own BID sets their maximum, and only they or staff can withdraw it. Only staff can close a lot or change a token, and no command gives two callers the same token.
+- **Verdicts.** A BID that runs is accepted exactly when it's at least `next`, and other commands are refused only for the reasons above. A refused command changes no lot, bid, link or token. A command is confirmed only once the store says that it's saved, and a reply goes only to the address that its request came from.
+- **What stays fixed.** A lot's terms don't change after its first bid. A closed lot stays closed, with the same leader, price and bids.
+- **Secrets.** A bidder's reply depends on other maximums and on sellers' minimums only through the prices, whether they meet those minimums, and where that bidder leads or waits. A reply to staff depends on no maximum, price or leader of an open lot, though LOT shows whether it has had bids, and WITHDRAW whether that paddle had one.
 
-**Of secrets,** in the whole text of a reply:
-- A bidder's reply depends on other maximums and on sellers' minimums only through the prices, whether they meet those minimums, and where that bidder leads or waits. A refusal gives away nothing that they couldn't already see about those.
-- A reply to staff depends on no maximum, price or leader of an open lot. LOT does show whether a lot has had bids, WITHDRAW whether that paddle had one there, and BIDDER and REPLACE whether a paddle or a token is in use.
-- Staff may be shown a closed lot's leading bid, but its other maximums show only through the price.
+The proofs have limits:
+- They use the code's own ladder, limits on links and hashing of tokens, and they take the store's word for what's on disk. If a data file is cut short after a crash, the server can start without confirmed bids, or with a closed lot open again.
+- A late packet that has had no answer, or only `retry`, still runs if it arrives in its turn, and can take its owner's price to the seller's minimum.
+- Secrecy covers the words of a reply. It leaves out how long one takes, whether it's `retry`, the log, the network and the data folder. Staff who know a bidder's links may also guess from a closed lot's sheet that they were outbid on an open one.
 
-**Where the proofs stop**
-- They're about a request as the server has read it. What it reads as a BID, WITHDRAW or CLOSE is proved to be one, with that paddle, lot and maximum, and so is a REPLACE, with that paddle. Most other reading is only tested, and so is the wording of replies, apart from their secrecy.
-- They take the store's word for its tables and for what's on disk, and assume that nothing else has edited the data folder. If a data file is cut short after a crash, the server can start without confirmed bids, or with a closed lot open again.
-- A late packet still runs if it's new when it arrives, and can take its owner's price to the seller's minimum. That includes one that skipped a number, unless it was answered `early` by a build that remembers those.
-- Secrecy is about the words of a reply. It leaves out how long one takes, whether it's `retry`, the log, and anyone who can read the network or the data folder.
-- A price can show a rival's maximum, and below the seller's minimum, a bidder can make it do so and then withdraw.
-- A closed lot's sheet shows how its bidding ended, and links let other lots affect that. So staff who know a bidder's links may guess from it that they were outbid on a lot that's still open.
-- Whoever has a bidder's token is that bidder. If an older build gave two paddles one token, each can act as the other until staff replace one. Staff hand out the tokens and can replace them, so **staff could bid or ASK in a bidder's name.**
-- A raise that was already waiting in data from a build before REPLACE has no outbid maximum behind it, so neither counts in a price that's worked out afresh.
-- They use the code's own ladder, limits on links and hashing of tokens.
-
-**Only tested**
-- Receiving a datagram, and reading its token and its NUMBER. Only a BID's NUMBER is proved to be read correctly.
-- That every well-formed request is read as the action that it names, and the reading of ASK, SHEET, LINK, LOT, BIDDER and REPLACE's token.
-- That a whole sale has the same leaders and prices with a waiting raise as without it. The rules for each command are proved, but two sales are only compared by a test.
-- That a reply lists the right lots, and has the right words and figures for its verdict, `last`, each lot's line and a sheet.
-- The ladder's figures, the limits and the rate limit.
-- That nothing else panics, and that a withdrawal takes less than a second.
-- That confirmed bids, withdrawals, early commands and closed lots survive a power failure or a disk fault, and a closed sale a power failure.
-- The exit status and error for a bad STAFF_TOKEN.
-
-Prices, positions, sheets and the numbering of commands are also compared with slow models. test/run.py runs a sale with the most lots, links, bidders and early commands allowed, and another with 9,999 bids on one lot, half of them with a raise waiting, whose lots then close in turn.
+These are only tested, by `stet test --scripts`:
+- Reading requests is only tested, except that the paddle, lot and maximum of a BID, WITHDRAW or CLOSE, and the paddle of a REPLACE, are proved to be the ones that were written.
+- Tests check that a reply lists the right lots, and has the right words and figures. They also check the ladder's figures, the limits, the rate limit, the error for a bad STAFF_TOKEN, and that nothing else panics.
+- Tests check that what was confirmed survives a power failure or a disk fault.
+- A test compares whole sales with and without a waiting raise. Others compare prices, positions, sheets and the numbering of commands with slow models.
+- test/run.py runs the largest sales, and checks that a withdrawal on a lot with 9,999 bids takes less than a second.
 
 ## The code
-In src/, main.stet runs the socket, and talk.stet answers each datagram with protocol.stet and replies.stet. state.stet checks tokens and numbers, and remembers early commands. book.stet has the bids and links, and lot.stet and ladder.stet the price of one lot.
+In src/, main.stet runs the socket, and talk.stet answers each datagram with protocol.stet and replies.stet. state.stet checks tokens and numbers, and remembers early commands. book.stet does the bidding and keeps the links, bid.stet has a saved bid, and lot.stet and ladder.stet work out the price of one lot.
 
-Five files are only for proofs. book_rules.stet says what's true of the book between commands, change_rules.stet how a command may change it, withdrawal_rules.stet how a withdrawal may, delays.stet what an overtaken or repeated packet may do, and secrecy.stet what each caller may know.
+Seven files are only for proofs. book_rules.stet says what's true of the book between commands, change_rules.stet how a command may change it, and withdrawal_rules.stet how a withdrawal may. command_rules.stet says what each command may do, and who may send it. delays.stet is about overtaken and repeated packets, secrecy.stet about what each caller may know, and termination.stet shows that bidding ends.
+
+The tests in src/scenes/ run the whole server on a simulated network and disk, with a file for each subject. NOTES.md has the rules that must always hold, and the finer points that this page leaves out.
