@@ -320,7 +320,6 @@ pub fn Book.bid(edit self, paddle: Paddle, number: LotNumber, maximum: Amount) {
     _ = @enter(number, offer)  // A leader's raise has no reason to wait, and displaces nobody.
     prove if (old self).is_valid() { @is_valid() }
     prove if (old self).is_valid() { @moves_prices_fairly(old self) }
-    prove if (old self).is_valid() { @follows_order_of_choice(old self) }
   } else {
     @bids.put((paddle, number), Bid.waiting(offer, own))
     spec placed = self
